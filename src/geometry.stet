@@ -1,0 +1,4 @@
+// Positions on the map.
+
+// A position in the caller's unit of length. x grows to the east, and y to the north.
+pub data Point { x: F64, y: F64 }
