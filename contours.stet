@@ -2,6 +2,67 @@
 
 pub module
 
+import ./src/addresses
 import ./src/geometry
+import ./src/levels { Levels }
+import ./src/sampler { Sampler }
 
 pub type Point = geometry.Point
+pub type Finding = addresses.Finding
+pub type Verdict = addresses.Verdict
+
+pub data Request {
+  // The values that get lines, in ascending order.
+  levels: [F64],
+  // The places to classify.
+  addresses: [Point] = [],
+  // An address is too close to call if its value is within this of a level.
+  margin: F64 = 0.0,
+}
+
+pub data NoiseMap {
+  // One for each address, in the request's order.
+  findings: List<Finding>,
+  // The indexes of the addresses that are too close to call, in ascending order.
+  too_close: List<Size>,
+  // How many times the model was called.
+  samples: Size,
+}
+
+// What's wrong with a request.
+pub type Problem =
+  | bad_levels
+  | bad_margin
+  // This holds the address's index.
+  | bad_address(Size)
+
+Problem is Shown {
+  fn text(self) -> Text {
+    match self {
+      :bad_levels => "levels must be finite and strictly ascending, and at most {levels.max_levels}"
+      :bad_margin => "margin must be finite and not negative"
+      :bad_address(index) => "address {index} must have finite coordinates"
+    }
+  }
+}
+
+// Says what's wrong, in a sentence for a person.
+export fn describe(problem: Problem) -> Text { "{problem}" }
+
+// Makes a map. `model` returns the noise at a point, or NaN where it has no answer. It's called at
+// most once for each point, and not at all if the request is refused.
+export fn draw(request: Request, model: fn(Point) -> F64) -> NoiseMap fails Problem {
+  scale = Levels.of(request.levels) else fail :bad_levels
+  if not is_amount(request.margin) { fail :bad_margin }
+  if request.addresses.find_where(point => not point.is_finite()) is some(index) {
+    fail :bad_address(index)
+  }
+
+  var samples = Sampler.new()
+  values = request.addresses.map(point => samples.value_at(point, model))
+  findings = values.map(value => addresses.classify(value, scale, request.margin))
+
+  NoiseMap { too_close: addresses.close_calls(findings), findings, samples: samples.count() }
+}
+
+fn is_amount(decibels: F64) -> Bool { decibels.is_finite() and decibels >= 0.0 }

@@ -40,3 +40,16 @@ pub spec fn is_right(finding: Finding, levels: [F64], margin: F64) -> Bool {
     }
   }
 }
+
+// Returns the indexes of the findings that are too close to call.
+pub fn close_calls(findings: [Finding]) -> List<Size> {
+  claim every index in result { index < findings.size }
+  claim every index, finding in findings { result.has(index) == (finding.verdict is :too_close(_)) }
+
+  var indexes = List<Size>()
+  for index, finding in findings {
+    if finding.verdict is :too_close(_) { indexes.push(index) }
+  }
+
+  indexes
+}
