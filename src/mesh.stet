@@ -1,0 +1,107 @@
+// Covers the map with right triangles of different sizes, and samples the model at their corners.
+//
+// Each square of the grid starts as two cells. A cell is split from its apex to the middle of its
+// base (the long side), which takes one sample. The cell across that base is always split with it,
+// so no corner ever lies partway along another cell's side. That's what stitches a line together
+// across cells of different sizes: both cells find its crossing from the same two samples.
+
+import ./geometry { Point, Spot, midpoint }
+import ./grid { Grid }
+import ./sampler { Sampler }
+
+// How many times a square's side may be halved. At the most, 1024 ticks are left of a unit.
+export const max_depth = 16
+pub type Depth = Int where 0 <= it <= max_depth
+
+pub type CellId = Size
+
+pub data Corner { spot: Spot, value: F64 }
+
+// One side of a cell, which has the cell on its left.
+pub data Side { from: Corner, to: Corner }
+
+// The corners run counterclockwise.
+pub data Cell {
+  apex: Corner,
+  left: Corner,
+  right: Corner,
+  // How many splits led to it. Two of them halve its sides.
+  generation: Size = 0,
+  // Once it's split, the halves that have its left and its right corner.
+  halves: (CellId, CellId)? = none,
+}
+
+pub fn Cell.base(self) -> Side { Side { from: @left, to: @right } }
+
+pub fn Cell.sides(self) -> [Side; 3] {
+  [Side { from: @apex, to: @left }, @base(), Side { from: @right, to: @apex }]
+}
+
+pub fn Cell.is_leaf(self) -> Bool { @halves is none }
+
+pub fn Cell.is_coarser_than(self, depth: Depth) -> Bool { @generation < 2 * depth }
+
+pub type Mesh {
+  pub readonly grid: Grid,
+  // Cells that were split stay here, and their halves come after them.
+  pub readonly cells: List<Cell> = [],
+  // The leaf that's on the left of each side.
+  leaves: Map<(Spot, Spot), CellId> = Map(),
+}
+
+pub fn Mesh.new(grid: Grid, edit samples: Sampler, model: fn(Point) -> F64) -> Mesh {
+  require grid.is_valid()
+
+  var mesh = Mesh { grid }
+  for row in 0..grid.rows {
+    for column in 0..grid.columns {
+      southwest = sample(grid.corner(column, row), edit samples, model)
+      southeast = sample(grid.corner(column + 1, row), edit samples, model)
+      northwest = sample(grid.corner(column, row + 1), edit samples, model)
+      northeast = sample(grid.corner(column + 1, row + 1), edit samples, model)
+      _ = mesh.add(Cell { apex: southeast, left: northeast, right: southwest })
+      _ = mesh.add(Cell { apex: northwest, left: southwest, right: northeast })
+    }
+  }
+
+  mesh
+}
+
+// Returns the leaf on the other side, or none at the map's edge.
+pub fn Mesh.across(self, side: Side) -> CellId? { @leaves.get((side.to.spot, side.from.spot)) }
+
+// Splits a leaf, along with any others that it takes to keep the mesh free of cracks. None of
+// those is smaller than this one.
+pub fn Mesh.split(edit self, id: CellId, edit samples: Sampler, model: fn(Point) -> F64) {
+  require @cells[id].is_leaf() and @cells[id].is_coarser_than(max_depth)
+
+  // A larger neighbor has this base as a short side. One of its halves will have it as a base.
+  base = @cells[id].base()
+  if @across(base) is some(neighbor) and @cells[neighbor].generation < @cells[id].generation {
+    @split(neighbor, edit samples, model)
+  }
+
+  middle = sample(midpoint(base.from.spot, base.to.spot), edit samples, model)
+  if @across(base) is some(neighbor) { @halve(neighbor, middle) }
+  @halve(id, middle)
+}
+
+fn Mesh.halve(edit self, id: CellId, middle: Corner) {
+  cell = @cells[id]
+  generation = cell.generation + 1
+  @leaves.swap_remove((cell.left.spot, cell.right.spot))
+  left_half = @add(Cell { apex: middle, left: cell.apex, right: cell.left, generation })
+  right_half = @add(Cell { apex: middle, left: cell.right, right: cell.apex, generation })
+  @cells[id].halves = (left_half, right_half)
+}
+
+fn Mesh.add(edit self, cell: Cell) -> CellId {
+  id = @cells.size
+  for side in cell.sides() { @leaves[(side.from.spot, side.to.spot)] = id }
+  @cells.push(cell)
+  id
+}
+
+fn sample(spot: Spot, edit samples: Sampler, model: fn(Point) -> F64) -> Corner {
+  Corner { spot, value: samples.value_at(spot.point(), model) }
+}
