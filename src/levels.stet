@@ -3,9 +3,6 @@
 // A finest cell's side needs room for a separate crossing for each level.
 export const max_levels = 1000
 
-// A position in the list of levels.
-pub type Rank = Int where 0 <= it < max_levels
-
 pub type Levels { pub readonly values: List<F64> } where values.size <= max_levels
   claim are_ascending(@values)
 
@@ -40,3 +37,12 @@ pub fn Levels.band_of(self, value: F64) -> Size? {
   if value.is_nan() { return none }
   @values.find_where(level => value < level) else @values.size
 }
+
+// One level, and where it comes among all of them.
+pub data Level { value: F64, rank: Size, count: Size } where rank < count <= max_levels
+
+pub fn Levels.at(self, rank: Size) -> Level {
+  Level { value: @values[rank], rank, count: @values.size }
+}
+
+pub fn Level.is_reached_by(self, value: F64) -> Bool { value >= @value }

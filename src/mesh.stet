@@ -37,6 +37,11 @@ pub fn Cell.sides(self) -> [Side; 3] {
   [Side { from: @apex, to: @left }, @base(), Side { from: @right, to: @apex }]
 }
 
+pub fn Cell.values(self) -> [F64; 3] { [@apex.value, @left.value, @right.value] }
+
+// Nothing is drawn in a cell that has a corner with no value.
+pub fn Cell.is_gap(self) -> Bool { @values().any(value => value.is_nan()) }
+
 pub fn Cell.is_leaf(self) -> Bool { @halves is none }
 
 pub fn Cell.is_coarser_than(self, depth: Depth) -> Bool { @generation < 2 * depth }
