@@ -4,14 +4,24 @@ pub module
 
 import ./src/addresses
 import ./src/geometry
+import ./src/grid
 import ./src/levels { Levels }
+import ./src/mesh { Mesh }
+import ./src/regions
+import ./src/rings
 import ./src/sampler { Sampler }
 
 pub type Point = geometry.Point
+pub type Grid = grid.Grid
+pub type Contour = regions.Contour
+pub type Region = regions.Region
+pub type Outline = rings.Outline
+pub type End = rings.End
 pub type Finding = addresses.Finding
 pub type Verdict = addresses.Verdict
 
 pub data Request {
+  grid: Grid,
   // The values that get lines, in ascending order.
   levels: [F64],
   // The places to classify.
@@ -21,6 +31,10 @@ pub data Request {
 }
 
 pub data NoiseMap {
+  // One for each level, in the request's order.
+  contours: List<Contour>,
+  // The ground that isn't drawn, because the model has no answer there or close by.
+  gaps: List<Region>,
   // One for each address, in the request's order.
   findings: List<Finding>,
   // The indexes of the addresses that are too close to call, in ascending order.
@@ -31,6 +45,7 @@ pub data NoiseMap {
 
 // What's wrong with a request.
 pub type Problem =
+  | bad_grid
   | bad_levels
   | bad_margin
   // This holds the address's index.
@@ -39,6 +54,8 @@ pub type Problem =
 Problem is Shown {
   fn text(self) -> Text {
     match self {
+      :bad_grid => "grid must have a positive spacing, columns and rows, and stay within "
+        + "{geometry.max_coordinate} of the origin"
       :bad_levels => "levels must be finite and strictly ascending, and at most {levels.max_levels}"
       :bad_margin => "margin must be finite and not negative"
       :bad_address(index) => "address {index} must have finite coordinates"
@@ -52,6 +69,7 @@ export fn describe(problem: Problem) -> Text { "{problem}" }
 // Makes a map. `model` returns the noise at a point, or NaN where it has no answer. It's called at
 // most once for each point, and not at all if the request is refused.
 export fn draw(request: Request, model: fn(Point) -> F64) -> NoiseMap fails Problem {
+  if not request.grid.is_valid() { fail :bad_grid }
   scale = Levels.of(request.levels) else fail :bad_levels
   if not is_amount(request.margin) { fail :bad_margin }
   if request.addresses.find_where(point => not point.is_finite()) is some(index) {
@@ -61,8 +79,15 @@ export fn draw(request: Request, model: fn(Point) -> F64) -> NoiseMap fails Prob
   var samples = Sampler.new()
   values = request.addresses.map(point => samples.value_at(point, model))
   findings = values.map(value => addresses.classify(value, scale, request.margin))
+  cells = Mesh.new(request.grid, edit samples, model)
 
-  NoiseMap { too_close: addresses.close_calls(findings), findings, samples: samples.count() }
+  NoiseMap {
+    contours: regions.contours(cells, scale),
+    gaps: regions.gaps(cells),
+    too_close: addresses.close_calls(findings),
+    findings,
+    samples: samples.count(),
+  }
 }
 
 fn is_amount(decibels: F64) -> Bool { decibels.is_finite() and decibels >= 0.0 }

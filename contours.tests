@@ -1,13 +1,16 @@
 fn at(x: F64, y: F64) -> Point { Point { x, y } }
 
+const hundred = Grid { west: 0, south: 0, spacing: 25, columns: 4, rows: 4 }
+const plain = Request { grid: hundred, levels: [55.0, 65.0] }
+
 test "addresses are classified from their own values, and a repeat costs nothing" {
   homes = [at(10.0, 0.0), at(55.25, 0.0), at(60.0, 0.0), at(55.25, 0.0)]
-  map = draw(Request { levels: [55.0, 65.0], addresses: homes, margin: 0.5 }, point => point.x)
+  map = draw(Request { ..plain, addresses: homes, margin: 0.5 }, point => point.x)
 
   expect map.findings.map(finding => finding.value) == [10.0, 55.25, 60.0, 55.25]
   expect map.findings.map(finding => finding.verdict)
     == [:band(0), :too_close(0), :band(1), :too_close(0)]
-  expect map.too_close == [1, 3] and map.samples == 3
+  expect map.too_close == [1, 3] and map.samples == 25 + 3
 }
 
 fn refusal(request: Request) -> Problem? {
@@ -20,8 +23,93 @@ fn refusal(request: Request) -> Problem? {
 
 test "a bad request is refused before the model is called" {
   not_finite = each(F64.nan(), F64.infinity())
-  expect refusal(Request { levels: [65.0, 55.0] }) == :bad_levels
-  expect refusal(Request { levels: [], margin: each(-1.0, not_finite) }) == :bad_margin
-  expect refusal(Request { levels: [], addresses: [at(0.0, 0.0), at(0.0, not_finite)] })
+  expect refusal(Request { ..plain, grid: Grid { ..hundred, rows: 0 } }) == :bad_grid
+  expect refusal(Request { ..plain, levels: [65.0, 55.0] }) == :bad_levels
+  expect refusal(Request { ..plain, margin: each(-1.0, not_finite) }) == :bad_margin
+  expect refusal(Request { ..plain, addresses: [at(0.0, 0.0), at(0.0, not_finite)] })
     == :bad_address(1)
+}
+
+// Crossings are moved by a few ticks to keep them apart, so areas are a little off.
+fn is_about(area: F64, expected: F64) -> Bool { (area - expected).abs() < 1e-4 }
+
+fn ends(contour: Contour) -> List<(End, End)> {
+  contour.outlines.map(outline => (outline.start, outline.finish))
+}
+
+// Reads a model from a picture of its grid points, 10 apart, with north at the top. A digit is a
+// value, and a question mark is none.
+fn draw_picture(picture: [Str], values: [F64]) -> NoiseMap {
+  (columns, rows) = (picture[0].size - 1, picture.size - 1)
+  request = Request { grid: Grid { west: 0, south: 0, spacing: 10, columns, rows }, levels: values }
+  draw(request, point => {
+    (column, row) = (point.x.to_int_clamped() / 10, point.y.to_int_clamped() / 10)
+    picture[rows - row][column].to_digit(10).map(digit => F64(digit)) else F64.nan()
+  })
+}
+
+test "a slope's lines run from edge to edge, with the louder ground on their left" {
+  map = draw(plain, point => point.x)
+  for contour in map.contours {
+    expect ends(contour) == [(:map_edge, :map_edge)]
+    points = contour.outlines[0].points
+    expect points.all(point => (point.x - contour.level).abs() < 1e-6)
+    expect points[0].y == 100.0 and points[points.size - 1].y == 0.0
+    expect is_about(contour.area, (100.0 - contour.level) * 100.0) and contour.regions[0].is_cut_off
+  }
+
+  expect map.gaps.is_empty()
+}
+
+test "a map that's all loud has a region but no lines, and one that's all quiet has neither" {
+  value = each(55.0, 60.0)
+  map = draw(plain, _ => value)
+  expect map.contours.map(contour => (contour.outlines.size, contour.regions.size, contour.area))
+    == [(0, 1, 10_000.0), (0, 0, 0.0)]
+}
+
+test "an island in a hole is a region of its own, and each peak knows the region that it's in" {
+  map = draw_picture(
+    [
+      "000000000",
+      "044444440",
+      "040000040",
+      "040000040",
+      "040080040",
+      "040000040",
+      "040000040",
+      "044444440",
+      "000000000",
+    ],
+    [2.0, 6.0],
+  )
+
+  [ring, island] = map.contours[0].regions else panic("there are two")
+  expect ends(map.contours[0]) == List.filled(3, (:closed, :closed))
+  expect ring.holes.size == 1 and ring.parent is none and not ring.is_cut_off
+
+  // Six cells meet at the peak. Their area is 300, and a line shrinks that by the square of its
+  // reach.
+  expect island.holes.is_empty() and is_about(island.area, 300.0 * 0.75 * 0.75)
+  expect map.contours[1].regions.map(peak => peak.parent) == [1]
+  expect is_about(map.contours[1].area, 300.0 * 0.25 * 0.25)
+}
+
+test "a line stops at a gap, and the gap isn't counted as loud" {
+  map = draw_picture(["00444", "00444", "00?44", "00444", "00444"], [2.0])
+  expect Set.of(ends(map.contours[0])) == Set.of([(End.map_edge, End.gap), (:gap, :map_edge)])
+  expect map.gaps.map(gap => gap.area) == [300.0]
+  expect is_about(map.contours[0].area, 25.0 * 40.0 - 237.5)
+}
+
+test "gaps that touch at a corner are separate holes" {
+  map = draw_picture(["4444444", "4444444", "44?4?44", "4444444", "4444444"], [2.0])
+  expect map.gaps.size == 2 and map.contours[0].regions.map(region => region.holes.size) == [2]
+  expect map.contours[0].area == 2400.0 - 600.0
+}
+
+test "a model with no answers gives one gap" {
+  map = draw(plain, _ => F64.nan())
+  expect map.gaps.map(gap => gap.area) == [10_000.0]
+  expect map.contours.all(contour => contour.regions.is_empty() and contour.outlines.is_empty())
 }

@@ -23,7 +23,7 @@ fn fits(start: Int, count: Int, spacing: Int) -> Bool {
 }
 
 // The southwest corner of a square. One past the last column or row is the map's far edge.
-pub fn Grid.corner(self, column: Int, row: Int) -> Spot {
+internal fn Grid.corner(self, column: Int, row: Int) -> Spot {
   Spot {
     x: (@west + column * @spacing) * ticks_per_unit,
     y: (@south + row * @spacing) * ticks_per_unit,

@@ -15,6 +15,8 @@ static void check(bool holds, const char *text, int line) {
   exit(1);
 }
 
+static const contours_Grid hundred = {.spacing = 25, .columns = 4, .rows = 4};
+
 // Rises by 1 dB for each metre east, and counts its calls.
 static double ramp(void *calls, const contours_Point *point) {
   ++*(int64_t *)calls;
@@ -25,6 +27,7 @@ static void test_addresses(void) {
   const double levels[] = {55, 65};
   const contours_Point homes[] = {{60, 1}, {65.25, 1}, {60, -1}, {60, 1}};
   contours_Request request = {
+      .grid = hundred,
       .levels = {levels, COUNT(levels)},
       .addresses = {homes, COUNT(homes)},
       .margin = 0.5,
@@ -44,8 +47,23 @@ static void test_addresses(void) {
   contours_drop_NoiseMap(&result.ok);
 }
 
+static void test_slope(void) {
+  const double levels[] = {55, 65};
+  contours_Request request = {.grid = hundred, .levels = {levels, COUNT(levels)}};
+
+  int64_t calls = 0;
+  contours_NoiseMapOrProblem result = contours_draw(&request, ramp, &calls);
+  CHECK(result.kind == contours_NoiseMapOrProblem_ok && result.ok.contours.size == 2);
+
+  const contours_Contour *upper = &result.ok.contours.data[1];
+  CHECK(upper->level == 65 && fabs(upper->area - 3500) < 1e-4);
+  CHECK(upper->outlines.size == 1 && upper->outlines.data[0].start == contours_End_map_edge);
+  CHECK(upper->regions.size == 1 && upper->regions.data[0].parent.is_some);
+  contours_drop_NoiseMap(&result.ok);
+}
+
 static void test_refusal(void) {
-  contours_Request request = {.margin = -1};
+  contours_Request request = {.grid = hundred, .margin = -1};
 
   int64_t calls = 0;
   contours_NoiseMapOrProblem result = contours_draw(&request, ramp, &calls);
@@ -60,6 +78,7 @@ static void test_refusal(void) {
 
 int main(void) {
   test_addresses();
+  test_slope();
   test_refusal();
   puts("C tests passed");
 }

@@ -1,0 +1,132 @@
+// Gathers the mesh's leaves into connected regions: the loud ground for each level, and the gaps.
+
+import ./crossings { Segment, line_through, loud_part }
+import ./geometry { Point }
+import ./levels { Level, Levels }
+import ./mesh { Cell, CellId, Mesh, Side }
+import ./rings { Border, Edge, Outline, Ring, square_units }
+
+// A connected piece of ground. The last point of each of its rings repeats the first.
+pub data Region {
+  // Runs counterclockwise, along lines, gaps and the map's edge.
+  outer: List<Point>,
+  // Each runs clockwise.
+  holes: List<List<Point>>,
+  // In square units, without the holes.
+  area: F64,
+  // Whether it meets a gap or the map's edge, so that it may really be larger.
+  is_cut_off: Bool,
+  // The index of the region that this one lies in, among those of the level below. The lowest
+  // level's regions and the gaps have none.
+  parent: Size?,
+}
+
+// Everything that's drawn for one level.
+pub data Contour {
+  level: F64,
+  // The lines where the noise equals the level.
+  outlines: List<Outline>,
+  // The ground where the noise is at least the level.
+  regions: List<Region>,
+  // The total of the regions' areas.
+  area: F64,
+}
+
+pub fn contours(mesh: Mesh, levels: Levels) -> List<Contour> {
+  var found = List<Contour>(), below = no_owners(mesh)
+  for rank, level in levels.values {
+    var owners = no_owners(mesh)
+    patches = find_patches(mesh, :at_least(levels.at(rank)), edit owners)
+    regions = patches.map(patch => patch.region(below[patch.seed]))
+    outlines = patches.flat_map(patch => patch.rings.flat_map(ring => ring.outlines()))
+    found.push(Contour { level, outlines, area: regions.sum(region => region.area), regions })
+    below = owners
+  }
+
+  found
+}
+
+pub fn gaps(mesh: Mesh) -> List<Region> {
+  var owners = no_owners(mesh)
+  find_patches(mesh, :gaps, edit owners).map(patch => patch.region(none))
+}
+
+// The kind of ground that's being gathered. What a cell has of it is always in one piece.
+type Ground = gaps | at_least(Level)
+
+fn Ground.is_in(self, cell: Cell) -> Bool {
+  match self {
+    :gaps => cell.is_gap()
+    :at_least(level) => not cell.is_gap() and cell.values().any(value => level.is_reached_by(value))
+  }
+}
+
+fn Ground.part_of(self, side: Side) -> Segment? {
+  match self {
+    :gaps => Segment { from: side.from.spot, to: side.to.spot }
+    :at_least(level) => loud_part(side, level)
+  }
+}
+
+// For each cell, the index of the patch that has its ground.
+type Owners = List<Size?>
+
+fn no_owners(mesh: Mesh) -> Owners { List.filled(mesh.cells.size, none) }
+
+// A region's boundary, and one of its cells.
+type Patch { rings: List<Ring>, seed: CellId }
+
+fn find_patches(mesh: Mesh, ground: Ground, edit owners: Owners) -> List<Patch> {
+  var patches = List<Patch>()
+  for seed, cell in mesh.cells {
+    if cell.is_leaf() and owners[seed] is none and ground.is_in(cell) {
+      owners[seed] = patches.size
+      patches.push(Patch { rings: rings.join(flood(mesh, ground, seed, edit owners)), seed })
+    }
+  }
+
+  patches
+}
+
+// Gives the seed's owner each cell that its ground reaches, and returns the edges around it.
+fn flood(mesh: Mesh, ground: Ground, seed: CellId, edit owners: Owners) -> List<Edge> {
+  var edges = List<Edge>(), pending: List<CellId> = [seed]
+  while pending.pop() is some(id) {
+    cell = mesh.cells[id]
+    if ground is :at_least(level) and line_through(cell, level) is some(line) {
+      edges.push(edge_along(line, :line))
+    }
+
+    for side in cell.sides() {
+      part = ground.part_of(side) else continue
+      match mesh.across(side) {
+        none => edges.push(edge_along(part, :map_edge))
+        some(next) if mesh.cells[next].is_gap() != cell.is_gap() =>
+          edges.push(edge_along(part, :gap))
+        some(next) => if owners[next] is none {
+          owners[next] = owners[seed]
+          pending.push(next)
+        }
+      }
+    }
+  }
+
+  edges
+}
+
+fn edge_along(segment: Segment, border: Border) -> Edge {
+  Edge { from: segment.from, to: segment.to, border }
+}
+
+fn Patch.region(self, parent: Size?) -> Region {
+  [outer] =
+    @rings.filter(ring => ring.double_area() > 0) else panic("connected ground has one outer ring")
+
+  Region {
+    outer: outer.points(),
+    holes: @rings.filter(ring => ring.double_area() < 0).map(ring => ring.points()),
+    area: square_units(@rings.sum(ring => ring.double_area())),
+    is_cut_off: @rings.any(ring => ring.edges.any(edge => edge.border != :line)),
+    parent,
+  }
+}
