@@ -6,7 +6,8 @@ import ./src/addresses
 import ./src/geometry
 import ./src/grid
 import ./src/levels { Levels }
-import ./src/mesh { Mesh }
+import ./src/mesh { Depth }
+import ./src/refine { Goal }
 import ./src/regions
 import ./src/rings
 import ./src/sampler { Sampler }
@@ -24,6 +25,11 @@ pub data Request {
   grid: Grid,
   // The values that get lines, in ascending order.
   levels: [F64],
+  // How many times a square's side may be halved, up to max_depth. 0 samples only the grid.
+  depth: Int = 0,
+  // Cells near a line are split until their estimated error is under this, in the model's unit.
+  // With 0, they're all split as far as `depth` allows.
+  tolerance: F64 = 0.0,
   // The places to classify.
   addresses: [Point] = [],
   // An address is too close to call if its value is within this of a level.
@@ -47,6 +53,8 @@ pub data NoiseMap {
 pub type Problem =
   | bad_grid
   | bad_levels
+  | bad_depth
+  | bad_tolerance
   | bad_margin
   // This holds the address's index.
   | bad_address(Size)
@@ -57,6 +65,8 @@ Problem is Shown {
       :bad_grid => "grid must have a positive spacing, columns and rows, and stay within "
         + "{geometry.max_coordinate} of the origin"
       :bad_levels => "levels must be finite and strictly ascending, and at most {levels.max_levels}"
+      :bad_depth => "depth must be from 0 to {mesh.max_depth}"
+      :bad_tolerance => "tolerance must be finite and not negative"
       :bad_margin => "margin must be finite and not negative"
       :bad_address(index) => "address {index} must have finite coordinates"
     }
@@ -71,6 +81,8 @@ export fn describe(problem: Problem) -> Text { "{problem}" }
 export fn draw(request: Request, model: fn(Point) -> F64) -> NoiseMap fails Problem {
   if not request.grid.is_valid() { fail :bad_grid }
   scale = Levels.of(request.levels) else fail :bad_levels
+  depth = Depth.of(request.depth) else fail :bad_depth
+  if not is_amount(request.tolerance) { fail :bad_tolerance }
   if not is_amount(request.margin) { fail :bad_margin }
   if request.addresses.find_where(point => not point.is_finite()) is some(index) {
     fail :bad_address(index)
@@ -79,7 +91,8 @@ export fn draw(request: Request, model: fn(Point) -> F64) -> NoiseMap fails Prob
   var samples = Sampler.new()
   values = request.addresses.map(point => samples.value_at(point, model))
   findings = values.map(value => addresses.classify(value, scale, request.margin))
-  cells = Mesh.new(request.grid, edit samples, model)
+  goal = Goal { levels: scale, depth, tolerance: request.tolerance }
+  cells = refine.build_mesh(request.grid, goal, edit samples, model)
 
   NoiseMap {
     contours: regions.contours(cells, scale),

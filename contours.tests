@@ -1,3 +1,5 @@
+import math { pi }
+
 fn at(x: F64, y: F64) -> Point { Point { x, y } }
 
 const hundred = Grid { west: 0, south: 0, spacing: 25, columns: 4, rows: 4 }
@@ -25,6 +27,8 @@ test "a bad request is refused before the model is called" {
   not_finite = each(F64.nan(), F64.infinity())
   expect refusal(Request { ..plain, grid: Grid { ..hundred, rows: 0 } }) == :bad_grid
   expect refusal(Request { ..plain, levels: [65.0, 55.0] }) == :bad_levels
+  expect refusal(Request { ..plain, depth: each(-1, 17) }) == :bad_depth
+  expect refusal(Request { ..plain, tolerance: each(-1.0, not_finite) }) == :bad_tolerance
   expect refusal(Request { ..plain, margin: each(-1.0, not_finite) }) == :bad_margin
   expect refusal(Request { ..plain, addresses: [at(0.0, 0.0), at(0.0, not_finite)] })
     == :bad_address(1)
@@ -112,4 +116,65 @@ test "a model with no answers gives one gap" {
   map = draw(plain, _ => F64.nan())
   expect map.gaps.map(gap => gap.area) == [10_000.0]
   expect map.contours.all(contour => contour.regions.is_empty() and contour.outlines.is_empty())
+}
+
+// Falls by 6 dB each time that the distance from a source doubles, from 80 dB at a distance of 1.
+fn from_source(point: Point, source: Point) -> F64 {
+  80.0 - 20.0 * (point.x - source.x).hypot(point.y - source.y).log10()
+}
+
+test "a point source gets circles that are true to the tolerance, from few samples" {
+  source = each(at(50.0, 50.0), at(47.3, 56.1))
+  request = Request { ..plain, levels: [50.0, 60.0], depth: 10, tolerance: 0.1 }
+  map = draw(request, point => from_source(point, source))
+
+  for contour in map.contours {
+    expect ends(contour) == [(:closed, :closed)]
+    expect contour.outlines[0].points.all(
+      point => (from_source(point, source) - contour.level).abs() < 0.1
+    )
+
+    radius = 10.0.pow((80.0 - contour.level) / 20.0)
+    expect (contour.area / (pi * radius * radius) - 1.0).abs() < 0.01
+  }
+
+  // The finest grid has 16 million points.
+  expect map.samples < 1000
+}
+
+test "one line is stitched across cells of very different sizes" {
+  // The line is straight, apart from a tight bend in the middle.
+  request = Request { ..plain, levels: [40.3], depth: 6, tolerance: 0.01 }
+  map = draw(request, point => point.y - (point.x - 51.0).hypot(1.0) / 2.0)
+
+  expect ends(map.contours[0]) == [(:map_edge, :map_edge)]
+  points = map.contours[0].outlines[0].points
+  steps = List.filled_by(points.size - 1, i => (points[i + 1].x - points[i].x).abs())
+  expect steps.any(step => step > 5.0) and steps.count(step => step < 0.5) > 5
+}
+
+test "a lobe that's far narrower than the grid is followed to its tip" {
+  map = draw(Request { ..plain, levels: [55.0], depth: 6, tolerance: 0.2 }, point => {
+    from_source(at(0.0, point.y - point.x / 7.0), at(0.5, 41.0)) - point.x / 3.0
+  })
+
+  // The lobe ends at 93.06. Past 91 it's narrower than the finest cell, so its tip is an island.
+  expect ends(map.contours[0]) == [(:map_edge, :map_edge), (:closed, :closed)]
+  [lobe, tip] = map.contours[0].outlines else panic("there are two")
+  expect lobe.points.any(point => point.x > 91.0)
+  expect tip.points.all(point => 91.0 < point.x < 93.06) and tip.points.any(point => point.x > 93.0)
+}
+
+test "ground that's far from every level gets only its corners and centers sampled" {
+  expect draw(Request { ..plain, depth: 16 }, point => point.x / 10.0).samples == 25 + 16
+}
+
+test "one point with no value makes a gap of only the finest cells" {
+  map = draw(Request { ..plain, depth: 16 }, point => {
+    if point == at(50.0, 50.0) { F64.nan() } else { 60.0 }
+  })
+
+  side = 25.0 / 65_536.0
+  expect map.gaps.map(gap => gap.area) == [4.0 * side * side]
+  expect map.contours[0].regions.map(region => region.holes.size) == [1]
 }

@@ -27,6 +27,9 @@ pub data Cell {
   right: Corner,
   // How many splits led to it. Two of them halve its sides.
   generation: Size = 0,
+  // How far from its predicted value the sample was at the last split, and at the one before.
+  miss: F64 = 0.0,
+  earlier_miss: F64 = 0.0,
   // Once it's split, the halves that have its left and its right corner.
   halves: (CellId, CellId)? = none,
 }
@@ -93,11 +96,26 @@ pub fn Mesh.split(edit self, id: CellId, edit samples: Sampler, model: fn(Point)
 
 fn Mesh.halve(edit self, id: CellId, middle: Corner) {
   cell = @cells[id]
-  generation = cell.generation + 1
+  half = Cell {
+    ..cell,
+    apex: middle,
+    generation: cell.generation + 1,
+    miss: miss_at(middle.value, cell.left.value, cell.right.value),
+    earlier_miss: cell.miss,
+  }
+
   @leaves.swap_remove((cell.left.spot, cell.right.spot))
-  left_half = @add(Cell { apex: middle, left: cell.apex, right: cell.left, generation })
-  right_half = @add(Cell { apex: middle, left: cell.right, right: cell.apex, generation })
+  left_half = @add(Cell { ..half, left: cell.apex, right: cell.left })
+  right_half = @add(Cell { ..half, left: cell.right, right: cell.apex })
   @cells[id].halves = (left_half, right_half)
+}
+
+// If nothing could be predicted, as beside a gap, the miss is infinite.
+fn miss_at(middle: F64, left: F64, right: F64) -> F64 {
+  predicted = left / 2.0 + right / 2.0
+  if middle == predicted { return 0.0 }
+  miss = (middle - predicted).abs()
+  if miss.is_nan() { F64.infinity() } else { miss }
 }
 
 fn Mesh.add(edit self, cell: Cell) -> CellId {

@@ -1,0 +1,50 @@
+// Decides where samples are worth taking.
+
+import ./geometry { Point }
+import ./grid { Grid }
+import ./levels { Levels }
+import ./mesh { Cell, Depth, Mesh }
+import ./sampler { Sampler }
+
+pub data Goal { levels: Levels, depth: Depth, tolerance: F64 }
+
+pub fn build_mesh(grid: Grid, goal: Goal, edit samples: Sampler, model: fn(Point) -> F64) -> Mesh {
+  var mesh = Mesh.new(grid, edit samples, model), id = 0
+
+  // New cells go at the end, so this reaches the halves of a neighbor that had to be split too.
+  // That's how a narrow lobe is followed into cells whose own corners gave no sign of it.
+  while id < mesh.cells.size {
+    if mesh.cells[id].is_leaf() and goal.wants_split(mesh.cells[id]) {
+      mesh.split(id, edit samples, model)
+    }
+
+    id += 1
+  }
+
+  mesh
+}
+
+fn Goal.wants_split(self, cell: Cell) -> Bool {
+  if not cell.is_coarser_than(@depth) { return false }
+
+  // Until a square's center is sampled, nothing says how much the model curves there.
+  if cell.generation == 0 { return true }
+
+  // A gap's rim is always traced finely, since a large gap cell could hide a line.
+  if cell.is_gap() { return not cell.values().all(value => value.is_nan()) }
+
+  // One miss only measures the curve in one direction, so it takes two to trust a cell.
+  is_accurate = cell.generation >= 2 and estimated_error(cell) < @tolerance
+  not is_accurate and is_near_level(cell, @levels)
+}
+
+// A smooth model's error halves with each split.
+fn estimated_error(cell: Cell) -> F64 { max(cell.miss, cell.earlier_miss / 2.0) }
+
+// A line may pass through a cell whose corners are all on one side of it, as at a lobe's tip.
+fn is_near_level(cell: Cell, levels: Levels) -> Bool {
+  [a, b, c] = cell.values()
+  (low, high) = (min(a, min(b, c)), max(a, max(b, c)))
+  slack = 2.0 * estimated_error(cell)
+  not slack.is_finite() or levels.values.any(level => low - slack <= level <= high + slack)
+}
