@@ -1,0 +1,254 @@
+// Draws maps of hostile models, and checks the rules on what a caller gets. The geometry here is
+// slow and exact, and shares nothing with the library's.
+
+import contours { Grid, NoiseMap, Outline, Point, Region, Request, End }
+import random
+
+// Coordinates are multiples of 2^-26, so this product is exact.
+fn exact(coordinate: F64) -> i128 {
+  scaled = coordinate * 67_108_864.0
+  expect scaled == scaled.floor()
+  scaled.to_int() else panic("a coordinate is in range")
+}
+
+data Exact { x: i128, y: i128 }
+
+fn path_of(points: [Point]) -> List<Exact> {
+  points.map(point => Exact { x: exact(point.x), y: exact(point.y) })
+}
+
+fn cross(a: Exact, b: Exact, c: Exact) -> i128 {
+  (b.x - a.x) * (c.y - a.y) - (b.y - a.y) * (c.x - a.x)
+}
+
+fn is_on(a: Exact, b: Exact, p: Exact) -> Bool {
+  min(a.x, b.x) <= p.x <= max(a.x, b.x)
+    and min(a.y, b.y) <= p.y <= max(a.y, b.y)
+    and cross(a, b, p) == 0
+}
+
+fn do_meet(a: Exact, b: Exact, c: Exact, d: Exact) -> Bool {
+  is_on(a, b, c)
+    or is_on(a, b, d)
+    or is_on(c, d, a)
+    or is_on(c, d, b)
+    or (cross(a, b, c).sign() * cross(a, b, d).sign() < 0
+      and cross(c, d, a).sign() * cross(c, d, b).sign() < 0)
+}
+
+fn is_on_path(path: [Exact], p: Exact) -> Bool {
+  for i in 1..path.size {
+    if is_on(path[i - 1], path[i], p) { return true }
+  }
+
+  false
+}
+
+// Counts the edges that a ray to the east crosses.
+fn is_in_ring(ring: [Exact], p: Exact) -> Bool {
+  var is_in = false
+  for i in 1..ring.size {
+    (a, b) = (ring[i - 1], ring[i])
+    if (a.y > p.y) != (b.y > p.y) and (cross(a, b, p) > 0) == (b.y > a.y) { is_in = not is_in }
+  }
+
+  is_in
+}
+
+fn signed_area(ring: [Exact]) -> F64 {
+  var twice: i128 = 0
+  for i in 1..ring.size { twice += cross(ring[0], ring[i - 1], ring[i]) }
+  F64(twice) / 2.0 / 67_108_864.0 / 67_108_864.0
+}
+
+data Shape { outer: List<Exact>, holes: List<List<Exact>> }
+
+fn shapes_of(regions: [Region]) -> List<Shape> {
+  regions.map(region => Shape {
+    outer: path_of(region.outer),
+    holes: region.holes.map(hole => path_of(hole)),
+  })
+}
+
+fn Shape.is_bounded_by(self, p: Exact) -> Bool {
+  is_on_path(@outer, p) or @holes.any(hole => is_on_path(hole, p))
+}
+
+fn Shape.covers(self, p: Exact) -> Bool {
+  @is_bounded_by(p) or (is_in_ring(@outer, p) and not @holes.any(hole => is_in_ring(hole, p)))
+}
+
+// A map, and each question that the model was asked.
+data Drawing { grid: Grid, map: NoiseMap, asked: List<(Point, F64)> }
+
+// Small, lopsided and as far from the origin as a grid can be, where floats have no bits to spare.
+const grids = [
+  Grid { west: -1, south: -1, spacing: 1, columns: 2, rows: 2 },
+  Grid { west: 500_003, south: 5_400_007, spacing: 333, columns: 3, rows: 1 },
+  Grid { west: 99_999_997, south: -100_000_000, spacing: 1, columns: 3, rows: 2 },
+  Grid { west: -100_000_000, south: -100_000_000, spacing: 200_000_000, columns: 1, rows: 1 },
+]
+
+const levels = [55.0, 55.0.nextafter(56.0), 65.0]
+
+const odd_values = [
+  55.0,
+  65.0,
+  -1e308,
+  1e308,
+  F64.infinity(),
+  -F64.infinity(),
+  F64.nan(),
+  F64.nan(),
+]
+
+// Each answer is random. A lower `oddness` gives more ties, extremes and gaps.
+fn draw_noise(seed: u64) -> Drawing {
+  var rng = random.new(seed), asked = List<(Point, F64)>()
+  grid = grids[rng.below(grids.size)]
+  oddness = 1 + rng.below(12)
+  request = Request { grid, levels, depth: rng.below(3), tolerance: F64(rng.below(15)) }
+  map = contours.draw(request, point => {
+    value = if rng.below(oddness) == 0 {
+      odd_values[rng.below(odd_values.size)]
+    } else {
+      45.0 + 25.0 * rng.float()
+    }
+
+    asked.push((point, value))
+    value
+  }) catch problem {
+    panic("{problem}")
+  }
+
+  Drawing { grid, map, asked }
+}
+
+test "no place is computed twice" (seed: u64) {
+  drawing = draw_noise(seed)
+  expect Set.of(path_of(drawing.asked.map(question => question.0))).size == drawing.asked.size
+  expect drawing.map.samples == drawing.asked.size
+}
+
+fn Drawing.is_true_end(self, end: End, point: Point) -> Bool {
+  match end {
+    :closed => false
+    :gap => shapes_of(@map.gaps).any(gap => gap.is_bounded_by(path_of([point])[0]))
+    :map_edge => [@grid.west, @grid.west + @grid.columns * @grid.spacing].any(
+      x => F64(x) == point.x
+    ) or [@grid.south, @grid.south + @grid.rows * @grid.spacing].any(y => F64(y) == point.y)
+  }
+}
+
+test "every outline closes, or ends at the map's edge or a marked gap" (seed: u64) {
+  drawing = draw_noise(seed)
+  for outline in drawing.map.contours.flat_map(contour => contour.outlines) {
+    (first, last) = (outline.points[0], outline.points[outline.points.size - 1])
+    if outline.start == :closed {
+      expect outline.finish == :closed and first == last and outline.points.size >= 4
+    } else {
+      expect drawing.is_true_end(outline.start, first) and drawing.is_true_end(outline.finish, last)
+    }
+  }
+}
+
+data Step { from: Exact, to: Exact, outline: Size, index: Size, is_last_of_loop: Bool }
+
+fn steps_of(outlines: [Outline]) -> List<Step> {
+  var steps = List<Step>()
+  for number, outline in outlines {
+    path = path_of(outline.points)
+    for index in 0..path.size - 1 {
+      is_last_of_loop = outline.start == :closed and index == path.size - 2
+      steps.push(Step {
+        from: path[index],
+        to: path[index + 1],
+        outline: number,
+        index,
+        is_last_of_loop,
+      })
+    }
+  }
+
+  steps
+}
+
+fn Step.leads_to(self, next: Step) -> Bool {
+  @outline == next.outline and next.index == if @is_last_of_loop { 0 } else { @index + 1 }
+}
+
+test "outlines never cross or touch" (seed: u64) {
+  var steps = steps_of(draw_noise(seed).map.contours.flat_map(contour => contour.outlines))
+  steps.sort_by(step => min(step.from.x, step.to.x))
+  for i, a in steps {
+    for b in steps[i + 1..] {
+      if min(b.from.x, b.to.x) > max(a.from.x, a.to.x) { break }
+      expect do_meet(a.from, a.to, b.from, b.to) == (a.leads_to(b) or b.leads_to(a))
+    }
+  }
+}
+
+test "a sample is in a level's region if it reaches the level, and in a gap if it's NaN" (
+  seed: u64,
+) {
+  drawing = draw_noise(seed)
+  gaps = shapes_of(drawing.map.gaps)
+  for contour in drawing.map.contours {
+    shapes = shapes_of(contour.regions)
+    for (point, value) in drawing.asked {
+      p = path_of([point])[0]
+      is_in_gap = gaps.any(gap => gap.covers(p))
+      is_loud = shapes.any(shape => shape.covers(p))
+      if value.is_nan() { expect is_in_gap }
+      if value >= contour.level { expect is_loud or is_in_gap } else { expect not is_loud }
+    }
+  }
+}
+
+test "rings are simple, holes are inside, and an area is its rings' total" (seed: u64) {
+  map = draw_noise(seed).map
+  regions = map.gaps + map.contours.flat_map(contour => contour.regions)
+  for i, shape in shapes_of(regions) {
+    for ring in [shape.outer] + shape.holes {
+      expect ring[0] == ring[ring.size - 1] and Set.of(ring).size == ring.size - 1
+    }
+
+    for hole in shape.holes {
+      expect signed_area(hole) < 0.0
+      expect hole.all(p => is_in_ring(shape.outer, p) or is_on_path(shape.outer, p))
+    }
+
+    whole = signed_area(shape.outer)
+    area = whole + shape.holes.sum(hole => signed_area(hole))
+    expect regions[i].area > 0.0 and (regions[i].area - area).abs() <= whole * 1e-14
+  }
+}
+
+test "each region lies in its parent" (seed: u64) {
+  map = draw_noise(seed).map
+  expect (map.gaps + map.contours[0].regions).all(region => region.parent is none)
+  for rank in 1..levels.size {
+    parents = shapes_of(map.contours[rank - 1].regions)
+    for region in map.contours[rank].regions {
+      parent = parents[region.parent else panic("only the lowest level's have none")]
+      expect path_of(region.outer).all(p => parent.covers(p))
+    }
+  }
+}
+
+test "the loud ground, the quiet ground and the gaps add up to the map" (seed: u64) {
+  var rng = random.new(seed)
+  values =
+    List.filled_by(17 * 17, _ => if rng.below(9) == 0 { F64.nan() } else { rng.float() - 0.4 })
+  grid = Grid { west: 0, south: 0, spacing: 4, columns: 4, rows: 4 }
+
+  // Turning the model upside down swaps loud with quiet, and leaves the cells as they were.
+  maps = [1.0, -1.0].map(sign => {
+    contours.draw(Request { grid, levels: [0.0], depth: 2, tolerance: 0.3 }, point => {
+      sign * values[(point.y * 17.0 + point.x).to_int_clamped()]
+    })
+  })
+
+  total = maps.sum(map => map.contours[0].area) + maps[0].gaps.sum(gap => gap.area)
+  expect (total - 256.0).abs() < 1e-4
+}
