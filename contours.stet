@@ -6,8 +6,8 @@ import ./src/addresses
 import ./src/geometry
 import ./src/grid
 import ./src/levels { Levels }
-import ./src/mesh { Depth }
-import ./src/refine { Goal }
+import ./src/mesh { Depth, Mesh }
+import ./src/refine { Address, Goal }
 import ./src/regions
 import ./src/rings
 import ./src/sampler { Sampler }
@@ -32,6 +32,9 @@ pub data Request {
   tolerance: F64 = 0.0,
   // The places to classify.
   addresses: [Point] = [],
+  // How many times the square around each address is halved, up to `depth`. Where the map
+  // disagrees with an address's own value, it's split further whatever this says.
+  address_depth: Int = 0,
   // An address is too close to call if its value is within this of a level.
   margin: F64 = 0.0,
 }
@@ -45,6 +48,9 @@ pub data NoiseMap {
   findings: List<Finding>,
   // The indexes of the addresses that are too close to call, in ascending order.
   too_close: List<Size>,
+  // The indexes of the addresses that have a band, but that the outlines put in another one, even
+  // with the finest cells. Their findings are right, and the map is too coarse there.
+  misdrawn: List<Size>,
   // How many times the model was called.
   samples: Size,
 }
@@ -54,6 +60,7 @@ pub type Problem =
   | bad_grid
   | bad_levels
   | bad_depth
+  | bad_address_depth
   | bad_tolerance
   | bad_margin
   // This holds the address's index.
@@ -66,6 +73,7 @@ Problem is Shown {
         + "{geometry.max_coordinate} of the origin"
       :bad_levels => "levels must be finite and strictly ascending, and at most {levels.max_levels}"
       :bad_depth => "depth must be from 0 to {mesh.max_depth}"
+      :bad_address_depth => "address_depth must be from 0 to depth"
       :bad_tolerance => "tolerance must be finite and not negative"
       :bad_margin => "margin must be finite and not negative"
       :bad_address(index) => "address {index} must have finite coordinates"
@@ -79,28 +87,47 @@ export fn describe(problem: Problem) -> Text { "{problem}" }
 // Makes a map. `model` returns the noise at a point, or NaN where it has no answer. It's called at
 // most once for each point, and not at all if the request is refused.
 export fn draw(request: Request, model: fn(Point) -> F64) -> NoiseMap fails Problem {
+  goal = check(request)
+
+  var samples = Sampler.new()
+  sampled = request.addresses.map(point => Address { point, value: samples.value_at(point, model) })
+  findings = sampled.map(address => addresses.classify(address.value, goal.levels, request.margin))
+  cells = refine.build_mesh(request.grid, goal, sampled, edit samples, model)
+
+  NoiseMap {
+    contours: regions.contours(cells, goal.levels),
+    gaps: regions.gaps(cells),
+    too_close: addresses.close_calls(findings),
+    misdrawn: find_misdrawn(request.addresses, findings, cells, goal.levels),
+    findings,
+    samples: samples.count(),
+  }
+}
+
+fn check(request: Request) -> Goal fails Problem {
   if not request.grid.is_valid() { fail :bad_grid }
   scale = Levels.of(request.levels) else fail :bad_levels
   depth = Depth.of(request.depth) else fail :bad_depth
+  if not 0 <= request.address_depth <= depth { fail :bad_address_depth }
   if not is_amount(request.tolerance) { fail :bad_tolerance }
   if not is_amount(request.margin) { fail :bad_margin }
   if request.addresses.find_where(point => not point.is_finite()) is some(index) {
     fail :bad_address(index)
   }
 
-  var samples = Sampler.new()
-  values = request.addresses.map(point => samples.value_at(point, model))
-  findings = values.map(value => addresses.classify(value, scale, request.margin))
-  goal = Goal { levels: scale, depth, tolerance: request.tolerance }
-  cells = refine.build_mesh(request.grid, goal, edit samples, model)
-
-  NoiseMap {
-    contours: regions.contours(cells, scale),
-    gaps: regions.gaps(cells),
-    too_close: addresses.close_calls(findings),
-    findings,
-    samples: samples.count(),
-  }
+  Goal { levels: scale, depth, address_depth: request.address_depth, tolerance: request.tolerance }
 }
 
 fn is_amount(decibels: F64) -> Bool { decibels.is_finite() and decibels >= 0.0 }
+
+fn find_misdrawn(points: [Point], findings: [Finding], cells: Mesh, scale: Levels) -> List<Size> {
+  var indexes = List<Size>()
+  for index, finding in findings {
+    :band(band) = finding.verdict else continue
+    if refine.band_shown_at(points[index], cells, scale) is some(shown) and shown != band {
+      indexes.push(index)
+    }
+  }
+
+  indexes
+}

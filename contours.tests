@@ -28,6 +28,7 @@ test "a bad request is refused before the model is called" {
   expect refusal(Request { ..plain, grid: Grid { ..hundred, rows: 0 } }) == :bad_grid
   expect refusal(Request { ..plain, levels: [65.0, 55.0] }) == :bad_levels
   expect refusal(Request { ..plain, depth: each(-1, 17) }) == :bad_depth
+  expect refusal(Request { ..plain, depth: 2, address_depth: each(-1, 3) }) == :bad_address_depth
   expect refusal(Request { ..plain, tolerance: each(-1.0, not_finite) }) == :bad_tolerance
   expect refusal(Request { ..plain, margin: each(-1.0, not_finite) }) == :bad_margin
   expect refusal(Request { ..plain, addresses: [at(0.0, 0.0), at(0.0, not_finite)] })
@@ -177,4 +178,54 @@ test "one point with no value makes a gap of only the finest cells" {
   side = 25.0 / 65_536.0
   expect map.gaps.map(gap => gap.area) == [4.0 * side * side]
   expect map.contours[0].regions.map(region => region.holes.size) == [1]
+}
+
+const home = Point { x: 31.3, y: 44.1 }
+
+// It's 40 dB everywhere, apart from a cone that reaches 60 dB at `home`.
+fn hot_spot(point: Point, radius: F64) -> F64 {
+  max(40.0, 60.0 - 20.0 * (point.x - home.x).hypot(point.y - home.y) / radius)
+}
+
+test "an address uncovers a loud spot that the grid steps over" {
+  request = Request { ..plain, depth: 10, tolerance: 0.05 }
+  expect draw(request, point => hot_spot(point, 4.0)).contours[0].regions.is_empty()
+
+  map = draw(Request { ..request, addresses: [home] }, point => hot_spot(point, 4.0))
+  expect ends(map.contours[0]) == [(:closed, :closed)] and (map.contours[0].area - pi).abs() < 0.05
+  expect map.findings[0].verdict == :band(1) and map.misdrawn.is_empty()
+}
+
+test "an address in a spot that's too small to draw keeps its own band, and is listed" {
+  map = draw(Request { ..plain, depth: 3, addresses: [at(5.0, 5.0), home] }, p => hot_spot(p, 0.01))
+  expect map.contours[0].regions.is_empty()
+  expect map.findings[1].verdict == :band(1) and map.misdrawn == [1] and map.too_close.is_empty()
+}
+
+test "an address with no value uncovers a gap" {
+  map = draw(Request { ..plain, depth: 5, addresses: [home] }, point => {
+    if hot_spot(point, 2.0) > 40.0 { F64.nan() } else { 60.0 }
+  })
+
+  expect map.findings[0].verdict == :no_value and map.gaps.size == 1
+}
+
+test "the cells around an address are split to address_depth, even where the map agrees" {
+  address_depth = each(1..=8)
+  side = 25.0 / F64(1 << address_depth)
+  var near = 0
+  _ = draw(Request { ..plain, depth: 10, address_depth, addresses: [home] }, point => {
+    if (point.x - home.x).abs() < side and (point.y - home.y).abs() < side { near += 1 }
+    40.0
+  })
+
+  // The address, and at least the three corners of its cell.
+  expect 4 <= near <= 5
+}
+
+test "an address on a grid point shares its sample, and one off the map is still classified" {
+  homes = [at(-0.0, 0.0), at(100.0, 100.0), at(160.0, 50.0), at(-1e300, 0.0)]
+  map = draw(Request { ..plain, addresses: homes }, point => point.x)
+  expect map.findings.map(finding => finding.verdict) == [:band(0), :band(2), :band(2), :band(0)]
+  expect map.samples == 25 + 2 and map.misdrawn.is_empty()
 }

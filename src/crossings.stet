@@ -3,8 +3,8 @@
 // Each crossing is exactly on a side and strictly between its corners, and a higher level's is
 // strictly nearer to the louder corner. So lines can't meet, however close their levels are.
 
-import ./geometry { Spot }
-import ./levels { Level, max_levels }
+import ./geometry { Spot, turn }
+import ./levels { Level, Levels, max_levels }
 import ./mesh { Cell, Corner, Side }
 
 pub data Segment { from: Spot, to: Spot }
@@ -31,6 +31,21 @@ pub fn line_through(cell: Cell, level: Level) -> Segment? {
   }
 
   Segment { from: try from, to: try to }
+}
+
+// Returns how many levels' regions a spot of the cell is drawn in, or none if it's a gap.
+pub fn drawn_band(cell: Cell, spot: Spot, levels: Levels) -> Size? {
+  if cell.is_gap() { return none }
+  for rank in 0..levels.values.size {
+    is_inside = match line_through(cell, levels.at(rank)) {
+      some(line) => turn(line.from, line.to, spot) >= 0
+      none => levels.at(rank).is_reached_by(cell.apex.value)
+    }
+
+    if not is_inside { return rank }
+  }
+
+  levels.values.size
 }
 
 // A side runs along an axis or at 45 degrees to one, so whole steps stay exactly on it.

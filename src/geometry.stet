@@ -20,6 +20,15 @@ pub fn Spot.point(self) -> Point {
   Point { x: F64(@x) / F64(ticks_per_unit), y: F64(@y) / F64(ticks_per_unit) }
 }
 
+// Returns none for a point that's too far out to be on any map.
+pub fn Spot.nearest(point: Point) -> Spot? {
+  Spot { x: try nearest_ticks(point.x), y: try nearest_ticks(point.y) }
+}
+
+fn nearest_ticks(coordinate: F64) -> Ticks? {
+  (coordinate * F64(ticks_per_unit)).round().to_int(-max_ticks, max_ticks)
+}
+
 pub fn midpoint(a: Spot, b: Spot) -> Spot { Spot { x: (a.x + b.x) / 2, y: (a.y + b.y) / 2 } }
 
 // Twice the area of a triangle. It's positive if c is to the left of the line from a to b.

@@ -29,3 +29,13 @@ internal fn Grid.corner(self, column: Int, row: Int) -> Spot {
     y: (@south + row * @spacing) * ticks_per_unit,
   }
 }
+
+// Returns the column and row of a square that has the spot, or none if it's off the map.
+internal fn Grid.square_at(self, spot: Spot) -> (Int, Int)? {
+  (first, last) = (@corner(0, 0), @corner(@columns, @rows))
+  if not (first.x <= spot.x <= last.x and first.y <= spot.y <= last.y) { return none }
+
+  // The east and north edges belong to the last squares.
+  side = @spacing * ticks_per_unit
+  (min((spot.x - first.x) / side, @columns - 1), min((spot.y - first.y) / side, @rows - 1))
+}

@@ -5,7 +5,7 @@
 // so no corner ever lies partway along another cell's side. That's what stitches a line together
 // across cells of different sizes: both cells find its crossing from the same two samples.
 
-import ./geometry { Point, Spot, midpoint }
+import ./geometry { Point, Spot, midpoint, turn }
 import ./grid { Grid }
 import ./sampler { Sampler }
 
@@ -51,7 +51,8 @@ pub fn Cell.is_coarser_than(self, depth: Depth) -> Bool { @generation < 2 * dept
 
 pub type Mesh {
   pub readonly grid: Grid,
-  // Cells that were split stay here, and their halves come after them.
+  // The first are two for each square, row by row. A cell that's split stays, and its halves are
+  // added at the end.
   pub readonly cells: List<Cell> = [],
   // The leaf that's on the left of each side.
   leaves: Map<(Spot, Spot), CellId> = Map(),
@@ -77,6 +78,19 @@ pub fn Mesh.new(grid: Grid, edit samples: Sampler, model: fn(Point) -> F64) -> M
 
 // Returns the leaf on the other side, or none at the map's edge.
 pub fn Mesh.across(self, side: Side) -> CellId? { @leaves.get((side.to.spot, side.from.spot)) }
+
+// Returns a leaf that has the spot inside it or on a side, or none if it's off the map.
+pub fn Mesh.leaf_at(self, spot: Spot) -> CellId? {
+  (column, row) = try @grid.square_at(spot)
+  var id = 2 * (row * @grid.columns + column)
+  if turn(@cells[id].left.spot, @cells[id].right.spot, spot) < 0 { id += 1 }
+  while @cells[id].halves is some((left_half, right_half)) {
+    is_left = turn(@cells[id].apex.spot, @cells[left_half].apex.spot, spot) < 0
+    id = if is_left { left_half } else { right_half }
+  }
+
+  id
+}
 
 // Splits a leaf, along with any others that it takes to keep the mesh free of cracks. None of
 // those is smaller than this one.

@@ -57,3 +57,18 @@ test "the grid takes a sample for each corner, and splitting a square takes one 
   expect split_at([], edit samples).cells.size == 8 and samples.count() == 9
   expect split_at([0], edit samples).cells.size == 12 and samples.count() == 10
 }
+
+type Eighths = Int where -2 <= it <= 50
+
+test "a spot is found in a leaf that covers it" (picks: List<u8>, east: Eighths, north: Eighths) {
+  var samples = Sampler.new()
+  mesh = split_at(picks, edit samples)
+  spot = Spot.nearest(Point { x: -3.0 + F64(east) / 8.0, y: 5.0 + F64(north) / 8.0 })
+    else panic("it's in range")
+
+  expect (mesh.leaf_at(spot) is not none) == (0 <= east <= 48 and 0 <= north <= 48)
+  if mesh.leaf_at(spot) is some(id) {
+    expect mesh.cells[id].is_leaf()
+    expect mesh.cells[id].sides().all(side => turn(side.from.spot, side.to.spot, spot) >= 0)
+  }
+}

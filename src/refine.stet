@@ -1,27 +1,61 @@
 // Decides where samples are worth taking.
 
-import ./geometry { Point }
+import ./crossings { drawn_band }
+import ./geometry { Point, Spot }
 import ./grid { Grid }
 import ./levels { Levels }
-import ./mesh { Cell, Depth, Mesh }
+import ./mesh { Cell, CellId, Depth, Mesh }
 import ./sampler { Sampler }
 
-pub data Goal { levels: Levels, depth: Depth, tolerance: F64 }
+pub data Goal { levels: Levels, depth: Depth, address_depth: Depth, tolerance: F64 }
 
-pub fn build_mesh(grid: Grid, goal: Goal, edit samples: Sampler, model: fn(Point) -> F64) -> Mesh {
+// An address, with the model's value there.
+pub data Address { point: Point, value: F64 }
+
+pub fn build_mesh(
+  grid: Grid,
+  goal: Goal,
+  addresses: [Address],
+  edit samples: Sampler,
+  model: fn(Point) -> F64,
+) -> Mesh {
   var mesh = Mesh.new(grid, edit samples, model), id = 0
 
-  // New cells go at the end, so this reaches the halves of a neighbor that had to be split too.
-  // That's how a narrow lobe is followed into cells whose own corners gave no sign of it.
+  // Splitting for an address can uncover a line, and following a line can move it past an address.
+  // So the two take turns until neither adds a cell.
   while id < mesh.cells.size {
-    if mesh.cells[id].is_leaf() and goal.wants_split(mesh.cells[id]) {
-      mesh.split(id, edit samples, model)
+    // New cells go at the end, so this reaches the halves of a neighbor that had to be split too.
+    // That's how a narrow lobe is followed into cells whose own corners gave no sign of it.
+    while id < mesh.cells.size {
+      if mesh.cells[id].is_leaf() and goal.wants_split(mesh.cells[id]) {
+        mesh.split(id, edit samples, model)
+      }
+
+      id += 1
     }
 
-    id += 1
+    for address in addresses {
+      while goal.cell_to_split_for(address, mesh) is some(leaf) {
+        mesh.split(leaf, edit samples, model)
+      }
+    }
   }
 
   mesh
+}
+
+// Returns the band that the map shows at a point, or none in a gap or off the map.
+pub fn band_shown_at(point: Point, mesh: Mesh, levels: Levels) -> Size? {
+  spot = try Spot.nearest(point)
+  drawn_band(mesh.cells[try mesh.leaf_at(spot)], spot, levels)
+}
+
+fn Goal.cell_to_split_for(self, address: Address, mesh: Mesh) -> CellId? {
+  spot = try Spot.nearest(address.point)
+  id = try mesh.leaf_at(spot)
+  cell = mesh.cells[id]
+  agrees = drawn_band(cell, spot, @levels) == @levels.band_of(address.value)
+  if cell.is_coarser_than(if agrees { @address_depth } else { @depth }) { id } else { none }
 }
 
 fn Goal.wants_split(self, cell: Cell) -> Bool {

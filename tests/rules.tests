@@ -79,7 +79,7 @@ fn Shape.covers(self, p: Exact) -> Bool {
 }
 
 // A map, and each question that the model was asked.
-data Drawing { grid: Grid, map: NoiseMap, asked: List<(Point, F64)> }
+data Drawing { grid: Grid, addresses: List<Point>, map: NoiseMap, asked: List<(Point, F64)> }
 
 // Small, lopsided and as far from the origin as a grid can be, where floats have no bits to spare.
 const grids = [
@@ -102,12 +102,31 @@ const odd_values = [
   F64.nan(),
 ]
 
+// It's often on a cell's corner or side, and sometimes off the map.
+fn random_address(grid: Grid, edit rng: random.Rng) -> Point {
+  parts = if rng.below(2) == 0 { 2 } else { 16 }
+  (east, north) = (rng.below(parts * grid.columns + 2), rng.below(parts * grid.rows + 1))
+  step = F64(grid.spacing) / F64(parts)
+  Point { x: F64(grid.west) + F64(east) * step, y: F64(grid.south) + F64(north) * step }
+}
+
 // Each answer is random. A lower `oddness` gives more ties, extremes and gaps.
 fn draw_noise(seed: u64) -> Drawing {
   var rng = random.new(seed), asked = List<(Point, F64)>()
   grid = grids[rng.below(grids.size)]
   oddness = 1 + rng.below(12)
-  request = Request { grid, levels, depth: rng.below(3), tolerance: F64(rng.below(15)) }
+  addresses = List.filled_by(rng.below(8), _ => random_address(grid, edit rng))
+  depth = rng.below(3)
+  request = Request {
+    grid,
+    levels,
+    depth,
+    tolerance: F64(rng.below(15)),
+    addresses,
+    address_depth: rng.below(depth + 1),
+    margin: 1.0,
+  }
+
   map = contours.draw(request, point => {
     value = if rng.below(oddness) == 0 {
       odd_values[rng.below(odd_values.size)]
@@ -121,7 +140,7 @@ fn draw_noise(seed: u64) -> Drawing {
     panic("{problem}")
   }
 
-  Drawing { grid, map, asked }
+  Drawing { grid, addresses, map, asked }
 }
 
 test "no place is computed twice" (seed: u64) {
@@ -188,7 +207,7 @@ test "outlines never cross or touch" (seed: u64) {
   }
 }
 
-test "a sample is in a level's region if it reaches the level, and in a gap if it's NaN" (
+test "a grid sample is in a level's region if it reaches the level, and in a gap if it's NaN" (
   seed: u64,
 ) {
   drawing = draw_noise(seed)
@@ -196,12 +215,47 @@ test "a sample is in a level's region if it reaches the level, and in a gap if i
   for contour in drawing.map.contours {
     shapes = shapes_of(contour.regions)
     for (point, value) in drawing.asked {
+      if drawing.addresses.has(point) { continue }
       p = path_of([point])[0]
       is_in_gap = gaps.any(gap => gap.covers(p))
       is_loud = shapes.any(shape => shape.covers(p))
       if value.is_nan() { expect is_in_gap }
       if value >= contour.level { expect is_loud or is_in_gap } else { expect not is_loud }
     }
+  }
+}
+
+test "an address is classified from the model's answer there" (seed: u64) {
+  drawing = draw_noise(seed)
+  for index, address in drawing.addresses {
+    (_, value) = drawing.asked.first_where(question => question.0 == address)
+      else panic("the model wasn't asked")
+
+    finding = drawing.map.findings[index]
+    is_close = 54.0 <= value <= 56.0 or 64.0 <= value <= 66.0
+    expect finding.value.bits() == value.bits() and drawing.map.too_close.has(index) == is_close
+    match finding.verdict {
+      :no_value => expect value.is_nan()
+      :too_close(rank) => expect is_close and (rank == 2) == (value > 60.0)
+      :band(band) => expect not is_close and band == levels.count(level => value >= level)
+    }
+  }
+}
+
+test "an address is listed as misdrawn just when the regions put it in another band" (seed: u64) {
+  Drawing { grid, addresses, map, .. } = draw_noise(seed)
+  for index, address in addresses {
+    p = path_of([address])[0]
+    gaps = shapes_of(map.gaps)
+
+    // It's both on drawn ground and in a gap.
+    if gaps.any(gap => gap.is_bounded_by(p)) { continue }
+
+    is_drawn = address.x <= F64(grid.west + grid.columns * grid.spacing)
+      and not gaps.any(gap => gap.covers(p))
+    shown = map.contours.count(contour => shapes_of(contour.regions).any(shape => shape.covers(p)))
+    expect map.misdrawn.has(index)
+      == (is_drawn and map.findings[index].verdict is :band(band) and band != shown)
   }
 }
 
