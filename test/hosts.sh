@@ -1,5 +1,5 @@
 #!/bin/sh
-# Builds the library for C, and runs the C tests. It runs in the package's folder.
+# Builds the library for C, and runs the C tests and the demo. It runs in the package's folder.
 set -eu
 
 stet build --lib c contours.stet -o dist/c
@@ -11,3 +11,8 @@ compile() {
 
 compile test_contours
 dist/test_contours
+
+compile noise_map
+dist/noise_map dist/map.svg > dist/report.txt
+diff hosts/c/noise_map.expected dist/report.txt
+grep -q '</svg>' dist/map.svg
