@@ -76,9 +76,131 @@ static void test_refusal(void) {
   contours_drop_Text(&text);
 }
 
+// ---- Large maps ----
+
+// A model that keeps every point that it's asked about.
+typedef struct {
+  double (*noise)(contours_Point);
+  contours_Point *asked;
+  size_t size, capacity;
+} Recorder;
+
+static double record(void *context, const contours_Point *point) {
+  Recorder *recorder = context;
+  if (recorder->size == recorder->capacity) {
+    recorder->capacity = 2 * recorder->capacity + 1;
+    recorder->asked = realloc(recorder->asked, recorder->capacity * sizeof *point);
+    CHECK(recorder->asked != NULL);
+  }
+
+  recorder->asked[recorder->size++] = *point;
+  return recorder->noise(*point);
+}
+
+static int compare_points(const void *first, const void *second) {
+  const contours_Point *a = first, *b = second;
+  return a->x != b->x ? (a->x > b->x) - (a->x < b->x) : (a->y > b->y) - (a->y < b->y);
+}
+
+// Draws a map, and checks that no point was computed twice.
+static contours_NoiseMap draw_recorded(const contours_Request *request,
+                                       double (*noise)(contours_Point)) {
+  Recorder recorder = {.noise = noise};
+  contours_NoiseMapOrProblem result = contours_draw(request, record, &recorder);
+  CHECK(result.kind == contours_NoiseMapOrProblem_ok);
+  CHECK(result.ok.samples == (int64_t)recorder.size);
+
+  qsort(recorder.asked, recorder.size, sizeof *recorder.asked, compare_points);
+  for (size_t i = 1; i < recorder.size; i++) {
+    CHECK(compare_points(&recorder.asked[i - 1], &recorder.asked[i]) != 0);
+  }
+
+  free(recorder.asked);
+  return result.ok;
+}
+
+static const contours_Grid city = {
+    .west = -20000, .south = -20000, .spacing = 500, .columns = 80, .rows = 80};
+
+static double cone(contours_Point point) { return 100 - hypot(point.x, point.y) / 200; }
+
+static void test_most_levels(void) {
+  static double levels[contours_max_levels];
+  for (size_t i = 0; i < COUNT(levels); i++) levels[i] = 5 + 0.09 * i;
+  contours_Request request = {
+      .grid = city,
+      .levels = {levels, COUNT(levels)},
+      .depth = contours_max_depth,
+      .tolerance = 0.02,
+  };
+
+  contours_NoiseMap map = draw_recorded(&request, cone);
+  for (size_t i = 0; i < COUNT(levels); i++) {
+    const contours_Contour *contour = &map.contours.data[i];
+    double radius = sqrt(contour->area / M_PI);
+    CHECK(contour->outlines.size == 1 && contour->outlines.data[0].start == contours_End_closed);
+    CHECK(fabs(cone((contours_Point){radius, 0}) - levels[i]) < request.tolerance);
+  }
+
+  contours_drop_NoiseMap(&map);
+}
+
+// Rings that are 1 km apart.
+static double ripples(contours_Point point) {
+  return 60 + 10 * cos(hypot(point.x, point.y) * 2 * M_PI / 1000);
+}
+
+static void test_whole_city(void) {
+  static contours_Point homes[200000];
+  for (size_t i = 0; i < COUNT(homes); i++) {
+    homes[i] = (contours_Point){fmod(i * 7919.31, 40000) - 20000, i * 0.2 - 20000};
+  }
+
+  const double levels[] = {55, 65};
+  contours_Request request = {
+      .grid = city,
+      .levels = {levels, COUNT(levels)},
+      .depth = 8,
+      .tolerance = 0.25,
+      .addresses = {homes, COUNT(homes)},
+      .address_depth = 2,
+      .margin = 0.5,
+  };
+
+  contours_NoiseMap map = draw_recorded(&request, ripples);
+  size_t close = 0;
+  for (size_t i = 0; i < COUNT(homes); i++) {
+    double value = ripples(homes[i]);
+    contours_Finding finding = map.findings.data[i];
+    CHECK(finding.value == value);
+    if (fabs(value - 55) <= 0.5 || fabs(value - 65) <= 0.5) {
+      CHECK(close < map.too_close.size && map.too_close.data[close++] == (int64_t)i);
+    } else {
+      CHECK(finding.verdict.kind == contours_Verdict_band);
+      CHECK(finding.verdict.band == (value >= 55) + (value >= 65));
+    }
+  }
+
+  CHECK(close == map.too_close.size && map.misdrawn.size == 0);
+
+  // A disc and 19 rings fit inside the map.
+  size_t whole = 0, holes = 0;
+  contours_RegionList regions = map.contours.data[1].regions;
+  for (size_t i = 0; i < regions.size; i++) {
+    if (regions.data[i].is_cut_off) continue;
+    whole += 1;
+    holes += regions.data[i].holes.size;
+  }
+
+  CHECK(whole == 20 && holes == 19);
+  contours_drop_NoiseMap(&map);
+}
+
 int main(void) {
   test_addresses();
   test_slope();
   test_refusal();
+  test_most_levels();
+  test_whole_city();
   puts("C tests passed");
 }
