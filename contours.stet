@@ -87,6 +87,25 @@ export fn describe(problem: Problem) -> Text { "{problem}" }
 // Makes a map. `model` returns the noise at a point, or NaN where it has no answer. It's called at
 // most once for each point, and not at all if the request is refused.
 export fn draw(request: Request, model: fn(Point) -> F64) -> NoiseMap fails Problem {
+  claim succeeds == is_acceptable(request)
+
+  // Each address has a verdict that follows from its value, and the close calls are all listed.
+  claim if succeeds {
+    result.findings.size == request.addresses.size and every index, finding in result.findings {
+      addresses.is_right(finding, request.levels, request.margin)
+        and result.too_close.has(index) == (finding.verdict is :too_close(_))
+    }
+  }
+
+  // That value is the one that was sampled at the address itself.
+  claim if succeeds {
+    every index, finding in result.findings {
+      any Sampler.value_at(_, point) returned value {
+        identical(point, request.addresses[index]) and identical(value, finding.value)
+      }
+    }
+  }
+
   goal = check(request)
 
   var samples = Sampler.new()
@@ -102,6 +121,21 @@ export fn draw(request: Request, model: fn(Point) -> F64) -> NoiseMap fails Prob
     findings,
     samples: samples.count(),
   }
+}
+
+spec fn is_acceptable(request: Request) -> Bool {
+  Grid { west, south, spacing, columns, rows } = request.grid
+  spacing > 0
+    and columns > 0
+    and rows > 0
+    and min(west, south) >= -100_000_000
+    and max(west + columns * spacing, south + rows * spacing) <= 100_000_000
+    and request.levels.size <= 1000
+    and levels.are_ascending(request.levels)
+    and 0 <= request.address_depth <= request.depth <= 16
+    and 0.0 <= request.tolerance < F64.infinity()
+    and 0.0 <= request.margin < F64.infinity()
+    and every point in request.addresses { point.x.is_finite() and point.y.is_finite() }
 }
 
 fn check(request: Request) -> Goal fails Problem {

@@ -6,7 +6,7 @@ export const max_levels = 1000
 pub type Levels { pub readonly values: List<F64> } where values.size <= max_levels
   claim are_ascending(@values)
 
-spec fn are_ascending(values: [F64]) -> Bool {
+pub spec fn are_ascending(values: [F64]) -> Bool {
   (every value in values { value.is_finite() }) and every i in 0..values.size {
     every j in 0..i { values[j] < values[i] }
   }
