@@ -96,8 +96,10 @@ pub fn Ring.outlines(self) -> List<Outline> {
   outlines
 }
 
-table end_at(border: Border) -> End {
-  :line     => :closed
-  :map_edge => :map_edge
-  :gap      => :gap
+fn end_at(border: Border) -> End {
+  match border {
+    :map_edge => :map_edge
+    :gap => :gap
+    :line => panic("an outline goes on for as long as its line does")
+  }
 }
