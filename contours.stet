@@ -71,7 +71,8 @@ Problem is Shown {
     match self {
       :bad_grid => "grid must have a positive spacing, columns and rows, and stay within "
         + "{geometry.max_coordinate} of the origin"
-      :bad_levels => "levels must be finite and strictly ascending, and at most {levels.max_levels}"
+      :bad_levels =>
+        "levels must be finite and strictly ascending, and at most {levels.max_levels} in number"
       :bad_depth => "depth must be from 0 to {mesh.max_depth}"
       :bad_address_depth => "address_depth must be from 0 to depth"
       :bad_tolerance => "tolerance must be finite and not negative"

@@ -229,3 +229,21 @@ test "an address on a grid point shares its sample, and one off the map is still
   expect map.findings.map(finding => finding.verdict) == [:band(0), :band(2), :band(2), :band(0)]
   expect map.samples == 25 + 2 and map.misdrawn.is_empty()
 }
+
+test "a saddle that's flat along both of a square's diagonals is still found" {
+  grid = Grid { west: -10, south: -10, spacing: 20, columns: 1, rows: 1 }
+  map = draw(Request { grid, levels: [60.5], depth: 5, tolerance: 0.1 }, point => {
+    60.0 + point.x / 5.0 + (point.x * point.x - point.y * point.y) / 10.0
+  })
+
+  expect ends(map.contours[0]) == [(:map_edge, :map_edge), (:map_edge, :map_edge)]
+}
+
+test describe {
+  :bad_grid          => "grid must have a positive spacing, columns and rows, and stay within 100000000 of the origin"
+  :bad_levels        => "levels must be finite and strictly ascending, and at most 1000 in number"
+  :bad_depth         => "depth must be from 0 to 16"
+  :bad_address_depth => "address_depth must be from 0 to depth"
+  :bad_tolerance     => "tolerance must be finite and not negative"
+  :bad_address(3)    => "address 3 must have finite coordinates"
+}
