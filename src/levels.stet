@@ -19,8 +19,6 @@ pub fn Levels.of(values: [F64]) -> Levels? {
 
   if values.size > max_levels { return none }
   for i, value in values {
-    invariant are_ascending(values[..i])
-
     if not value.is_finite() or (i > 0 and values[i - 1] >= value) { return none }
   }
 
