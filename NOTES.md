@@ -31,4 +31,4 @@
 - With a depth of 1 or more, the center of every square is sampled.
 - A region's rings never cross, but may touch each other at a point where two gaps do, or where a
   gap meets the map's edge.
-- To keep lines apart, a crossing is moved along its side by up to 2^-26 of a unit for each level.
+- To keep lines apart, a crossing is moved along its side by about 2^-26 of a unit for each level.

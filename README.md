@@ -74,8 +74,9 @@ The header, dist/c/contours.h, describes every field. A map has:
   number that's not finite or is out of its range.
 - The store of samples calls the model once for a place that's new, never for one that it has, and
   forgets nothing. That every sample of a map goes through one such store is only tested.
-- On a cell's side, a line crosses strictly between the corners, and a higher level's crosses
-  strictly nearer to the louder one. That whole outlines never cross or touch is only tested.
+- The distance along a cell's side at which a line crosses is strictly between the corners, and is
+  strictly nearer to the louder one for a higher level. That the outlines built from those distances
+  never cross or touch is only tested.
 
 ## What's checked on every call
 A region's boundary closes, and has one outer ring. If not, the library stops the process, as it
