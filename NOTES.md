@@ -16,6 +16,9 @@
 5. Outlines never cross or touch, whether they're for the same level or for different ones.
 6. A level's regions cover the ground that's drawn as at least that loud, and an area leaves out
    holes and gaps.
+7. A level's outlines are exactly the parts of its regions' boundaries that aren't the map's edge or
+   a gap's rim.
+8. A region is marked `is_cut_off` exactly when it touches the map's edge or a gap.
 
 ## Other rules
 - A value that equals a level counts as reaching it. So a lone sample that just equals a level gets
@@ -28,6 +31,7 @@
   crosses the side halfway.
 - The rim of a gap, or of ground with infinite values, is split to the full depth, even far from
   any level. A gap takes in each cell that has a corner with no value.
+- A gap's own `is_cut_off` is always true.
 - With a depth of 1 or more, the center of every square is sampled.
 - A region's rings never cross, but may touch each other at a point where two gaps do, or where a
   gap meets the map's edge.

@@ -107,6 +107,19 @@ test "a line stops at a gap, and the gap isn't counted as loud" {
   expect is_about(map.contours[0].area, 25.0 * 40.0 - 237.5)
 }
 
+test "a gap far from the map's edge cuts off the region that it bites, and no other" {
+  map = draw_picture(["00000000", "04400040", "044?0040", "04400000", "00000000"], [2.0])
+  expect ends(map.contours[0]) == [(:gap, :gap), (:closed, :closed)]
+  expect map.contours[0].regions.map(region => region.is_cut_off) == [true, false]
+}
+
+test "a gap that's a hole cuts off its region, though the outline closes" {
+  map = draw_picture(["0000000", "0444440", "044?440", "0444440", "0000000"], [2.0])
+  expect ends(map.contours[0]) == [(:closed, :closed)]
+  expect map.contours[0].regions.map(region => (region.holes.size, region.is_cut_off))
+    == [(1, true)]
+}
+
 test "gaps that touch at a corner are separate holes" {
   map = draw_picture(["4444444", "4444444", "44?4?44", "4444444", "4444444"], [2.0])
   expect map.gaps.size == 2 and map.contours[0].regions.map(region => region.holes.size) == [2]

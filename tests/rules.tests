@@ -70,6 +70,8 @@ fn shapes_of(regions: [Region]) -> List<Shape> {
   })
 }
 
+fn Shape.rings(self) -> List<List<Exact>> { [@outer] + @holes }
+
 fn Shape.is_bounded_by(self, p: Exact) -> Bool {
   is_on_path(@outer, p) or @holes.any(hole => is_on_path(hole, p))
 }
@@ -171,6 +173,46 @@ test "every outline closes, or ends at the map's edge or a marked gap" (seed: u6
   }
 }
 
+fn links_of(path: [Exact]) -> List<(Exact, Exact)> {
+  List.filled_by(path.size - 1, i => (path[i], path[i + 1]))
+}
+
+// The straight pieces of the map's edge and of the gaps' rims, which are where drawn ground stops.
+fn Drawing.limits(self) -> List<(Exact, Exact)> {
+  (west, south) = (F64(@grid.west), F64(@grid.south))
+  (east, north) =
+    (west + F64(@grid.columns * @grid.spacing), south + F64(@grid.rows * @grid.spacing))
+  corners = [(west, south), (east, south), (east, north), (west, north), (west, south)]
+  edge = path_of(corners.map(((x, y)) => Point { x, y }))
+  links_of(edge) + shapes_of(@map.gaps).flat_map(gap => gap.rings()).flat_map(rim => links_of(rim))
+}
+
+test "a level's outlines are its regions' boundaries, less the map's edge and the gaps' rims" (
+  seed: u64,
+) {
+  drawing = draw_noise(seed)
+  limits = drawing.limits()
+  for contour in drawing.map.contours {
+    expected = shapes_of(contour.regions)
+      .flat_map(shape => shape.rings())
+      .flat_map(ring => links_of(ring))
+      .filter(((from, to)) => not limits.any(((a, b)) => is_on(a, b, from) and is_on(a, b, to)))
+
+    drawn = contour.outlines.flat_map(outline => links_of(path_of(outline.points)))
+    expect drawn.size == expected.size and Set.of(drawn) == Set.of(expected)
+  }
+}
+
+test "a region is cut off just when it touches the map's edge or a gap" (seed: u64) {
+  drawing = draw_noise(seed)
+  limits = drawing.limits()
+  regions = drawing.map.gaps + drawing.map.contours.flat_map(contour => contour.regions)
+  for i, shape in shapes_of(regions) {
+    expect regions[i].is_cut_off
+      == shape.rings().any(ring => ring.any(p => limits.any(((a, b)) => is_on(a, b, p))))
+  }
+}
+
 data Step { from: Exact, to: Exact, outline: Size, index: Size, is_last_of_loop: Bool }
 
 fn steps_of(outlines: [Outline]) -> List<Step> {
@@ -263,7 +305,7 @@ test "rings are simple, holes are inside, and an area is its rings' total" (seed
   map = draw_noise(seed).map
   regions = map.gaps + map.contours.flat_map(contour => contour.regions)
   for i, shape in shapes_of(regions) {
-    for ring in [shape.outer] + shape.holes {
+    for ring in shape.rings() {
       expect ring[0] == ring[ring.size - 1] and Set.of(ring).size == ring.size - 1
     }
 
