@@ -145,10 +145,10 @@ fn draw_noise(seed: u64) -> Drawing {
   Drawing { grid, addresses, map, asked }
 }
 
-test "no place is computed twice" (seed: u64) {
-  drawing = draw_noise(seed)
-  expect Set.of(path_of(drawing.asked.map(question => question.0))).size == drawing.asked.size
-  expect drawing.map.samples == drawing.asked.size
+// No place is computed twice.
+fn Drawing.expect_no_repeats(self) {
+  expect Set.of(path_of(@asked.map(question => question.0))).size == @asked.size
+  expect @map.samples == @asked.size
 }
 
 fn Drawing.is_true_end(self, end: End, point: Point) -> Bool {
@@ -161,14 +161,14 @@ fn Drawing.is_true_end(self, end: End, point: Point) -> Bool {
   }
 }
 
-test "every outline closes, or ends at the map's edge or a marked gap" (seed: u64) {
-  drawing = draw_noise(seed)
-  for outline in drawing.map.contours.flat_map(contour => contour.outlines) {
+// Every outline closes, or ends at the map's edge or a marked gap.
+fn Drawing.expect_true_ends(self) {
+  for outline in @map.contours.flat_map(contour => contour.outlines) {
     (first, last) = (outline.points[0], outline.points[outline.points.size - 1])
     if outline.start == :closed {
       expect outline.finish == :closed and first == last and outline.points.size >= 4
     } else {
-      expect drawing.is_true_end(outline.start, first) and drawing.is_true_end(outline.finish, last)
+      expect @is_true_end(outline.start, first) and @is_true_end(outline.finish, last)
     }
   }
 }
@@ -187,12 +187,10 @@ fn Drawing.limits(self) -> List<(Exact, Exact)> {
   links_of(edge) + shapes_of(@map.gaps).flat_map(gap => gap.rings()).flat_map(rim => links_of(rim))
 }
 
-test "a level's outlines are its regions' boundaries, less the map's edge and the gaps' rims" (
-  seed: u64,
-) {
-  drawing = draw_noise(seed)
-  limits = drawing.limits()
-  for contour in drawing.map.contours {
+// A level's outlines are its regions' boundaries, less the map's edge and the gaps' rims.
+fn Drawing.expect_whole_outlines(self) {
+  limits = @limits()
+  for contour in @map.contours {
     expected = shapes_of(contour.regions)
       .flat_map(shape => shape.rings())
       .flat_map(ring => links_of(ring))
@@ -203,10 +201,10 @@ test "a level's outlines are its regions' boundaries, less the map's edge and th
   }
 }
 
-test "a region is cut off just when it touches the map's edge or a gap" (seed: u64) {
-  drawing = draw_noise(seed)
-  limits = drawing.limits()
-  regions = drawing.map.gaps + drawing.map.contours.flat_map(contour => contour.regions)
+// A region is cut off just when it touches the map's edge or a gap.
+fn Drawing.expect_cut_offs_marked(self) {
+  limits = @limits()
+  regions = @map.gaps + @map.contours.flat_map(contour => contour.regions)
   for i, shape in shapes_of(regions) {
     expect regions[i].is_cut_off
       == shape.rings().any(ring => ring.any(p => limits.any(((a, b)) => is_on(a, b, p))))
@@ -238,8 +236,9 @@ fn Step.leads_to(self, next: Step) -> Bool {
   @outline == next.outline and next.index == if @is_last_of_loop { 0 } else { @index + 1 }
 }
 
-test "outlines never cross or touch" (seed: u64) {
-  var steps = steps_of(draw_noise(seed).map.contours.flat_map(contour => contour.outlines))
+// Outlines never cross or touch.
+fn Drawing.expect_outlines_apart(self) {
+  var steps = steps_of(@map.contours.flat_map(contour => contour.outlines))
   steps.sort_by(step => min(step.from.x, step.to.x))
   for i, a in steps {
     for b in steps[i + 1..] {
@@ -249,15 +248,13 @@ test "outlines never cross or touch" (seed: u64) {
   }
 }
 
-test "a grid sample is in a level's region if it reaches the level, and in a gap if it's NaN" (
-  seed: u64,
-) {
-  drawing = draw_noise(seed)
-  gaps = shapes_of(drawing.map.gaps)
-  for contour in drawing.map.contours {
+// A grid sample is in a level's region if it reaches the level, and in a gap if it's NaN.
+fn Drawing.expect_samples_covered(self) {
+  gaps = shapes_of(@map.gaps)
+  for contour in @map.contours {
     shapes = shapes_of(contour.regions)
-    for (point, value) in drawing.asked {
-      if drawing.addresses.has(point) { continue }
+    for (point, value) in @asked {
+      if @addresses.has(point) { continue }
       p = path_of([point])[0]
       is_in_gap = gaps.any(gap => gap.covers(p))
       is_loud = shapes.any(shape => shape.covers(p))
@@ -267,15 +264,15 @@ test "a grid sample is in a level's region if it reaches the level, and in a gap
   }
 }
 
-test "an address is classified from the model's answer there" (seed: u64) {
-  drawing = draw_noise(seed)
-  for index, address in drawing.addresses {
-    (_, value) = drawing.asked.first_where(question => question.0 == address)
-      else panic("the model wasn't asked")
+// An address is classified from the model's answer there.
+fn Drawing.expect_right_findings(self) {
+  for index, address in @addresses {
+    (_, value) =
+      @asked.first_where(question => question.0 == address) else panic("the model wasn't asked")
 
-    finding = drawing.map.findings[index]
+    finding = @map.findings[index]
     is_close = 54.0 <= value <= 56.0 or 64.0 <= value <= 66.0
-    expect finding.value.bits() == value.bits() and drawing.map.too_close.has(index) == is_close
+    expect finding.value.bits() == value.bits() and @map.too_close.has(index) == is_close
     match finding.verdict {
       :no_value => expect value.is_nan()
       :too_close(rank) => expect is_close and (rank == 2) == (value > 60.0)
@@ -284,8 +281,9 @@ test "an address is classified from the model's answer there" (seed: u64) {
   }
 }
 
-test "an address is listed as misdrawn just when the regions put it in another band" (seed: u64) {
-  Drawing { grid, addresses, map, .. } = draw_noise(seed)
+// An address is listed as misdrawn just when the regions put it in another band.
+fn Drawing.expect_misdrawn_listed(self) {
+  Drawing { grid, addresses, map, .. } = self
   for index, address in addresses {
     p = path_of([address])[0]
     gaps = shapes_of(map.gaps)
@@ -301,9 +299,9 @@ test "an address is listed as misdrawn just when the regions put it in another b
   }
 }
 
-test "rings are simple, holes are inside, and an area is its rings' total" (seed: u64) {
-  map = draw_noise(seed).map
-  regions = map.gaps + map.contours.flat_map(contour => contour.regions)
+// Rings are simple, holes are inside, and an area is its rings' total.
+fn Drawing.expect_sound_rings(self) {
+  regions = @map.gaps + @map.contours.flat_map(contour => contour.regions)
   for i, shape in shapes_of(regions) {
     for ring in shape.rings() {
       expect ring[0] == ring[ring.size - 1] and Set.of(ring).size == ring.size - 1
@@ -320,17 +318,32 @@ test "rings are simple, holes are inside, and an area is its rings' total" (seed
   }
 }
 
-test "each region lies in its parent" (seed: u64) {
-  map = draw_noise(seed).map
-  expect (map.gaps + map.contours[0].regions).all(region => region.parent is none)
+// Each region lies in its parent.
+fn Drawing.expect_nesting(self) {
+  expect (@map.gaps + @map.contours[0].regions).all(region => region.parent is none)
   for rank in 1..levels.size {
-    parents = shapes_of(map.contours[rank - 1].regions)
-    for region in map.contours[rank].regions {
+    parents = shapes_of(@map.contours[rank - 1].regions)
+    for region in @map.contours[rank].regions {
       parent = parents[region.parent else panic("only the lowest level's have none")]
       expect path_of(region.outer).all(p => parent.covers(p))
     }
   }
 }
+
+fn Drawing.expect_rules(self) {
+  @expect_no_repeats()
+  @expect_true_ends()
+  @expect_whole_outlines()
+  @expect_cut_offs_marked()
+  @expect_outlines_apart()
+  @expect_samples_covered()
+  @expect_right_findings()
+  @expect_misdrawn_listed()
+  @expect_sound_rings()
+  @expect_nesting()
+}
+
+test "the rules hold where every answer is random" (seed: u64) { draw_noise(seed).expect_rules() }
 
 test "the loud ground, the quiet ground and the gaps add up to the map" (seed: u64) {
   var rng = random.new(seed)
