@@ -80,8 +80,29 @@ fn Shape.covers(self, p: Exact) -> Bool {
   @is_bounded_by(p) or (is_in_ring(@outer, p) and not @holes.any(hole => is_in_ring(hole, p)))
 }
 
-// A map, and each question that the model was asked.
-data Drawing { grid: Grid, addresses: List<Point>, map: NoiseMap, asked: List<(Point, F64)> }
+// A map, what it was drawn for, and each question that the model was asked.
+data Drawing {
+  grid: Grid,
+  levels: List<F64>,
+  addresses: List<Point>,
+  margin: F64,
+  map: NoiseMap,
+  asked: List<(Point, F64)>,
+}
+
+fn Drawing.of(request: Request, model: fn(Point) -> F64) -> Drawing {
+  var asked = List<(Point, F64)>()
+  map = contours.draw(request, point => {
+    value = model(point)
+    asked.push((point, value))
+    value
+  }) catch problem {
+    panic("{problem}")
+  }
+
+  Request { grid, levels, addresses, margin, .. } = request
+  Drawing { grid, levels, addresses, margin, map, asked }
+}
 
 // Small, lopsided and as far from the origin as a grid can be, where floats have no bits to spare.
 const grids = [
@@ -91,18 +112,26 @@ const grids = [
   Grid { west: -100_000_000, south: -100_000_000, spacing: 200_000_000, columns: 1, rows: 1 },
 ]
 
-const levels = [55.0, 55.0.nextafter(56.0), 65.0]
+const three_levels = [55.0, 55.0.nextafter(56.0), 65.0]
 
-const odd_values = [
-  55.0,
-  65.0,
-  -1e308,
-  1e308,
-  F64.infinity(),
-  -F64.infinity(),
-  F64.nan(),
-  F64.nan(),
-]
+// Some are as close together as floats can be. There may be none.
+fn random_levels(most: Size, edit rng: random.Rng) -> List<F64> {
+  var level = 45.0
+  List.filled_by(rng.below(most + 1), _ => {
+    level =
+      (level + if rng.chance(0.3) { 0.0 } else { 70.0 / F64(most) * rng.float() }).nextafter(1e9)
+    level
+  })
+}
+
+const odd_values = [-1e308, 1e308, F64.infinity(), -F64.infinity(), F64.nan(), F64.nan()]
+
+// A lower `oddness` gives more ties, extremes and gaps.
+fn random_value(levels: [F64], oddness: Int, edit rng: random.Rng) -> F64 {
+  if rng.below(oddness) > 0 { return 45.0 + 25.0 * rng.float() }
+  if rng.below(4) == 0 and rng.choice(levels) is some(level) { return level }
+  odd_values[rng.below(odd_values.size)]
+}
 
 // It's often on a cell's corner or side, and sometimes off the map.
 fn random_address(grid: Grid, edit rng: random.Rng) -> Point {
@@ -112,13 +141,12 @@ fn random_address(grid: Grid, edit rng: random.Rng) -> Point {
   Point { x: F64(grid.west) + F64(east) * step, y: F64(grid.south) + F64(north) * step }
 }
 
-// Each answer is random. A lower `oddness` gives more ties, extremes and gaps.
-fn draw_noise(seed: u64) -> Drawing {
-  var rng = random.new(seed), asked = List<(Point, F64)>()
+// Each answer is random.
+fn draw_noise(levels: [F64], most_depth: Size, edit rng: random.Rng) -> Drawing {
   grid = grids[rng.below(grids.size)]
   oddness = 1 + rng.below(12)
   addresses = List.filled_by(rng.below(8), _ => random_address(grid, edit rng))
-  depth = rng.below(3)
+  depth = rng.below(most_depth + 1)
   request = Request {
     grid,
     levels,
@@ -129,20 +157,49 @@ fn draw_noise(seed: u64) -> Drawing {
     margin: 1.0,
   }
 
-  map = contours.draw(request, point => {
-    value = if rng.below(oddness) == 0 {
-      odd_values[rng.below(odd_values.size)]
-    } else {
-      45.0 + 25.0 * rng.float()
-    }
+  Drawing.of(request, _ => random_value(levels, oddness, edit rng))
+}
 
-    asked.push((point, value))
-    value
-  }) catch problem {
-    panic("{problem}")
+// Random answers all over a deep map would take billions of samples. So they're only in a patch a
+// few of the finest cells across, and a slope carries the lines out through cells of every size.
+fn draw_deep_patch(edit rng: random.Rng) -> Drawing {
+  grid = grids[rng.below(grids.size)]
+  depth = if rng.chance(0.5) { 16 } else { 3 + rng.below(13) }
+  finest = F64(grid.spacing) / F64(1 << depth)
+
+  // The patch is often on a square's side or the map's edge.
+  step = if rng.chance(0.3) { 1 << depth } else { 1 }
+  center = Point {
+    x: F64(grid.west) + F64(step * rng.below((grid.columns << depth) / step + 1)) * finest,
+    y: F64(grid.south) + F64(step * rng.below((grid.rows << depth) / step + 1)) * finest,
   }
 
-  Drawing { grid, addresses, map, asked }
+  addresses = List.filled_by(1 + rng.below(8), _ => Point {
+    x: center.x + F64(rng.below(49) - 24) * finest / 16.0,
+    y: center.y + F64(rng.below(49) - 24) * finest / 16.0,
+  })
+
+  levels = random_levels(5, edit rng)
+  request = Request {
+    grid,
+    levels,
+    depth,
+    tolerance: 0.5,
+    addresses,
+    address_depth: depth,
+    margin: 0.25,
+  }
+
+  (oddness, slope) = (1 + rng.below(12), 20.0 * rng.float() / F64(grid.spacing))
+  middle = rng.choice(levels) else 55.0
+  Drawing.of(request, point => {
+    (east, north) = (point.x - center.x, point.y - center.y)
+    if max(east.abs(), north.abs()) <= 2.0 * finest {
+      random_value(levels, oddness, edit rng)
+    } else {
+      middle + slope * (east + north / 3.0)
+    }
+  })
 }
 
 // No place is computed twice.
@@ -271,12 +328,13 @@ fn Drawing.expect_right_findings(self) {
       @asked.first_where(question => question.0 == address) else panic("the model wasn't asked")
 
     finding = @map.findings[index]
-    is_close = 54.0 <= value <= 56.0 or 64.0 <= value <= 66.0
+    is_close = @levels.any(level => (value - level).abs() <= @margin)
     expect finding.value.bits() == value.bits() and @map.too_close.has(index) == is_close
     match finding.verdict {
       :no_value => expect value.is_nan()
-      :too_close(rank) => expect is_close and (rank == 2) == (value > 60.0)
-      :band(band) => expect not is_close and band == levels.count(level => value >= level)
+      :too_close(rank) => expect is_close
+        and @levels.all(level => (value - @levels[rank]).abs() <= (value - level).abs())
+      :band(band) => expect not is_close and band == @levels.count(level => value >= level)
     }
   }
 }
@@ -291,7 +349,8 @@ fn Drawing.expect_misdrawn_listed(self) {
     // It's both on drawn ground and in a gap.
     if gaps.any(gap => gap.is_bounded_by(p)) { continue }
 
-    is_drawn = address.x <= F64(grid.west + grid.columns * grid.spacing)
+    is_drawn = F64(grid.west) <= address.x <= F64(grid.west + grid.columns * grid.spacing)
+      and F64(grid.south) <= address.y <= F64(grid.south + grid.rows * grid.spacing)
       and not gaps.any(gap => gap.covers(p))
     shown = map.contours.count(contour => shapes_of(contour.regions).any(shape => shape.covers(p)))
     expect map.misdrawn.has(index)
@@ -320,8 +379,9 @@ fn Drawing.expect_sound_rings(self) {
 
 // Each region lies in its parent.
 fn Drawing.expect_nesting(self) {
-  expect (@map.gaps + @map.contours[0].regions).all(region => region.parent is none)
-  for rank in 1..levels.size {
+  lowest = @map.contours.first_items(1).flat_map(contour => contour.regions)
+  expect (@map.gaps + lowest).all(region => region.parent is none)
+  for rank in 1..@levels.size {
     parents = shapes_of(@map.contours[rank - 1].regions)
     for region in @map.contours[rank].regions {
       parent = parents[region.parent else panic("only the lowest level's have none")]
@@ -331,6 +391,7 @@ fn Drawing.expect_nesting(self) {
 }
 
 fn Drawing.expect_rules(self) {
+  expect @map.contours.map(contour => contour.level) == @levels
   @expect_no_repeats()
   @expect_true_ends()
   @expect_whole_outlines()
@@ -343,7 +404,34 @@ fn Drawing.expect_rules(self) {
   @expect_nesting()
 }
 
-test "the rules hold where every answer is random" (seed: u64) { draw_noise(seed).expect_rules() }
+test "the rules hold where every answer is random" (seed: u64) {
+  var rng = random.new(seed)
+  draw_noise(three_levels, 2, edit rng).expect_rules()
+}
+
+test "the rules hold for any number of levels" (seed: u64) {
+  set_time_limit(120s)
+  var rng = random.new(seed)
+  draw_noise(random_levels(40, edit rng), 1, edit rng).expect_rules()
+}
+
+test "the rules hold in the finest cells, and in those of every size around them" (seed: u64) {
+  set_time_limit(120s)
+  var rng = random.new(seed)
+  draw_deep_patch(edit rng).expect_rules()
+}
+
+test "the most levels stay apart in the smallest cell, where crossings are a tick from each other" {
+  set_time_limit(120s)
+  grid = Grid { west: 99_999_999, south: -100_000_000, spacing: 1, columns: 1, rows: 1 }
+  peak = each(1000.0, 1e300, F64.infinity())
+  corner = Point { x: 100_000_000.0, y: -100_000_000.0 }
+  request = Request { grid, levels: List.filled_by(1000, i => F64(i + 1)), depth: 16 }
+  drawing = Drawing.of(request, point => if point == corner { peak } else { 0.0 })
+
+  expect drawing.map.contours.all(contour => contour.outlines.size == 1)
+  drawing.expect_rules()
+}
 
 test "the loud ground, the quiet ground and the gaps add up to the map" (seed: u64) {
   var rng = random.new(seed)
