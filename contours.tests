@@ -243,6 +243,25 @@ test "an address on a grid point shares its sample, and one off the map is still
   expect map.samples == 25 + 2 and map.misdrawn.is_empty()
 }
 
+test "an address that's a hair off the map has no cells split for it, and isn't misdrawn" {
+  outside = each(at(-5e-324, 44.1), at(31.3, 100.0.nextafter(101.0)))
+  request = Request { ..plain, depth: 3 }
+  map = draw(Request { ..request, addresses: [outside] }, p => if p == outside {
+    60.0
+  } else {
+    40.0
+  })
+
+  expect map.misdrawn.is_empty() and map.samples == draw(request, _ => 40.0).samples + 1
+}
+
+test "an address that's a hair outside a line is misdrawn if it's loud, and one on the line isn't" {
+  x = draw(plain, point => point.x).contours[0].outlines[0].points[0].x
+  homes = [at(x.nextafter(0.0), 10.0), at(x, 10.0), at(x.nextafter(100.0), 10.0)]
+  map = draw(Request { ..plain, addresses: homes }, p => if homes.has(p) { 60.0 } else { p.x })
+  expect map.misdrawn == [0]
+}
+
 test "a saddle that's flat along both of a square's diagonals is still found" {
   grid = Grid { west: -10, south: -10, spacing: 20, columns: 1, rows: 1 }
   map = draw(Request { grid, levels: [60.5], depth: 5, tolerance: 0.1 }, point => {

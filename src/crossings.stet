@@ -3,7 +3,7 @@
 // Each crossing is exactly on a side and strictly between its corners, and a higher level's is
 // strictly nearer to the louder corner. So lines can't meet, however close their levels are.
 
-import ./geometry { Spot, turn }
+import ./geometry { Point, Spot, side_of }
 import ./levels { Level, Levels, max_levels }
 import ./mesh { Cell, Corner, Side }
 
@@ -33,12 +33,12 @@ pub fn line_through(cell: Cell, level: Level) -> Segment? {
   Segment { from: try from, to: try to }
 }
 
-// Returns how many levels' regions a spot of the cell is drawn in, or none if it's a gap.
-pub fn drawn_band(cell: Cell, spot: Spot, levels: Levels) -> Size? {
+// Returns how many levels' regions a point of the cell is drawn in, or none if it's a gap.
+pub fn drawn_band(cell: Cell, point: Point, levels: Levels) -> Size? {
   if cell.is_gap() { return none }
   for rank in 0..levels.values.size {
     is_inside = match line_through(cell, levels.at(rank)) {
-      some(line) => turn(line.from, line.to, spot) >= 0
+      some(line) => side_of(line.from, line.to, point) >= 0
       none => levels.at(rank).is_reached_by(cell.apex.value)
     }
 

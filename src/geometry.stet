@@ -20,18 +20,33 @@ pub fn Spot.point(self) -> Point {
   Point { x: F64(@x) / F64(ticks_per_unit), y: F64(@y) / F64(ticks_per_unit) }
 }
 
-// Returns none for a point that's too far out to be on any map.
-pub fn Spot.nearest(point: Point) -> Spot? {
-  Spot { x: try nearest_ticks(point.x), y: try nearest_ticks(point.y) }
-}
-
-fn nearest_ticks(coordinate: F64) -> Ticks? {
-  (coordinate * F64(ticks_per_unit)).round().to_int(-max_ticks, max_ticks)
-}
-
 pub fn midpoint(a: Spot, b: Spot) -> Spot { Spot { x: (a.x + b.x) / 2, y: (a.y + b.y) / 2 } }
 
 // Twice the area of a triangle. It's positive if c is to the left of the line from a to b.
 pub fn turn(a: Spot, b: Spot, c: Spot) -> i128 {
   i128(b.x - a.x) * (c.y - a.y) - i128(b.y - a.y) * (c.x - a.x)
+}
+
+// Returns 1 if a point of the map is to the left of the line from a to b, -1 if it's to the right,
+// and 0 if it's on the line. An address can lie between ticks, and rounding it could take it
+// across.
+pub fn side_of(a: Spot, b: Spot, point: Point) -> Int {
+  (east, north) = (b.x - a.x, b.y - a.y)
+  var x = point.x * F64(ticks_per_unit), y = point.y * F64(ticks_per_unit)
+  var area = i128(north) * a.x - i128(east) * a.y
+  loop {
+    area += i128(east) * take_whole_part(edit y) - i128(north) * take_whole_part(edit x)
+
+    // The fractions that are left can't outweigh a larger area. Otherwise, magnify them.
+    if area.abs() > east.abs() + north.abs() or (x == 0.0 and y == 0.0) { return Int(area.sign()) }
+    area *= ticks_per_unit
+    (x, y) = (x * F64(ticks_per_unit), y * F64(ticks_per_unit))
+  }
+}
+
+// What's left is exact, which it wouldn't be after `floor` of a tiny negative number.
+fn take_whole_part(edit ticks: F64) -> Int {
+  whole = ticks.round()
+  ticks -= whole
+  whole.to_int() else panic("the point is on the map")
 }

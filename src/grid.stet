@@ -1,6 +1,6 @@
 // The coarse grid, which is also the map's extent.
 
-import ./geometry { Spot, max_coordinate, ticks_per_unit }
+import ./geometry { Point, Spot, max_coordinate, ticks_per_unit }
 
 // A grid of squares. Lengths are whole numbers in the caller's unit, such as metres or feet.
 pub data Grid {
@@ -30,12 +30,18 @@ internal fn Grid.corner(self, column: Int, row: Int) -> Spot {
   }
 }
 
-// Returns the column and row of a square that has the spot, or none if it's off the map.
-internal fn Grid.square_at(self, spot: Spot) -> (Int, Int)? {
-  (first, last) = (@corner(0, 0), @corner(@columns, @rows))
-  if not (first.x <= spot.x <= last.x and first.y <= spot.y <= last.y) { return none }
+// Returns the column and row of a square that has the point, or none if it's off the map.
+internal fn Grid.square_at(self, point: Point) -> (Int, Int)? {
+  (
+    try square_along(point.x, @west, @columns, @spacing),
+    try square_along(point.y, @south, @rows, @spacing),
+  )
+}
+
+fn square_along(coordinate: F64, start: Int, count: Int, spacing: Int) -> Int? {
+  if not F64(start) <= coordinate <= F64(start + count * spacing) { return none }
+  units = coordinate.floor().to_int() else panic("it's on the map")
 
   // The east and north edges belong to the last squares.
-  side = @spacing * ticks_per_unit
-  (min((spot.x - first.x) / side, @columns - 1), min((spot.y - first.y) / side, @rows - 1))
+  min((units - start) / spacing, count - 1)
 }

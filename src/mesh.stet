@@ -5,7 +5,7 @@
 // so no corner ever lies partway along another cell's side. That's what stitches a line together
 // across cells of different sizes: both cells find its crossing from the same two samples.
 
-import ./geometry { Point, Spot, midpoint, turn }
+import ./geometry { Point, Spot, midpoint, side_of }
 import ./grid { Grid }
 import ./sampler { Sampler }
 
@@ -79,13 +79,13 @@ pub fn Mesh.new(grid: Grid, edit samples: Sampler, model: fn(Point) -> F64) -> M
 // Returns the leaf on the other side, or none at the map's edge.
 pub fn Mesh.across(self, side: Side) -> CellId? { @leaves.get((side.to.spot, side.from.spot)) }
 
-// Returns a leaf that has the spot inside it or on a side, or none if it's off the map.
-pub fn Mesh.leaf_at(self, spot: Spot) -> CellId? {
-  (column, row) = try @grid.square_at(spot)
+// Returns a leaf that has the point inside it or on a side, or none if it's off the map.
+pub fn Mesh.leaf_at(self, point: Point) -> CellId? {
+  (column, row) = try @grid.square_at(point)
   var id = 2 * (row * @grid.columns + column)
-  if turn(@cells[id].left.spot, @cells[id].right.spot, spot) < 0 { id += 1 }
+  if side_of(@cells[id].left.spot, @cells[id].right.spot, point) < 0 { id += 1 }
   while @cells[id].halves is some((left_half, right_half)) {
-    is_left = turn(@cells[id].apex.spot, @cells[left_half].apex.spot, spot) < 0
+    is_left = side_of(@cells[id].apex.spot, @cells[left_half].apex.spot, point) < 0
     id = if is_left { left_half } else { right_half }
   }
 

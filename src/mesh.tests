@@ -1,4 +1,4 @@
-import ./geometry { turn }
+import ./geometry { ticks_per_unit, turn }
 
 const two_by_two = Grid { west: -3, south: 5, spacing: 3, columns: 2, rows: 2 }
 
@@ -63,11 +63,10 @@ type Eighths = Int where -2 <= it <= 50
 test "a spot is found in a leaf that covers it" (picks: List<u8>, east: Eighths, north: Eighths) {
   var samples = Sampler.new()
   mesh = split_at(picks, edit samples)
-  spot = Spot.nearest(Point { x: -3.0 + F64(east) / 8.0, y: 5.0 + F64(north) / 8.0 })
-    else panic("it's in range")
+  spot = Spot { x: (east - 24) * ticks_per_unit / 8, y: (north + 40) * ticks_per_unit / 8 }
 
-  expect (mesh.leaf_at(spot) is not none) == (0 <= east <= 48 and 0 <= north <= 48)
-  if mesh.leaf_at(spot) is some(id) {
+  expect (mesh.leaf_at(spot.point()) is not none) == (0 <= east <= 48 and 0 <= north <= 48)
+  if mesh.leaf_at(spot.point()) is some(id) {
     expect mesh.cells[id].is_leaf()
     expect mesh.cells[id].sides().all(side => turn(side.from.spot, side.to.spot, spot) >= 0)
   }

@@ -1,7 +1,7 @@
 // Decides where samples are worth taking.
 
 import ./crossings { drawn_band }
-import ./geometry { Point, Spot }
+import ./geometry { Point }
 import ./grid { Grid }
 import ./levels { Levels }
 import ./mesh { Cell, CellId, Depth, Mesh }
@@ -46,15 +46,13 @@ pub fn build_mesh(
 
 // Returns the band that the map shows at a point, or none in a gap or off the map.
 pub fn band_shown_at(point: Point, mesh: Mesh, levels: Levels) -> Size? {
-  spot = try Spot.nearest(point)
-  drawn_band(mesh.cells[try mesh.leaf_at(spot)], spot, levels)
+  drawn_band(mesh.cells[try mesh.leaf_at(point)], point, levels)
 }
 
 fn Goal.cell_to_split_for(self, address: Address, mesh: Mesh) -> CellId? {
-  spot = try Spot.nearest(address.point)
-  id = try mesh.leaf_at(spot)
+  id = try mesh.leaf_at(address.point)
   cell = mesh.cells[id]
-  agrees = drawn_band(cell, spot, @levels) == @levels.band_of(address.value)
+  agrees = drawn_band(cell, address.point, @levels) == @levels.band_of(address.value)
   if cell.is_coarser_than(if agrees { @address_depth } else { @depth }) { id } else { none }
 }
 

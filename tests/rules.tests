@@ -1,10 +1,11 @@
 // Draws maps of hostile models, and checks the rules on what a caller gets. The geometry here is
 // slow and exact, and shares nothing with the library's.
 
+import big { Integer }
 import contours { Grid, NoiseMap, Outline, Point, Region, Request, End }
 import random
 
-// Coordinates are multiples of 2^-26, so this product is exact.
+// A map's coordinates are multiples of 2^-26, so this product is exact.
 fn exact(coordinate: F64) -> i128 {
   scaled = coordinate * 67_108_864.0
   expect scaled == scaled.floor()
@@ -80,6 +81,35 @@ fn Shape.covers(self, p: Exact) -> Bool {
   @is_bounded_by(p) or (is_in_ring(@outer, p) and not @holes.any(hole => is_in_ring(hole, p)))
 }
 
+// An address can be any double, and each of those is a multiple of 2^-1074.
+fn whole(coordinate: F64) -> Integer {
+  var scaled = coordinate, shift = 1074
+  while scaled != scaled.floor() { (scaled, shift) = (scaled * 2.0, shift - 1) }
+  (Integer.from_float(scaled) else panic("it's finite")).shl(shift)
+}
+
+fn cross_sign(a: Point, b: Point, p: Point) -> Int {
+  (x, y) = (whole(a.x), whole(a.y))
+  whole(b.x).sub(x).mul(whole(p.y).sub(y)).sub(whole(b.y).sub(y).mul(whole(p.x).sub(x))).sign()
+}
+
+type Placing = inside | on_boundary | outside
+
+fn placing(address: Point, regions: [Region]) -> Placing {
+  var is_in = false
+  for ring in regions.flat_map(region => [region.outer] + region.holes) {
+    for i in 1..ring.size {
+      (a, b) = (ring[i - 1], ring[i])
+      if not min(a.y, b.y) <= address.y <= max(a.y, b.y) { continue }
+      sign = cross_sign(a, b, address)
+      if sign == 0 and min(a.x, b.x) <= address.x <= max(a.x, b.x) { return :on_boundary }
+      if (a.y > address.y) != (b.y > address.y) and (sign > 0) == (b.y > a.y) { is_in = not is_in }
+    }
+  }
+
+  if is_in { :inside } else { :outside }
+}
+
 // A map, what it was drawn for, and each question that the model was asked.
 data Drawing {
   grid: Grid,
@@ -133,12 +163,24 @@ fn random_value(levels: [F64], oddness: Int, edit rng: random.Rng) -> F64 {
   odd_values[rng.below(odd_values.size)]
 }
 
+// Leaves a coordinate where it is, moves it by a hair, or moves it by up to a step.
+fn nudge(coordinate: F64, step: F64, edit rng: random.Rng) -> F64 {
+  match rng.below(6) {
+    0 => coordinate.nextafter(if rng.chance(0.5) { -1e9 } else { 1e9 })
+    1 | 2 => coordinate + step * (rng.float() - 0.5)
+    else => coordinate
+  }
+}
+
 // It's often on a cell's corner or side, and sometimes off the map.
 fn random_address(grid: Grid, edit rng: random.Rng) -> Point {
   parts = if rng.below(2) == 0 { 2 } else { 16 }
   (east, north) = (rng.below(parts * grid.columns + 2), rng.below(parts * grid.rows + 1))
   step = F64(grid.spacing) / F64(parts)
-  Point { x: F64(grid.west) + F64(east) * step, y: F64(grid.south) + F64(north) * step }
+  Point {
+    x: nudge(F64(grid.west) + F64(east) * step, step, edit rng),
+    y: nudge(F64(grid.south) + F64(north) * step, step, edit rng),
+  }
 }
 
 // Each answer is random.
@@ -175,8 +217,8 @@ fn draw_deep_patch(edit rng: random.Rng) -> Drawing {
   }
 
   addresses = List.filled_by(1 + rng.below(8), _ => Point {
-    x: center.x + F64(rng.below(49) - 24) * finest / 16.0,
-    y: center.y + F64(rng.below(49) - 24) * finest / 16.0,
+    x: nudge(center.x + F64(rng.below(49) - 24) * finest / 16.0, finest, edit rng),
+    y: nudge(center.y + F64(rng.below(49) - 24) * finest / 16.0, finest, edit rng),
   })
 
   levels = random_levels(5, edit rng)
@@ -204,7 +246,9 @@ fn draw_deep_patch(edit rng: random.Rng) -> Drawing {
 
 // No place is computed twice.
 fn Drawing.expect_no_repeats(self) {
-  expect Set.of(path_of(@asked.map(question => question.0))).size == @asked.size
+  // Adding 0 turns -0 into 0.
+  places = @asked.map(((point, _)) => ((point.x + 0.0).bits(), (point.y + 0.0).bits()))
+  expect Set.of(places).size == @asked.size
   expect @map.samples == @asked.size
 }
 
@@ -343,16 +387,13 @@ fn Drawing.expect_right_findings(self) {
 fn Drawing.expect_misdrawn_listed(self) {
   Drawing { grid, addresses, map, .. } = self
   for index, address in addresses {
-    p = path_of([address])[0]
-    gaps = shapes_of(map.gaps)
-
     // It's both on drawn ground and in a gap.
-    if gaps.any(gap => gap.is_bounded_by(p)) { continue }
+    if placing(address, map.gaps) == :on_boundary { continue }
 
     is_drawn = F64(grid.west) <= address.x <= F64(grid.west + grid.columns * grid.spacing)
       and F64(grid.south) <= address.y <= F64(grid.south + grid.rows * grid.spacing)
-      and not gaps.any(gap => gap.covers(p))
-    shown = map.contours.count(contour => shapes_of(contour.regions).any(shape => shape.covers(p)))
+      and placing(address, map.gaps) == :outside
+    shown = map.contours.count(contour => placing(address, contour.regions) != :outside)
     expect map.misdrawn.has(index)
       == (is_drawn and map.findings[index].verdict is :band(band) and band != shown)
   }
@@ -371,9 +412,9 @@ fn Drawing.expect_sound_rings(self) {
       expect hole.all(p => is_in_ring(shape.outer, p) or is_on_path(shape.outer, p))
     }
 
-    whole = signed_area(shape.outer)
-    area = whole + shape.holes.sum(hole => signed_area(hole))
-    expect regions[i].area > 0.0 and (regions[i].area - area).abs() <= whole * 1e-14
+    filled = signed_area(shape.outer)
+    area = filled + shape.holes.sum(hole => signed_area(hole))
+    expect regions[i].area > 0.0 and (regions[i].area - area).abs() <= filled * 1e-14
   }
 }
 
