@@ -90,12 +90,15 @@ export fn describe(problem: Problem) -> Text { "{problem}" }
 export fn draw(request: Request, model: fn(Point) -> F64) -> NoiseMap fails Problem {
   claim succeeds == is_acceptable(request)
 
-  // Each address has a verdict that follows from its value, and the close calls are all listed.
+  // Each address has a verdict that follows from its value.
   claim if succeeds {
-    result.findings.size == request.addresses.size and every index, finding in result.findings {
+    result.findings.size == request.addresses.size and every finding in result.findings {
       addresses.is_right(finding, request.levels, request.margin)
-        and result.too_close.has(index) == (finding.verdict is :too_close(_))
     }
+  }
+
+  claim if succeeds {
+    addresses.lists_close_calls(result.too_close, result.findings)
   }
 
   // That value is the one that was sampled at the address itself.

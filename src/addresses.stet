@@ -22,7 +22,7 @@ pub fn classify(value: F64, levels: Levels, margin: F64) -> Finding {
   claim is_right(result, levels.values, margin)
 
   band = levels.band_of(value) else return Finding { value, verdict: :no_value }
-  if levels.values.find_min_by(level => (value - level).abs()) is some(nearest)
+  if nearest_level(value, band, levels.values) is some(nearest)
       and (value - levels.values[nearest]).abs() <= margin {
     return Finding { value, verdict: :too_close(nearest) }
   }
@@ -30,21 +30,52 @@ pub fn classify(value: F64, levels: Levels, margin: F64) -> Finding {
   Finding { value, verdict: :band(band) }
 }
 
+// Only the levels on each side are compared, since a farther one's distance can round to the same.
+fn nearest_level(value: F64, band: Size, levels: [F64]) -> Size? {
+  if levels.is_empty() { return none }
+  if band == 0 { return 0 }
+  if band < levels.size and (value - levels[band]).abs() < (value - levels[band - 1]).abs() {
+    band
+  } else {
+    band - 1
+  }
+}
+
 pub spec fn is_right(finding: Finding, levels: [F64], margin: F64) -> Bool {
   value = finding.value
   match finding.verdict {
     :no_value => value.is_nan()
-    :too_close(rank) => rank < levels.size and (value - levels[rank]).abs() <= margin
+    :too_close(rank) => rank < levels.size
+      and (value - levels[rank]).abs() <= margin
+      and is_nearest(rank, value, levels)
     :band(band) => not value.is_nan() and band <= levels.size and every rank, level in levels {
       (rank < band) == (value >= level) and not (value - level).abs() <= margin
     }
   }
 }
 
+// No level is nearer, none lies between this one and the value, and a tie goes to the one below.
+spec fn is_nearest(rank: Int, value: F64, levels: [F64]) -> Bool {
+  levels.get(rank) is some(named) and every other in levels {
+    (value - named).abs() <= (value - other).abs()
+      and not named < other <= value
+      and not value <= other < named
+      and if other < value < named { (value - named).abs() < (value - other).abs() }
+  }
+}
+
+// The list has the index of each close call once, in ascending order, and nothing else.
+pub spec fn lists_close_calls(indexes: [Size], findings: [Finding]) -> Bool {
+  (every index in indexes { index < findings.size })
+    and (every i in 1..indexes.size { indexes[i - 1] < indexes[i] })
+    and every index, finding in findings {
+      indexes.has(index) == (finding.verdict is :too_close(_))
+    }
+}
+
 // Returns the indexes of the findings that are too close to call.
 pub fn close_calls(findings: [Finding]) -> List<Size> {
-  claim every index in result { index < findings.size }
-  claim every index, finding in findings { result.has(index) == (finding.verdict is :too_close(_)) }
+  claim lists_close_calls(result, findings)
 
   var indexes = List<Size>()
   for index, finding in findings {

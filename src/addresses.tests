@@ -15,3 +15,9 @@ test verdict {
   -F64.infinity(), 0.5 => :band(0)
   F64.nan(), 0.5       => :no_value
 }
+
+test "a close call names the nearer of two levels, even if their distances round to the same" {
+  levels = Levels.of([1.0, 1.0.nextafter(2.0)]) else panic("these ascend")
+  expect classify(9.0, levels, 10.0).verdict == :too_close(1)
+  expect classify(-9.0, levels, 10.0).verdict == :too_close(0)
+}
