@@ -101,19 +101,24 @@ export fn draw(request: Request, model: fn(Point) -> F64) -> NoiseMap fails Prob
     addresses.lists_close_calls(result.too_close, result.findings)
   }
 
-  // That value is the one that was sampled at the address itself.
+  // That value is the one that the model returned for the address itself.
   claim if succeeds {
     every index, finding in result.findings {
-      any Sampler.value_at(_, point) returned value {
-        identical(point, request.addresses[index]) and identical(value, finding.value)
-      }
+      sampler.was_answered(request.addresses[index], finding.value)
     }
   }
+
+  // The model is never asked about a place twice, and not at all if the request is refused.
+  claim before sampler.ask(point, _) {
+    every sampler.ask(earlier, _) returned _ { not sampler.is_same_place(earlier, point) }
+  }
+
+  claim if succeeds { result.samples == sampler.ask.calls.size } else { sampler.ask never called }
 
   goal = check(request)
 
   var samples = Sampler.new()
-  sampled = request.addresses.map(point => Address { point, value: samples.value_at(point, model) })
+  sampled = sample_addresses(request.addresses, edit samples, model)
   findings = sampled.map(address => addresses.classify(address.value, goal.levels, request.margin))
   cells = refine.build_mesh(request.grid, goal, sampled, edit samples, model)
 
@@ -157,6 +162,33 @@ fn check(request: Request) -> Goal fails Problem {
 }
 
 fn is_amount(decibels: F64) -> Bool { decibels.is_finite() and decibels >= 0.0 }
+
+fn sample_addresses(
+  points: [Point],
+  edit samples: Sampler,
+  model: fn(Point) -> F64,
+) -> List<Address> {
+  proved require samples.count() == 0
+  proved require every point in points { point.is_finite() }
+
+  claim before sampler.ask(point, _) { (old samples).is_new(point) }
+  claim samples.follows(old samples)
+  claim result.size == points.size and every index, address in result {
+    identical(address.point, points[index]) and sampler.was_answered(points[index], address.value)
+  }
+
+  var sampled = List<Address>()
+  for done, point in points {
+    invariant samples.follows(old samples) and samples.has_only_answers()
+    invariant sampled.size == done and every index, address in sampled {
+      identical(address.point, points[index]) and sampler.was_answered(points[index], address.value)
+    }
+
+    sampled.push(Address { point, value: samples.value_at(point, model) })
+  }
+
+  sampled
+}
 
 fn find_misdrawn(points: [Point], findings: [Finding], cells: Mesh, scale: Levels) -> List<Size> {
   var indexes = List<Size>()

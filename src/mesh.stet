@@ -61,9 +61,16 @@ pub type Mesh {
 pub fn Mesh.new(grid: Grid, edit samples: Sampler, model: fn(Point) -> F64) -> Mesh {
   require grid.is_valid()
 
+  claim before sampler.ask(point, _) { (old samples).is_new(point) }
+  claim samples.follows(old samples)
+
   var mesh = Mesh { grid }
   for row in 0..grid.rows {
+    invariant samples.follows(old samples)
+
     for column in 0..grid.columns {
+      invariant samples.follows(old samples)
+
       southwest = sample(grid.corner(column, row), edit samples, model)
       southeast = sample(grid.corner(column + 1, row), edit samples, model)
       northwest = sample(grid.corner(column, row + 1), edit samples, model)
@@ -96,6 +103,9 @@ pub fn Mesh.leaf_at(self, point: Point) -> CellId? {
 // those is smaller than this one.
 pub fn Mesh.split(edit self, id: CellId, edit samples: Sampler, model: fn(Point) -> F64) {
   require @cells[id].is_leaf() and @cells[id].is_coarser_than(max_depth)
+
+  claim before sampler.ask(point, _) { (old samples).is_new(point) }
+  claim samples.follows(old samples)
 
   // A larger neighbor has this base as a short side. One of its halves will have it as a base.
   base = @cells[id].base()

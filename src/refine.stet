@@ -19,14 +19,21 @@ pub fn build_mesh(
   edit samples: Sampler,
   model: fn(Point) -> F64,
 ) -> Mesh {
+  claim before sampler.ask(point, _) { (old samples).is_new(point) }
+  claim samples.follows(old samples)
+
   var mesh = Mesh.new(grid, edit samples, model), id = 0
 
   // Splitting for an address can uncover a line, and following a line can move it past an address.
   // So the two take turns until neither adds a cell.
   while id < mesh.cells.size {
+    invariant samples.follows(old samples)
+
     // New cells go at the end, so this reaches the halves of a neighbor that had to be split too.
     // That's how a narrow lobe is followed into cells whose own corners gave no sign of it.
     while id < mesh.cells.size {
+      invariant samples.follows(old samples)
+
       if mesh.cells[id].is_leaf() and goal.wants_split(mesh.cells[id]) {
         mesh.split(id, edit samples, model)
       }
@@ -35,7 +42,11 @@ pub fn build_mesh(
     }
 
     for address in addresses {
+      invariant samples.follows(old samples)
+
       while goal.cell_to_split_for(address, mesh) is some(leaf) {
+        invariant samples.follows(old samples)
+
         mesh.split(leaf, edit samples, model)
       }
     }

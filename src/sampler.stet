@@ -12,11 +12,43 @@ pub fn Sampler.new() -> Sampler { Sampler {} }
 // How many times the model has been called.
 pub fn Sampler.count(self) -> Size { @values.size }
 
+// 0 and -0 are the same place.
+pub spec fn is_same_place(a: Point, b: Point) -> Bool { a.x == b.x and a.y == b.y }
+
+// The model hasn't been asked about this point, either for these samples or since.
+pub spec fn Sampler.is_new(self, point: Point) -> Bool {
+  not @values.has(place_of(point))
+    and every ask(earlier, _) returned _ { not is_same_place(earlier, point) }
+}
+
+// These samples are the earlier ones, and one more for each answer that the model has given since.
+pub spec fn Sampler.follows(self, earlier: Sampler) -> Bool {
+  @values.size == earlier.values.size + ask.calls.size
+    and (every ask(point, _) returned _ { @values.has(place_of(point)) })
+    and every place: Place {
+      if earlier.values.has(place) { identical(@values.get(place), earlier.values.get(place)) }
+    }
+}
+
+// The model returned this value for this point.
+pub spec fn was_answered(point: Point, value: F64) -> Bool {
+  any ask(asked, _) returned answer { is_same_place(asked, point) and identical(answer, value) }
+}
+
+// Each value that's kept is an answer that the model gave for that place.
+pub spec fn Sampler.has_only_answers(self) -> Bool {
+  every place, value in @values {
+    any ask(asked, _) returned answer { place_of(asked) == place and identical(answer, value) }
+  }
+}
+
 // Returns the model's value at a point. All of the library's calls of the model go through here.
 pub fn Sampler.value_at(edit self, point: Point, model: fn(Point) -> F64) -> F64 {
   spec place = place_of(point)
   spec known = (old @values).get(place)
 
+  claim before ask(asked, _) { (old self).is_new(asked) }
+  claim @follows(old self)
   claim ask.calls.size == if known is none { 1 } else { 0 }
   claim if known is some(value) { identical(result, value) }
   claim every ask(asked, _) returned answer {
@@ -36,7 +68,11 @@ pub fn Sampler.value_at(edit self, point: Point, model: fn(Point) -> F64) -> F64
 }
 
 // A claim can count this function's calls, but not those of a parameter.
-fn ask(point: Point, model: fn(Point) -> F64) -> F64 { model(point) }
+fn ask(point: Point, model: fn(Point) -> F64) -> F64 {
+  claim identical(result, model(point))
+
+  model(point)
+}
 
 fn place_of(point: Point) -> Place { (key_of(point.x), key_of(point.y)) }
 
@@ -46,7 +82,22 @@ fn key_of(coordinate: F64) -> u64 {
 }
 
 pub proof fn equal_points_are_one_place(a: Point, b: Point) {
-  require a.x.is_finite(), a.y.is_finite()
+  about is_same_place
 
-  claim (place_of(a) == place_of(b)) == (a.x == b.x and a.y == b.y)
+  claim if is_same_place(a, b) { place_of(a) == place_of(b) }
+  claim if a.is_finite() and place_of(a) == place_of(b) { is_same_place(a, b) }
+}
+
+// One `ask` is one call of the model, with that point, and returns that call's answer. Nothing runs
+// this. It's a function and not a lemma because its model takes notes.
+pub fn ask_is_one_call(point: Point, answer: F64) -> ProofOnly<Bool> {
+  claim result
+
+  var asked = List<Point>()
+  value = ask(point, place => {
+    asked.push(place)
+    answer
+  })
+
+  proof_only(asked.size == 1 and identical(asked[0], point) and identical(value, answer))
 }
