@@ -3,34 +3,50 @@
 // Each crossing is exactly on a side and strictly between its corners, and a higher level's is
 // strictly nearer to the louder corner. So lines can't meet, however close their levels are.
 
+part proofs/crossings
+
 import ./geometry { Point, Spot, side_of }
 import ./levels { Level, Levels, max_levels }
 import ./mesh { Cell, Corner, Side }
+import ./plane {
+  all_on_the_left_never_meets, area_ignores_start, between_stays_left, is_between, is_straight,
+  never_meet, twice_area,
+}
 
 pub data Segment { from: Spot, to: Spot }
 
 // Returns the part of a side that reaches the level, in the side's direction.
 pub fn loud_part(side: Side, level: Level) -> Segment? {
-  match (level.is_reached_by(side.from.value), level.is_reached_by(side.to.value)) {
-    (true, true) => Segment { from: side.from.spot, to: side.to.spot }
-    (true, false) => Segment { from: side.from.spot, to: crossing(side.to, side.from, level) }
-    (false, true) => Segment { from: crossing(side.from, side.to, level), to: side.to.spot }
-    (false, false) => none
+  if not level.is_reached_by(side.from.value) and not level.is_reached_by(side.to.value) {
+    return none
+  }
+
+  Segment {
+    from: crossing(side.from, side.to, level) else side.from.spot,
+    to: crossing(side.to, side.from, level) else side.to.spot,
   }
 }
 
 // Returns the level's line through a cell that isn't a gap. The louder ground is on its left.
 pub fn line_through(cell: Cell, level: Level) -> Segment? {
+  spec loud_corners = cell.values().count(value => value >= level.value)
+
+  claim (result is not none) == (0 < loud_corners < 3)
+  claim if result is some(line) { is_line_through(cell, level, line) }
+
   var from: Spot? = none, to: Spot? = none
   for side in cell.sides() {
-    match (level.is_reached_by(side.from.value), level.is_reached_by(side.to.value)) {
-      (true, false) => from = crossing(side.to, side.from, level)
-      (false, true) => to = crossing(side.from, side.to, level)
-      (true, true) | (false, false) => {}
-    }
+    from = crossing(side.to, side.from, level) else from
+    to = crossing(side.from, side.to, level) else to
   }
 
   Segment { from: try from, to: try to }
+}
+
+// The line starts where one of the cell's sides falls below the level, and ends where one rises.
+pub spec fn is_line_through(cell: Cell, level: Level, line: Segment) -> Bool {
+  (any side in cell.sides() { crossing(side.to, side.from, level) == line.from })
+    and any side in cell.sides() { crossing(side.from, side.to, level) == line.to }
 }
 
 // Returns how many levels' regions a point of the cell is drawn in, or none if it's a gap.
@@ -48,8 +64,15 @@ pub fn drawn_band(cell: Cell, point: Point, levels: Levels) -> Size? {
   levels.values.size
 }
 
-// A side runs along an axis or at 45 degrees to one, so whole steps stay exactly on it.
-fn crossing(quiet: Corner, loud: Corner, level: Level) -> Spot {
+// Returns where a side rises to the level, if it does. A side runs along an axis or at 45 degrees
+// to one, so whole steps stay exactly on it.
+fn crossing(quiet: Corner, loud: Corner, level: Level) -> Spot? {
+  claim (result is not none) == (loud.value >= level.value and not quiet.value >= level.value)
+  claim if result is some(spot) and is_straight(quiet.spot, loud.spot) {
+    is_between(quiet.spot, spot, loud.spot)
+  }
+
+  if level.is_reached_by(quiet.value) or not level.is_reached_by(loud.value) { return none }
   (east, north) = (loud.spot.x - quiet.spot.x, loud.spot.y - quiet.spot.y)
   steps = steps_to_crossing(quiet.value, loud.value, level, max(east.abs(), north.abs()))
   Spot { x: quiet.spot.x + steps * east.sign(), y: quiet.spot.y + steps * north.sign() }
@@ -79,35 +102,4 @@ fn share_to_crossing(quiet: F64, loud: F64, level: F64) -> Share {
 
 fn share_of(fraction: F64) -> Share {
   (fraction * F64(whole_side)).to_int(0, whole_side) else panic("a level is between the two values")
-}
-
-proof fn shares_keep_order(a: F64, b: F64) {
-  require 0.0 <= a <= b <= 1.0
-
-  claim share_of(a) <= share_of(b)
-
-  prove 0.0 <= a * F64(whole_side) <= b * F64(whole_side)
-}
-
-pub proof fn higher_levels_cross_later(
-  quiet: F64,
-  loud: F64,
-  low: Level,
-  high: Level,
-  length: Size,
-) {
-  require length > max_levels
-  require low.count == high.count, low.rank < high.rank
-  require quiet < low.value < high.value <= loud
-
-  claim steps_to_crossing(quiet, loud, low, length) < steps_to_crossing(quiet, loud, high, length)
-
-  rise = loud - quiet
-  if rise.is_finite() {
-    prove 0.0 <= low.value - quiet <= high.value - quiet <= rise
-    prove 0.0 <= (low.value - quiet) / rise <= (high.value - quiet) / rise <= 1.0
-    shares_keep_order((low.value - quiet) / rise, (high.value - quiet) / rise)
-  }
-
-  prove share_to_crossing(quiet, loud, low.value) <= share_to_crossing(quiet, loud, high.value)
 }

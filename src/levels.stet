@@ -44,3 +44,8 @@ pub fn Levels.at(self, rank: Size) -> Level {
 }
 
 pub fn Level.is_reached_by(self, value: F64) -> Bool { value >= @value }
+
+// Both are from the same list of levels, and this one comes first.
+pub spec fn Level.is_below(self, other: Level) -> Bool {
+  @value < other.value and @rank < other.rank and @count == other.count
+}

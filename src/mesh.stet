@@ -7,6 +7,7 @@
 
 import ./geometry { Point, Spot, midpoint, side_of }
 import ./grid { Grid }
+import ./plane { is_straight }
 import ./sampler { Sampler }
 
 // How many times a square's side may be halved. At the most, 1024 ticks are left of a unit.
@@ -38,6 +39,20 @@ pub fn Cell.base(self) -> Side { Side { from: @left, to: @right } }
 
 pub fn Cell.sides(self) -> [Side; 3] {
   [Side { from: @apex, to: @left }, @base(), Side { from: @right, to: @apex }]
+}
+
+pub spec fn Cell.has(self, side: Side) -> Bool {
+  (identical(side.from, @apex) and identical(side.to, @left))
+    or (identical(side.from, @left) and identical(side.to, @right))
+    or (identical(side.from, @right) and identical(side.to, @apex))
+}
+
+// The side to the right corner is the side to the left one, turned by a right angle.
+pub spec fn Cell.is_right_triangle(self) -> Bool {
+  (apex, left, right) = (@apex.spot, @left.spot, @right.spot)
+  is_straight(apex, left)
+    and right.x - apex.x == apex.y - left.y
+    and right.y - apex.y == left.x - apex.x
 }
 
 pub fn Cell.values(self) -> [F64; 3] { [@apex.value, @left.value, @right.value] }

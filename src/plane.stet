@@ -1,0 +1,85 @@
+// Exact geometry for claims to use. None of it is built.
+
+import ./geometry { Spot }
+
+// The spots differ, and the line through them runs along an axis or at 45 degrees to one.
+pub spec fn is_straight(a: Spot, b: Spot) -> Bool {
+  (east, north) = (b.x - a.x, b.y - a.y)
+  a != b and (east == 0 or north == 0 or east == north or east == -north)
+}
+
+// p is exactly on the straight line from a to b, and isn't at either end.
+pub spec fn is_between(a: Spot, p: Spot, b: Spot) -> Bool {
+  is_x_between = a.x < p.x < b.x or b.x < p.x < a.x
+  (a.x == p.x == b.x and (a.y < p.y < b.y or b.y < p.y < a.y))
+    or (is_x_between and a.y == p.y == b.y)
+    or (is_x_between and a.x + a.y == p.x + p.y == b.x + b.y)
+    or (is_x_between and a.x - a.y == p.x - p.y == b.x - b.y)
+}
+
+// How much each end of two segments counts in an average.
+pub spec data Weights { a: Int, b: Int, c: Int, d: Int }
+
+// A point of the segment from a to b is also a point of the one from c to d.
+pub spec fn meet_at(a: Spot, b: Spot, c: Spot, d: Spot, w: Weights) -> Bool {
+  w.a >= 0
+    and w.b >= 0
+    and w.c >= 0
+    and w.d >= 0
+    and w.a + w.b == w.c + w.d
+    and w.a + w.b > 0
+    and w.a * a.x + w.b * b.x == w.c * c.x + w.d * d.x
+    and w.a * a.y + w.b * b.y == w.c * c.y + w.d * d.y
+}
+
+// The segments from a to b and from c to d don't cross or touch, even between ticks.
+pub spec fn never_meet(a: Spot, b: Spot, c: Spot, d: Spot) -> Bool {
+  opaque
+  every w: Weights { not meet_at(a, b, c, d, w) }
+}
+
+// It's positive if c is to the left of the line from a to b.
+pub spec fn twice_area(a: Spot, b: Spot, c: Spot) -> Int {
+  opaque
+  (b.x - a.x) * (c.y - a.y) - (b.y - a.y) * (c.x - a.x)
+}
+
+pub proof fn area_ignores_start(a: Spot, b: Spot, c: Spot) {
+  claim twice_area(a, b, c) == twice_area(b, c, a) == twice_area(c, a, b)
+  claim twice_area(a, b, a) == 0 and twice_area(a, b, b) == 0
+}
+
+// What's between two spots on the left of a line is on its left, even if one of them is on it.
+pub proof fn between_stays_left(from: Spot, to: Spot, a: Spot, p: Spot, b: Spot) {
+  require is_between(a, p, b)
+  require twice_area(from, to, a) >= 0, twice_area(from, to, b) > 0
+
+  claim twice_area(from, to, p) > 0
+
+  near = max((p.x - a.x).abs(), (p.y - a.y).abs())
+  far = max((b.x - p.x).abs(), (b.y - p.y).abs())
+  prove near > 0 and far > 0
+  prove far * (p.x - a.x) == near * (b.x - p.x)
+  prove far * (p.y - a.y) == near * (b.y - p.y)
+  area_averages(from, to, a, b, p, p, Weights { a: far, b: near, c: far, d: near })
+}
+
+proof fn area_averages(from: Spot, to: Spot, a: Spot, b: Spot, c: Spot, d: Spot, w: Weights) {
+  require meet_at(a, b, c, d, w)
+
+  claim w.a * twice_area(from, to, a) + w.b * twice_area(from, to, b)
+    == w.c * twice_area(from, to, c) + w.d * twice_area(from, to, d)
+
+  multiply_both_sides(w.a * a.x + w.b * b.x, w.c * c.x + w.d * d.x, to.y - from.y)
+  multiply_both_sides(w.a * a.y + w.b * b.y, w.c * c.y + w.d * d.y, to.x - from.x)
+  multiply_both_sides(w.a + w.b, w.c + w.d, (to.y - from.y) * from.x - (to.x - from.x) * from.y)
+}
+
+pub proof fn all_on_the_left_never_meets(a: Spot, b: Spot, c: Spot, d: Spot) {
+  require twice_area(a, b, c) > 0, twice_area(a, b, d) > 0
+
+  claim never_meet(a, b, c, d)
+
+  area_ignores_start(a, b, c)
+  prove every w: Weights { not meet_at(a, b, c, d, w) } by { area_averages(a, b, a, b, c, d, w) }
+}

@@ -1,0 +1,157 @@
+// Proves that the lines for different levels never meet.
+
+part of crossings
+
+proof fn shares_keep_order(a: F64, b: F64) {
+  require 0.0 <= a <= b <= 1.0
+
+  claim share_of(a) <= share_of(b)
+
+  prove 0.0 <= a * F64(whole_side) <= b * F64(whole_side)
+}
+
+proof fn higher_levels_cross_later(quiet: F64, loud: F64, low: Level, high: Level, length: Size) {
+  require length > max_levels
+  require low.count == high.count, low.rank < high.rank
+  require quiet < low.value < high.value <= loud
+
+  claim steps_to_crossing(quiet, loud, low, length) < steps_to_crossing(quiet, loud, high, length)
+
+  rise = loud - quiet
+  if rise.is_finite() {
+    prove 0.0 <= low.value - quiet <= high.value - quiet <= rise
+    prove 0.0 <= (low.value - quiet) / rise <= (high.value - quiet) / rise <= 1.0
+    shares_keep_order((low.value - quiet) / rise, (high.value - quiet) / rise)
+  }
+
+  prove share_to_crossing(quiet, loud, low.value) <= share_to_crossing(quiet, loud, high.value)
+}
+
+proof fn crossings_keep_order(
+  quiet: Corner,
+  loud: Corner,
+  low: Level,
+  high: Level,
+  p: Spot,
+  q: Spot,
+) {
+  require is_straight(quiet.spot, loud.spot), not quiet.value.is_nan(), low.is_below(high)
+  require crossing(quiet, loud, low) == p, crossing(quiet, loud, high) == q
+
+  claim is_between(p, q, loud.spot)
+
+  length = max((loud.spot.x - quiet.spot.x).abs(), (loud.spot.y - quiet.spot.y).abs())
+  higher_levels_cross_later(quiet.value, loud.value, low, high, length)
+}
+
+// A line from the side ab to the side ca has a on its left.
+proof fn cut_corner_is_on_the_left(a: Spot, b: Spot, c: Spot, from: Spot, to: Spot) {
+  require twice_area(a, b, c) > 0, is_between(b, from, a), is_between(c, to, a)
+
+  claim twice_area(from, to, a) > 0
+
+  area_ignores_start(a, b, c)
+  between_stays_left(a, b, a, to, c)
+  area_ignores_start(a, b, to)
+  area_ignores_start(to, a, b)
+  between_stays_left(to, a, a, from, b)
+  area_ignores_start(to, a, from)
+}
+
+// A line from the side ca to the side ab has b and c on its left.
+proof fn far_corners_are_on_the_left(a: Spot, b: Spot, c: Spot, from: Spot, to: Spot) {
+  require twice_area(a, b, c) > 0, is_between(a, from, c), is_between(a, to, b)
+
+  claim twice_area(from, to, b) > 0 and twice_area(from, to, c) > 0
+
+  area_ignores_start(a, b, c)
+  between_stays_left(a, b, a, from, c)
+  area_ignores_start(a, b, from)
+  area_ignores_start(b, from, a)
+  between_stays_left(b, from, b, to, a)
+  area_ignores_start(b, from, to)
+
+  area_ignores_start(c, a, b)
+  between_stays_left(c, a, a, to, b)
+  area_ignores_start(c, a, to)
+  area_ignores_start(to, c, a)
+  between_stays_left(to, c, c, from, a)
+  area_ignores_start(to, c, from)
+}
+
+pub proof fn louder_ground_is_on_the_left(cell: Cell, level: Level, line: Segment) {
+  require cell.is_right_triangle(), is_line_through(cell, level, line)
+
+  claim every corner in [cell.apex, cell.left, cell.right] {
+    if corner.value >= level.value { twice_area(line.from, line.to, corner.spot) > 0 }
+  }
+
+  (a, b, c) = (cell.apex.spot, cell.left.spot, cell.right.spot)
+  prove twice_area(a, b, c) > 0 by { unfold twice_area(a, b, c) }
+  area_ignores_start(a, b, c)
+  (is_a, is_b, is_c) = (
+    cell.apex.value >= level.value,
+    cell.left.value >= level.value,
+    cell.right.value >= level.value,
+  )
+  if is_a and not is_b and not is_c { cut_corner_is_on_the_left(a, b, c, line.from, line.to) }
+  if is_b and not is_c and not is_a { cut_corner_is_on_the_left(b, c, a, line.from, line.to) }
+  if is_c and not is_a and not is_b { cut_corner_is_on_the_left(c, a, b, line.from, line.to) }
+  if not is_a and is_b and is_c { far_corners_are_on_the_left(a, b, c, line.from, line.to) }
+  if not is_b and is_c and is_a { far_corners_are_on_the_left(b, c, a, line.from, line.to) }
+  if not is_c and is_a and is_b { far_corners_are_on_the_left(c, a, b, line.from, line.to) }
+}
+
+proof fn higher_crossing_is_on_the_left(
+  cell: Cell,
+  low: Level,
+  high: Level,
+  line: Segment,
+  quiet: Corner,
+  loud: Corner,
+  spot: Spot,
+) {
+  require cell.is_right_triangle(), not cell.is_gap(), low.is_below(high)
+  require is_line_through(cell, low, line), crossing(quiet, loud, high) == spot
+  require cell.has(Side { from: quiet, to: loud }) or cell.has(Side { from: loud, to: quiet })
+
+  claim twice_area(line.from, line.to, spot) > 0
+
+  louder_ground_is_on_the_left(cell, low, line)
+  prove is_straight(quiet.spot, loud.spot) and twice_area(line.from, line.to, loud.spot) > 0
+  if quiet.value >= low.value {
+    between_stays_left(line.from, line.to, quiet.spot, spot, loud.spot)
+  } else {
+    lower = if cell.has(Side { from: quiet, to: loud }) { line.to } else { line.from }
+    crossings_keep_order(quiet, loud, low, high, lower, spot)
+    area_ignores_start(line.from, line.to, spot)
+    between_stays_left(line.from, line.to, lower, spot, loud.spot)
+  }
+}
+
+pub proof fn lines_in_one_cell_never_meet(
+  cell: Cell,
+  low: Level,
+  high: Level,
+  a: Segment,
+  b: Segment,
+) {
+  require cell.is_right_triangle(), not cell.is_gap(), low.is_below(high)
+  require is_line_through(cell, low, a), is_line_through(cell, high, b)
+
+  claim never_meet(a.from, a.to, b.from, b.to)
+
+  prove every side in cell.sides() {
+    if crossing(side.to, side.from, high) == b.from { twice_area(a.from, a.to, b.from) > 0 }
+  } by {
+    higher_crossing_is_on_the_left(cell, low, high, a, side.to, side.from, b.from)
+  }
+
+  prove every side in cell.sides() {
+    if crossing(side.from, side.to, high) == b.to { twice_area(a.from, a.to, b.to) > 0 }
+  } by {
+    higher_crossing_is_on_the_left(cell, low, high, a, side.from, side.to, b.to)
+  }
+
+  all_on_the_left_never_meets(a.from, a.to, b.from, b.to)
+}
