@@ -20,7 +20,12 @@ pub fn Spot.point(self) -> Point {
   Point { x: F64(@x) / F64(ticks_per_unit), y: F64(@y) / F64(ticks_per_unit) }
 }
 
-pub fn midpoint(a: Spot, b: Spot) -> Spot { Spot { x: (a.x + b.x) / 2, y: (a.y + b.y) / 2 } }
+pub fn midpoint(a: Spot, b: Spot) -> Spot {
+  // A rounded one would bend the side that it's on. The limit on depth rules that out.
+  require (a.x + b.x) % 2 == 0, (a.y + b.y) % 2 == 0
+
+  Spot { x: (a.x + b.x) / 2, y: (a.y + b.y) / 2 }
+}
 
 // Twice the area of a triangle. It's positive if c is to the left of the line from a to b.
 pub fn turn(a: Spot, b: Spot, c: Spot) -> i128 {

@@ -68,10 +68,12 @@ pub type Mesh {
   pub readonly grid: Grid,
   // The first are two for each square, row by row. A cell that's split stays, and its halves are
   // added at the end.
-  pub readonly cells: List<Cell> = [],
-  // The leaf that's on the left of each side.
-  leaves: Map<(Spot, Spot), CellId> = Map(),
+  pub readonly cells: List<Cell>,
+  leaves: Leaves,
 }
+
+// The leaf that's on the left of each side.
+type Leaves = Map<(Spot, Spot), CellId>
 
 pub fn Mesh.new(grid: Grid, edit samples: Sampler, model: fn(Point) -> F64) -> Mesh {
   require grid.is_valid()
@@ -79,23 +81,36 @@ pub fn Mesh.new(grid: Grid, edit samples: Sampler, model: fn(Point) -> F64) -> M
   claim before sampler.ask(point, _) { (old samples).is_new(point) }
   claim samples.follows(old samples)
 
-  var mesh = Mesh { grid }
-  for row in 0..grid.rows {
+  var corners = List<List<Corner>>()
+  for row in 0..grid.rows + 1 {
     invariant samples.follows(old samples)
 
-    for column in 0..grid.columns {
+    var line = List<Corner>()
+    for column in 0..grid.columns + 1 {
       invariant samples.follows(old samples)
 
-      southwest = sample(grid.corner(column, row), edit samples, model)
-      southeast = sample(grid.corner(column + 1, row), edit samples, model)
-      northwest = sample(grid.corner(column, row + 1), edit samples, model)
-      northeast = sample(grid.corner(column + 1, row + 1), edit samples, model)
-      _ = mesh.add(Cell { apex: southeast, left: northeast, right: southwest })
-      _ = mesh.add(Cell { apex: northwest, left: southwest, right: northeast })
+      line.push(sample(grid.corner(column, row), edit samples, model))
+    }
+
+    corners.push(line)
+  }
+
+  Mesh.between(corners, grid)
+}
+
+// Takes the grid's corners, row by row.
+fn Mesh.between(corners: [List<Corner>], grid: Grid) -> Mesh {
+  var cells = List<Cell>(), leaves = Leaves()
+  for row in 0..grid.rows {
+    for column in 0..grid.columns {
+      (southwest, southeast) = (corners[row][column], corners[row][column + 1])
+      (northwest, northeast) = (corners[row + 1][column], corners[row + 1][column + 1])
+      _ = add(edit cells, edit leaves, Cell { apex: southeast, left: northeast, right: southwest })
+      _ = add(edit cells, edit leaves, Cell { apex: northwest, left: southwest, right: northeast })
     }
   }
 
-  mesh
+  Mesh { grid, cells, leaves }
 }
 
 // Returns the leaf on the other side, or none at the map's edge.
@@ -122,19 +137,33 @@ pub fn Mesh.split(edit self, id: CellId, edit samples: Sampler, model: fn(Point)
   claim before sampler.ask(point, _) { (old samples).is_new(point) }
   claim samples.follows(old samples)
 
-  // A larger neighbor has this base as a short side. One of its halves will have it as a base.
-  base = @cells[id].base()
-  if @across(base) is some(neighbor) and @cells[neighbor].generation < @cells[id].generation {
-    @split(neighbor, edit samples, model)
-  }
+  while @cells[id].is_leaf() {
+    invariant samples.follows(old samples)
 
-  middle = sample(midpoint(base.from.spot, base.to.spot), edit samples, model)
-  if @across(base) is some(neighbor) { @halve(neighbor, middle) }
-  @halve(id, middle)
+    var largest = id
+    while @larger_neighbor(largest) is some(neighbor) { largest = neighbor }
+    base = @cells[largest].base()
+    @split_base(largest, sample(midpoint(base.from.spot, base.to.spot), edit samples, model))
+  }
 }
 
-fn Mesh.halve(edit self, id: CellId, middle: Corner) {
-  cell = @cells[id]
+// A larger neighbor has this cell's base as a short side. One of its halves will have it as a base.
+fn Mesh.larger_neighbor(self, id: CellId) -> CellId? {
+  neighbor = try @across(@cells[id].base())
+  if @cells[neighbor].left.spot == @cells[id].right.spot { none } else { neighbor }
+}
+
+// Halves a leaf, and any that shares its base.
+fn Mesh.split_base(edit self, id: CellId, middle: Corner) {
+  if @across(@cells[id].base()) is some(neighbor) {
+    halve(edit @cells, edit @leaves, neighbor, middle)
+  }
+
+  halve(edit @cells, edit @leaves, id, middle)
+}
+
+fn halve(edit cells: List<Cell>, edit leaves: Leaves, id: CellId, middle: Corner) {
+  cell = cells[id]
   half = Cell {
     ..cell,
     apex: middle,
@@ -143,10 +172,10 @@ fn Mesh.halve(edit self, id: CellId, middle: Corner) {
     earlier_miss: cell.miss,
   }
 
-  @leaves.swap_remove((cell.left.spot, cell.right.spot))
-  left_half = @add(Cell { ..half, left: cell.apex, right: cell.left })
-  right_half = @add(Cell { ..half, left: cell.right, right: cell.apex })
-  @cells[id].halves = (left_half, right_half)
+  leaves.swap_remove((cell.left.spot, cell.right.spot))
+  left_half = add(edit cells, edit leaves, Cell { ..half, left: cell.apex, right: cell.left })
+  right_half = add(edit cells, edit leaves, Cell { ..half, left: cell.right, right: cell.apex })
+  cells[id].halves = (left_half, right_half)
 }
 
 // If nothing could be predicted, as beside a gap, the miss is infinite.
@@ -157,10 +186,10 @@ fn miss_at(middle: F64, left: F64, right: F64) -> F64 {
   if miss.is_nan() { F64.infinity() } else { miss }
 }
 
-fn Mesh.add(edit self, cell: Cell) -> CellId {
-  id = @cells.size
-  for side in cell.sides() { @leaves[(side.from.spot, side.to.spot)] = id }
-  @cells.push(cell)
+fn add(edit cells: List<Cell>, edit leaves: Leaves, cell: Cell) -> CellId {
+  id = cells.size
+  for side in cell.sides() { leaves[(side.from.spot, side.to.spot)] = id }
+  cells.push(cell)
   id
 }
 
