@@ -30,6 +30,25 @@ internal fn Grid.corner(self, column: Int, row: Int) -> Spot {
   }
 }
 
+// Where a line of the grid is, in ticks.
+internal spec fn Grid.x_at(self, column: Int) -> Int {
+  (@west + column * @spacing) * ticks_per_unit
+}
+
+internal spec fn Grid.y_at(self, row: Int) -> Int { (@south + row * @spacing) * ticks_per_unit }
+
+internal spec fn Grid.covers(self, spot: Spot) -> Bool {
+  @x_at(0) <= spot.x <= @x_at(@columns) and @y_at(0) <= spot.y <= @y_at(@rows)
+}
+
+// Both spots are on the same one of the map's four edges.
+internal spec fn Grid.is_along_edge(self, a: Spot, b: Spot) -> Bool {
+  @covers(a)
+    and @covers(b)
+    and ((a.x == b.x and (a.x == @x_at(0) or a.x == @x_at(@columns)))
+      or (a.y == b.y and (a.y == @y_at(0) or a.y == @y_at(@rows))))
+}
+
 // Returns the column and row of a square that has the point, or none if it's off the map.
 internal fn Grid.square_at(self, point: Point) -> (Int, Int)? {
   (

@@ -5,9 +5,11 @@
 // so no corner ever lies partway along another cell's side. That's what stitches a line together
 // across cells of different sizes: both cells find its crossing from the same two samples.
 
+part proofs/mesh
+
 import ./geometry { Point, Spot, midpoint, side_of }
 import ./grid { Grid }
-import ./plane { is_straight }
+import ./plane { Axis, height, is_between, is_midway, is_straight }
 import ./sampler { Sampler }
 
 // How many times a square's side may be halved. At the most, 1024 ticks are left of a unit.
@@ -20,6 +22,8 @@ pub data Corner { spot: Spot, value: F64 }
 
 // One side of a cell, which has the cell on its left.
 pub data Side { from: Corner, to: Corner }
+
+pub spec fn Side.reversed(self) -> Side { Side { from: @to, to: @from } }
 
 // The corners run counterclockwise.
 pub data Cell {
@@ -71,6 +75,11 @@ pub type Mesh {
   pub readonly cells: List<Cell>,
   leaves: Leaves,
 }
+  // The cells are right triangles, no two leaves overlap, and `leaves` is right.
+  claim is_tiling(@cells, @leaves)
+  // The leaves are on the map. Each side of one is on the map's edge, or else another leaf has that
+  // whole side, with the same values.
+  claim has_no_cracks(@cells, @grid)
 
 // The leaf that's on the left of each side.
 type Leaves = Map<(Spot, Spot), CellId>
@@ -84,10 +93,13 @@ pub fn Mesh.new(grid: Grid, edit samples: Sampler, model: fn(Point) -> F64) -> M
   var corners = List<List<Corner>>()
   for row in 0..grid.rows + 1 {
     invariant samples.follows(old samples)
+    invariant corners.size == row
+      and every r, done in corners { done.size == grid.columns + 1 and is_row(done, grid, r) }
 
     var line = List<Corner>()
     for column in 0..grid.columns + 1 {
       invariant samples.follows(old samples)
+      invariant line.size == column and is_row(line, grid, row)
 
       line.push(sample(grid.corner(column, row), edit samples, model))
     }
@@ -100,16 +112,31 @@ pub fn Mesh.new(grid: Grid, edit samples: Sampler, model: fn(Point) -> F64) -> M
 
 // Takes the grid's corners, row by row.
 fn Mesh.between(corners: [List<Corner>], grid: Grid) -> Mesh {
+  proved require are_grid_corners(corners, grid)
+
+  claim result.grid == grid
+
   var cells = List<Cell>(), leaves = Leaves()
+  proof start_squares(cells, leaves, corners, grid)
   for row in 0..grid.rows {
+    invariant is_tiling(cells, leaves) and has_squares(cells, corners, grid, 0, row)
+
     for column in 0..grid.columns {
+      invariant is_tiling(cells, leaves) and has_squares(cells, corners, grid, column, row)
+
+      spec before = cells
+      spec was = leaves
       (southwest, southeast) = (corners[row][column], corners[row][column + 1])
       (northwest, northeast) = (corners[row + 1][column], corners[row + 1][column + 1])
       _ = add(edit cells, edit leaves, Cell { apex: southeast, left: northeast, right: southwest })
       _ = add(edit cells, edit leaves, Cell { apex: northwest, left: southwest, right: northeast })
+      proof add_square(before, cells, was, leaves, corners, grid, column, row)
     }
+
+    proof finish_row(cells, corners, grid, row)
   }
 
+  proof squares_have_no_cracks(cells, corners, grid)
   Mesh { grid, cells, leaves }
 }
 
@@ -141,7 +168,13 @@ pub fn Mesh.split(edit self, id: CellId, edit samples: Sampler, model: fn(Point)
     invariant samples.follows(old samples)
 
     var largest = id
-    while @larger_neighbor(largest) is some(neighbor) { largest = neighbor }
+    while @larger_neighbor(largest) is some(neighbor) {
+      invariant largest < @cells.size and @cells[largest].is_leaf()
+
+      largest = neighbor
+    }
+
+    proof look_across(self, largest, @cells[largest].base())
     base = @cells[largest].base()
     @split_base(largest, sample(midpoint(base.from.spot, base.to.spot), edit samples, model))
   }
@@ -149,20 +182,54 @@ pub fn Mesh.split(edit self, id: CellId, edit samples: Sampler, model: fn(Point)
 
 // A larger neighbor has this cell's base as a short side. One of its halves will have it as a base.
 fn Mesh.larger_neighbor(self, id: CellId) -> CellId? {
+  proved require id < @cells.size and @cells[id].is_leaf()
+
+  proof look_across(self, id, @cells[id].base())
   neighbor = try @across(@cells[id].base())
   if @cells[neighbor].left.spot == @cells[id].right.spot { none } else { neighbor }
 }
 
 // Halves a leaf, and any that shares its base.
 fn Mesh.split_base(edit self, id: CellId, middle: Corner) {
+  proved require id < @cells.size and @cells[id].is_leaf()
+  proved require @across(@cells[id].base()) is not some(other)
+    or (other < @cells.size and @cells[other].left.spot == @cells[id].right.spot)
+  proved require is_midway(@cells[id].left.spot, middle.spot, @cells[id].right.spot)
+
+  claim @grid == old @grid
+
+  spec cell = @cells[id]
+  spec across = @across(cell.base())
+  proof look_across(self, id, cell.base())
   if @across(@cells[id].base()) is some(neighbor) {
     halve(edit @cells, edit @leaves, neighbor, middle)
   }
 
+  spec halfway = @cells
   halve(edit @cells, edit @leaves, id, middle)
+  proof if across is some(neighbor) {
+    shared_split_leaves_no_cracks(
+      old @cells,
+      halfway,
+      @cells,
+      @grid,
+      cell,
+      (old @cells)[neighbor],
+      middle,
+    )
+  } else {
+    edge_split_leaves_no_cracks(old @cells, @cells, @grid, cell, middle)
+  }
 }
 
 fn halve(edit cells: List<Cell>, edit leaves: Leaves, id: CellId, middle: Corner) {
+  proved require is_tiling(cells, leaves) and id < cells.size and cells[id].is_leaf()
+  proved require is_midway(cells[id].left.spot, middle.spot, cells[id].right.spot)
+
+  claim is_tiling(cells, leaves) and is_halved(old cells, cells, id, middle)
+  claim has_halved_sides(old cells, cells, (old cells)[id], middle)
+
+  proof unfold is_tiling(cells, leaves)
   cell = cells[id]
   half = Cell {
     ..cell,
@@ -176,6 +243,19 @@ fn halve(edit cells: List<Cell>, edit leaves: Leaves, id: CellId, middle: Corner
   left_half = add(edit cells, edit leaves, Cell { ..half, left: cell.apex, right: cell.left })
   right_half = add(edit cells, edit leaves, Cell { ..half, left: cell.right, right: cell.apex })
   cells[id].halves = (left_half, right_half)
+
+  proof {
+    halving_keeps_tiles(old cells, cells, id, middle)
+    halving_changes_sides(old cells, cells, id, middle)
+    prove every key: (Spot, Spot) {
+      every i: CellId {
+        (leaves.get(key) == i)
+          == (i < cells.size and cells[i].is_leaf() and cells[i].runs(key.0, key.1))
+      }
+    } by {
+      halving_keeps_index(old cells, cells, id, middle, old leaves, leaves, key, i)
+    }
+  }
 }
 
 // If nothing could be predicted, as beside a gap, the miss is infinite.
@@ -187,6 +267,11 @@ fn miss_at(middle: F64, left: F64, right: F64) -> F64 {
 }
 
 fn add(edit cells: List<Cell>, edit leaves: Leaves, cell: Cell) -> CellId {
+  claim result == old cells.size and identical(cells[..], old cells + [cell])
+  claim every key: (Spot, Spot) {
+    leaves.get(key) == if cell.runs(key.0, key.1) { some(result) } else { (old leaves).get(key) }
+  }
+
   id = cells.size
   for side in cell.sides() { leaves[(side.from.spot, side.to.spot)] = id }
   cells.push(cell)

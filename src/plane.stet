@@ -17,6 +17,22 @@ pub spec fn is_between(a: Spot, p: Spot, b: Spot) -> Bool {
     or (is_x_between and a.x - a.y == p.x - p.y == b.x - b.y)
 }
 
+pub spec fn is_midway(a: Spot, p: Spot, b: Spot) -> Bool {
+  a.x + b.x == 2 * p.x and a.y + b.y == 2 * p.y
+}
+
+// Every straight line has one height along one of these.
+pub spec type Axis = x | y | sum | difference
+
+pub spec fn height(spot: Spot, axis: Axis) -> Int {
+  match axis {
+    :x => spot.x
+    :y => spot.y
+    :sum => spot.x + spot.y
+    :difference => spot.x - spot.y
+  }
+}
+
 // How much each end of two segments counts in an average.
 pub spec data Weights { a: Int, b: Int, c: Int, d: Int }
 
