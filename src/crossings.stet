@@ -7,10 +7,14 @@ part proofs/crossings
 
 import ./geometry { Point, Spot, side_of }
 import ./levels { Level, Levels, max_levels }
-import ./mesh { Cell, Corner, Side }
+import ./mesh {
+  Cell, Corner, Mesh, Side, is_before, leaves_are_apart, leaves_are_on_the_map,
+  touching_sides_match,
+}
 import ./plane {
-  all_on_the_left_never_meets, area_ignores_start, between_stays_left, is_between, is_straight,
-  never_meet, twice_area,
+  Axis, all_on_the_left_never_meets, area_ignores_start, between_stays_left,
+  fenced_segments_never_meet, height, is_between, is_straight, never_meet, order_is_ignored,
+  twice_area,
 }
 
 pub data Segment { from: Spot, to: Spot }
@@ -47,6 +51,16 @@ pub fn line_through(cell: Cell, level: Level) -> Segment? {
 pub spec fn is_line_through(cell: Cell, level: Level, line: Segment) -> Bool {
   (any side in cell.sides() { crossing(side.to, side.from, level) == line.from })
     and any side in cell.sides() { crossing(side.from, side.to, level) == line.to }
+}
+
+pub spec fn draws(cell: Cell, level: Level, line: Segment) -> Bool {
+  cell.is_leaf() and not cell.is_gap() and is_line_through(cell, level, line)
+}
+
+// It's the level's line through one of the mesh's leaves.
+pub spec fn is_line_of(mesh: Mesh, level: Level, line: Segment) -> Bool {
+  opaque
+  any cell in mesh.cells { draws(cell, level, line) }
 }
 
 // Returns how many levels' regions a point of the cell is drawn in, or none if it's a gap.

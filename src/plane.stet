@@ -99,3 +99,61 @@ pub proof fn all_on_the_left_never_meets(a: Spot, b: Spot, c: Spot, d: Spot) {
   area_ignores_start(a, b, c)
   prove every w: Weights { not meet_at(a, b, c, d, w) } by { area_averages(a, b, a, b, c, d, w) }
 }
+
+pub proof fn order_is_ignored(a: Spot, b: Spot, c: Spot, d: Spot) {
+  require never_meet(a, b, c, d)
+
+  claim never_meet(c, d, a, b)
+
+  prove every w: Weights {
+    meet_at(c, d, a, b, w) == meet_at(a, b, c, d, Weights { a: w.c, b: w.d, c: w.a, d: w.b })
+  }
+}
+
+// Two segments are on opposite sides of a fence, and neither lies along it. So they could only meet
+// by sharing an end.
+pub proof fn fenced_segments_never_meet(
+  a: Spot,
+  b: Spot,
+  c: Spot,
+  d: Spot,
+  axis: Axis,
+  fence: Int,
+) {
+  require height(a, axis) <= fence,
+    height(b, axis) <= fence,
+    height(a, axis) + height(b, axis) < 2 * fence
+  require height(c, axis) >= fence,
+    height(d, axis) >= fence,
+    height(c, axis) + height(d, axis) > 2 * fence
+  require a != c, a != d, b != c, b != d
+
+  claim never_meet(a, b, c, d)
+
+  prove every w: Weights { not meet_at(a, b, c, d, w) } by {
+    prove w.a * height(a, axis) + w.b * height(b, axis)
+        == w.c * height(c, axis) + w.d * height(d, axis) by {
+      cases axis
+    }
+
+    one_end_has_no_weight(
+      fence - height(a, axis),
+      fence - height(b, axis),
+      height(c, axis) - fence,
+      height(d, axis) - fence,
+      fence,
+      w,
+    )
+  }
+}
+
+proof fn one_end_has_no_weight(a: Int, b: Int, c: Int, d: Int, fence: Int, w: Weights) {
+  require a >= 0, b >= 0, c >= 0, d >= 0, a + b > 0, c + d > 0
+  require w.a >= 0, w.b >= 0, w.c >= 0, w.d >= 0, w.a + w.b == w.c + w.d
+  require w.a * (fence - a) + w.b * (fence - b) == w.c * (fence + c) + w.d * (fence + d)
+
+  claim (w.a == 0 or w.b == 0) and (w.c == 0 or w.d == 0)
+
+  multiply_both_sides(w.a + w.b, w.c + w.d, fence)
+  prove w.a * a + w.b * b + w.c * c + w.d * d == 0
+}

@@ -129,13 +129,7 @@ proof fn higher_crossing_is_on_the_left(
   }
 }
 
-pub proof fn lines_in_one_cell_never_meet(
-  cell: Cell,
-  low: Level,
-  high: Level,
-  a: Segment,
-  b: Segment,
-) {
+proof fn lines_in_one_cell_never_meet(cell: Cell, low: Level, high: Level, a: Segment, b: Segment) {
   require cell.is_right_triangle(), not cell.is_gap(), low.is_below(high)
   require is_line_through(cell, low, a), is_line_through(cell, high, b)
 
@@ -154,4 +148,133 @@ pub proof fn lines_in_one_cell_never_meet(
   }
 
   all_on_the_left_never_meets(a.from, a.to, b.from, b.to)
+}
+
+// ---- Lines in different cells ----
+
+spec fn crosses(side: Side, level: Level, spot: Spot) -> Bool {
+  crossing(side.from, side.to, level) == spot or crossing(side.to, side.from, level) == spot
+}
+
+proof fn crossings_differ(
+  mesh: Mesh,
+  i: Int,
+  j: Int,
+  low: Level,
+  high: Level,
+  first: Side,
+  second: Side,
+  p: Spot,
+  q: Spot,
+) {
+  require i != j, 0 <= i < mesh.cells.size, 0 <= j < mesh.cells.size, low.is_below(high)
+  require mesh.cells[i].is_leaf(),
+    mesh.cells[i].has(first),
+    crosses(first, low, p),
+    not mesh.cells[i].is_gap()
+  require mesh.cells[j].is_leaf(), mesh.cells[j].has(second), crosses(second, high, q)
+
+  claim p != q
+
+  leaves_are_on_the_map(mesh, i)
+  leaves_are_on_the_map(mesh, j)
+  prove is_straight(first.from.spot, first.to.spot)
+    and is_straight(second.from.spot, second.to.spot)
+  prove is_between(first.from.spot, p, first.to.spot)
+    and is_between(second.from.spot, q, second.to.spot)
+  if p == q {
+    touching_sides_match(mesh, i, j, first, second, p)
+    if crossing(first.from, first.to, low) == p {
+      crossings_keep_order(first.from, first.to, low, high, p, q)
+    } else {
+      crossings_keep_order(first.to, first.from, low, high, p, q)
+    }
+  }
+}
+
+// A line stays in its cell, and doesn't run along a side.
+proof fn line_is_inside(cell: Cell, level: Level, line: Segment, axis: Axis) {
+  require cell.is_right_triangle(), is_line_through(cell, level, line)
+
+  spec from = height(line.from, axis)
+  spec to = height(line.to, axis)
+
+  claim cell.low(axis) <= min(from, to) and max(from, to) <= cell.high(axis)
+  claim 2 * cell.low(axis) < from + to < 2 * cell.high(axis)
+
+  cases axis
+}
+
+proof fn lines_in_two_cells_never_meet(
+  mesh: Mesh,
+  i: Int,
+  j: Int,
+  low: Level,
+  high: Level,
+  a: Segment,
+  b: Segment,
+) {
+  require i != j, 0 <= i < mesh.cells.size, 0 <= j < mesh.cells.size, low.is_below(high)
+
+  spec one = mesh.cells[i]
+  spec other = mesh.cells[j]
+
+  require one.is_leaf(), not one.is_gap(), is_line_through(one, low, a)
+  require other.is_leaf(), is_line_through(other, high, b)
+
+  claim never_meet(a.from, a.to, b.from, b.to)
+
+  prove every first in one.sides() {
+    every second in other.sides() {
+      every p: Spot { not (crosses(first, low, p) and crosses(second, high, p)) }
+    }
+  } by {
+    crossings_differ(mesh, i, j, low, high, first, second, p, p)
+  }
+
+  prove every p in [a.from, a.to] {
+    any first in one.sides() { crosses(first, low, p) }
+  }
+
+  prove every p in [b.from, b.to] {
+    any second in other.sides() { crosses(second, high, p) }
+  }
+
+  prove a.from != b.from and a.from != b.to and a.to != b.from and a.to != b.to
+  leaves_are_on_the_map(mesh, i)
+  leaves_are_on_the_map(mesh, j)
+  leaves_are_apart(mesh, i, j)
+  prove every axis: Axis {
+    if is_before(one, other, axis) or is_before(other, one, axis) {
+      never_meet(a.from, a.to, b.from, b.to)
+    }
+  } by {
+    line_is_inside(one, low, a, axis)
+    line_is_inside(other, high, b, axis)
+    if is_before(one, other, axis) {
+      fenced_segments_never_meet(a.from, a.to, b.from, b.to, axis, one.high(axis))
+    } else {
+      fenced_segments_never_meet(b.from, b.to, a.from, a.to, axis, other.high(axis))
+      order_is_ignored(b.from, b.to, a.from, a.to)
+    }
+  }
+}
+
+pub proof fn lines_never_meet(mesh: Mesh, low: Level, high: Level, a: Segment, b: Segment) {
+  require low.is_below(high), is_line_of(mesh, low, a), is_line_of(mesh, high, b)
+
+  claim never_meet(a.from, a.to, b.from, b.to)
+
+  prove every i, one in mesh.cells {
+    every j, other in mesh.cells {
+      if draws(one, low, a) and draws(other, high, b) { never_meet(a.from, a.to, b.from, b.to) }
+    }
+  } by {
+    leaves_are_on_the_map(mesh, i)
+    if i == j {
+      lines_in_one_cell_never_meet(one, low, high, a, b)
+    } else {
+      lines_in_two_cells_never_meet(mesh, i, j, low, high, a, b)
+    }
+  }
 }

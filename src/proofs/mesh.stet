@@ -352,6 +352,96 @@ proof fn shared_split_leaves_no_cracks(
   unfold has_no_cracks(after, grid)
 }
 
+// ---- Leaves that touch ----
+
+spec fn Side.heading(self) -> (Int, Int) {
+  ((@to.spot.x - @from.spot.x).sign(), (@to.spot.y - @from.spot.y).sign())
+}
+
+// The cell is on one side of a line, and a spot partway along one of its sides is on that line.
+proof fn touching_side_lies_along(cell: Cell, side: Side, spot: Spot, axis: Axis) {
+  require cell.is_right_triangle(), cell.has(side), is_between(side.from.spot, spot, side.to.spot)
+
+  spec heading = match axis {
+    :x => (0, 1)
+    :y => (-1, 0)
+    :sum => (-1, 1)
+    :difference => (1, 1)
+  }
+
+  claim cell.low(axis) <= height(spot, axis) <= cell.high(axis)
+  claim if height(spot, axis) == cell.high(axis) { side.heading() == heading }
+  claim if height(spot, axis) == cell.low(axis) { side.heading() == (-heading.0, -heading.1) }
+
+  cases axis
+}
+
+proof fn touching_sides_are_opposed(a: Cell, b: Cell, first: Side, second: Side, spot: Spot) {
+  require a.is_right_triangle(), a.has(first), is_between(first.from.spot, spot, first.to.spot)
+  require b.is_right_triangle(), b.has(second), is_between(second.from.spot, spot, second.to.spot)
+  require are_apart(a, b)
+
+  claim first.heading() == second.reversed().heading()
+
+  prove every axis: Axis {
+    if is_before(a, b, axis) or is_before(b, a, axis) {
+      first.heading() == second.reversed().heading()
+    }
+  } by {
+    touching_side_lies_along(a, first, spot, axis)
+    touching_side_lies_along(b, second, spot, axis)
+  }
+}
+
+pub proof fn leaves_are_apart(mesh: Mesh, i: Int, j: Int) {
+  require 0 <= i < mesh.cells.size,
+    mesh.cells[i].is_leaf(),
+    0 <= j < mesh.cells.size,
+    mesh.cells[j].is_leaf()
+
+  claim i == j or are_apart(mesh.cells[i], mesh.cells[j])
+
+  unfold is_tiling(mesh.cells, mesh.leaves)
+}
+
+// If two leaves share a spot that's partway along a side of each, they share that whole side.
+pub proof fn touching_sides_match(
+  mesh: Mesh,
+  i: Int,
+  j: Int,
+  first: Side,
+  second: Side,
+  spot: Spot,
+) {
+  require i != j, 0 <= i < mesh.cells.size, 0 <= j < mesh.cells.size
+  require mesh.cells[i].is_leaf(),
+    mesh.cells[i].has(first),
+    is_between(first.from.spot, spot, first.to.spot)
+  require mesh.cells[j].is_leaf(),
+    mesh.cells[j].has(second),
+    is_between(second.from.spot, spot, second.to.spot)
+
+  claim identical(second, first.reversed())
+
+  look_across(mesh, i, first)
+  leaves_are_on_the_map(mesh, j)
+  leaves_are_apart(mesh, i, j)
+  touching_sides_are_opposed(mesh.cells[i], mesh.cells[j], first, second, spot)
+  if mesh.across(first) is some(k) {
+    leaves_are_apart(mesh, k, j)
+    if k != j {
+      touching_sides_are_opposed(mesh.cells[k], mesh.cells[j], first.reversed(), second, spot)
+    }
+
+    prove k == j
+  } else {
+    touching_side_lies_along(mesh.cells[i], first, spot, :x)
+    touching_side_lies_along(mesh.cells[i], first, spot, :y)
+    touching_side_lies_along(mesh.cells[j], second, spot, :x)
+    touching_side_lies_along(mesh.cells[j], second, spot, :y)
+  }
+}
+
 // ---- The grid's squares ----
 
 spec fn is_row(line: [Corner], grid: Grid, row: Int) -> Bool {
