@@ -12,6 +12,16 @@ import ./src/regions
 import ./src/rings
 import ./src/sampler { Sampler }
 
+pub type Border = rings.Border
+
+pub type Edge = rings.Edge
+
+pub type Ring = rings.Ring
+
+pub type Ticks = geometry.Ticks
+
+pub type Spot = geometry.Spot
+
 pub type Point = geometry.Point
 pub type Grid = grid.Grid
 pub type Contour = regions.Contour

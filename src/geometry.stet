@@ -20,6 +20,13 @@ pub fn Spot.point(self) -> Point {
   Point { x: F64(@x) / F64(ticks_per_unit), y: F64(@y) / F64(ticks_per_unit) }
 }
 
+pub spec fn Point.is_at(self, spot: Spot) -> Bool { identical(self, spot.point()) }
+
+// Two points in a row of the path are at these spots.
+pub spec fn has_link(path: [Point], from: Spot, to: Spot) -> Bool {
+  any i in 1..path.size { path[i - 1].is_at(from) and path[i].is_at(to) }
+}
+
 pub fn midpoint(a: Spot, b: Spot) -> Spot {
   // A rounded one would bend the side that it's on. The limit on depth rules that out.
   require (a.x + b.x) % 2 == 0, (a.y + b.y) % 2 == 0

@@ -1,6 +1,6 @@
 // Joins the edges around a piece of ground into rings, and picks the outlines out of those.
 
-import ./geometry { Point, Spot, ticks_per_unit, turn }
+import ./geometry { Point, Spot, has_link, ticks_per_unit, turn }
 
 // What a region's boundary runs along.
 pub type Border = line | map_edge | gap
@@ -20,12 +20,34 @@ fn is_closed(edges: [Edge]) -> Bool {
 // As many edges have to leave each spot as arrive there. Two gaps may touch at a corner, so a
 // boundary can pass a spot twice. It's cut there into rings that each pass it once.
 pub fn join(edges: [Edge]) -> List<Ring> {
-  var unused = Map<Spot, List<Edge>>(), rings = List<Ring>()
-  for edge in edges { unused.get_or_insert(edge.from, []).push(edge) }
+  // No edge is lost or made up.
+  claim every edge: Edge { have_edge(result, edge) == edges.has(edge) }
 
-  for first in edges {
+  var unused = Map<Spot, List<Edge>>(), rings = List<Ring>()
+  for done, edge in edges {
+    invariant is_by_start(unused) and every e: Edge { is_unused(unused, e) == edges[..done].has(e) }
+
+    unused.get_or_insert(edge.from, []).push(edge)
+  }
+
+  for done, first in edges {
+    invariant is_by_start(unused)
+    invariant every e: Edge {
+      edges.has(e) == (is_unused(unused, e) or have_edge(rings, e))
+    }
+
+    invariant every e in edges[..done] { not is_unused(unused, e) }
+
     var at = first.from, path = List<Edge>(), positions = Map<Spot, Size>()
     while unused[at].pop() is some(edge) {
+      invariant is_by_start(unused)
+      invariant every e: Edge {
+        edges.has(e) == (is_unused(unused, e) or path.has(e) or have_edge(rings, e))
+      }
+
+      invariant every e in edges[..done] { not is_unused(unused, e) }
+      invariant first.from == if path.is_empty() { at } else { path[0].from }
+
       positions[at] = path.size
       path.push(edge)
       at = edge.to
@@ -42,6 +64,20 @@ pub fn join(edges: [Edge]) -> List<Ring> {
   rings
 }
 
+pub spec fn have_edge(rings: [Ring], edge: Edge) -> Bool {
+  any ring in rings { ring.edges.has(edge) }
+}
+
+spec fn is_by_start(unused: Map<Spot, List<Edge>>) -> Bool {
+  every spot, edges in unused {
+    every edge in edges { edge.from == spot }
+  }
+}
+
+spec fn is_unused(unused: Map<Spot, List<Edge>>, edge: Edge) -> Bool {
+  unused.get(edge.from) is some(edges) and edges.has(edge)
+}
+
 // Twice the area in square ticks. It's negative for a hole, which runs clockwise.
 pub fn Ring.double_area(self) -> i128 {
   @edges.sum(edge => turn(@edges[0].from, edge.from, edge.to))
@@ -52,9 +88,22 @@ pub fn square_units(double_area: i128) -> F64 {
 }
 
 // The last point repeats the first.
-pub fn Ring.points(self) -> List<Point> { points_along(@edges) }
+pub fn Ring.points(self) -> List<Point> {
+  claim is_path_along(result, @edges)
+
+  points_along(@edges)
+}
+
+pub spec fn is_path_along(points: [Point], edges: [Edge]) -> Bool {
+  points.size == edges.size + 1
+    and every i, edge in edges { points[i].is_at(edge.from) and points[i + 1].is_at(edge.to) }
+}
 
 fn points_along(edges: [Edge]) -> List<Point> {
+  claim if every i in 1..edges.size { edges[i - 1].to == edges[i].from } {
+    is_path_along(result, edges)
+  }
+
   var points: List<Point> = [edges[0].from.point()]
   for edge in edges { points.push(edge.to.point()) }
   points
@@ -72,13 +121,38 @@ pub data Outline { points: List<Point>, start: End, finish: End }
 
 // Returns the stretches of the ring that are the level's own line.
 pub fn Ring.outlines(self) -> List<Outline> {
+  claim every outline in result { outline.is_stretch_of(self) }
+
+  // No part of the line is left out.
+  claim every edge in @edges {
+    if edge.border == :line {
+      any outline in result { has_link(outline.points, edge.from, edge.to) }
+    }
+  }
+
   stop = @edges.find_where(edge => edge.border != :line)
     else return [Outline { points: @points(), start: :closed, finish: :closed }]
 
   // Starting just after an edge that isn't a line keeps each stretch in one piece.
   var outlines = List<Outline>(), stretch = List<Edge>(), start = @edges[stop].border
-  for step in 1..=@edges.size {
+  spec var last_stop = 0
+  for step in 1..@edges.size + 1 {
+    invariant 0 <= last_stop < step and stretch.size == step - 1 - last_stop
+    invariant start != :line and start == @edge_at(stop + last_stop).border
+    invariant every i, part in stretch {
+      part.border == :line and part == @edge_at(stop + last_stop + 1 + i)
+    }
+
+    invariant every outline in outlines { outline.is_stretch_of(self) }
+    invariant every i, part in @edges {
+      if part.border == :line
+          and (if i > stop { i - stop } else { i - stop + @edges.size }) <= last_stop {
+        any outline in outlines { has_link(outline.points, part.from, part.to) }
+      }
+    }
+
     edge = @edges[(stop + step) % @edges.size]
+    prove edge == @edge_at(stop + step)
     if edge.border == :line {
       stretch.push(edge)
       continue
@@ -87,13 +161,63 @@ pub fn Ring.outlines(self) -> List<Outline> {
     if not stretch.is_empty() {
       points = points_along(stretch)
       outlines.push(Outline { points, start: end_at(start), finish: end_at(edge.border) })
+      proof stretch_is_an_outline(self, stop + last_stop, stretch, outlines[outlines.size - 1])
       stretch.clear()
     }
 
     start = edge.border
+    spec last_stop = step
   }
 
   outlines
+}
+
+// The outline runs along the ring's line, either all the way around or from one border to another.
+pub spec fn Outline.is_stretch_of(self, ring: Ring) -> Bool {
+  opaque
+  @points.size >= 2
+    and (every i in 1..@points.size {
+      any edge in ring.edges {
+        edge.border == :line and @points[i - 1].is_at(edge.from) and @points[i].is_at(edge.to)
+      }
+    })
+    and if @start == :closed {
+      @finish == :closed and identical(@points[0], @points[@points.size - 1])
+    } else {
+      (any edge in ring.edges { @start.is_at(edge.border) and @points[0].is_at(edge.to) })
+        and any edge in ring.edges {
+          @finish.is_at(edge.border) and @points[@points.size - 1].is_at(edge.from)
+        }
+    }
+}
+
+pub spec fn End.is_at(self, border: Border) -> Bool {
+  (self == :map_edge and border == :map_edge) or (self == :gap and border == :gap)
+}
+
+// Counts on into a second time around the ring.
+spec fn Ring.edge_at(self, position: Int) -> Edge {
+  @edges.get(position) else @edges.get(position - @edges.size) else @edges[0]
+}
+
+proof fn stretch_is_an_outline(ring: Ring, after: Int, stretch: [Edge], outline: Outline) {
+  require after >= 0, stretch.size > 0, after + stretch.size + 1 < 2 * ring.edges.size
+  require every i, edge in stretch { edge.border == :line and edge == ring.edge_at(after + 1 + i) }
+  require outline.start.is_at(ring.edge_at(after).border)
+  require outline.finish.is_at(ring.edge_at(after + stretch.size + 1).border)
+  require is_path_along(outline.points, stretch)
+
+  claim outline.is_stretch_of(ring)
+  claim every edge in stretch { has_link(outline.points, edge.from, edge.to) }
+
+  prove ring.edges.has(ring.edge_at(after)) and ring.edge_at(after).to == stretch[0].from
+  prove ring.edges.has(ring.edge_at(after + stretch.size + 1))
+    and ring.edge_at(after + stretch.size + 1).from == stretch[stretch.size - 1].to
+  prove every i in 1..outline.points.size {
+    ring.edges.has(stretch[i - 1])
+      and outline.points[i - 1].is_at(stretch[i - 1].from)
+      and outline.points[i].is_at(stretch[i - 1].to)
+  }
 }
 
 fn end_at(border: Border) -> End {
