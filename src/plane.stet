@@ -17,6 +17,8 @@ pub spec fn is_between(a: Spot, p: Spot, b: Spot) -> Bool {
     or (is_x_between and a.x - a.y == p.x - p.y == b.x - b.y)
 }
 
+pub spec fn is_on(a: Spot, p: Spot, b: Spot) -> Bool { p == a or p == b or is_between(a, p, b) }
+
 pub spec fn is_midway(a: Spot, p: Spot, b: Spot) -> Bool {
   a.x + b.x == 2 * p.x and a.y + b.y == 2 * p.y
 }

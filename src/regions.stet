@@ -1,10 +1,13 @@
 // Gathers the mesh's leaves into connected regions: the loud ground for each level, and the gaps.
 
-import ./crossings { Segment, line_through, loud_part }
-import ./geometry { Point }
+part proofs/regions
+
+import ./crossings { Segment, is_line_of, line_through, loud_part }
+import ./geometry { Point, Spot, has_link }
 import ./levels { Level, Levels }
-import ./mesh { Cell, CellId, Mesh, Side }
-import ./rings { Border, Edge, Outline, Ring, square_units }
+import ./mesh { Cell, CellId, Mesh, Side, look_across }
+import ./plane { is_between, is_on, is_straight }
+import ./rings { Border, Edge, End, Outline, Ring, have_edge, is_path_along, square_units }
 
 // A connected piece of ground. The last point of each of its rings repeats the first.
 pub data Region {
@@ -77,8 +80,27 @@ fn no_owners(mesh: Mesh) -> Owners { List.filled(mesh.cells.size, none) }
 type Patch { rings: List<Ring>, seed: CellId }
 
 fn find_patches(mesh: Mesh, ground: Ground, edit owners: Owners) -> List<Patch> {
+  proved require owners.size == mesh.cells.size and every owner in owners { owner is none }
+
+  claim are_all_patches(result, mesh, ground)
+
   var patches = List<Patch>()
   for seed, cell in mesh.cells {
+    invariant owners.size == mesh.cells.size
+    invariant every edge: Edge {
+      if is_in_patches(patches, edge) { ground.has_edge(mesh, edge) }
+    }
+
+    invariant every id in 0..seed {
+      if ground.has_leaf(mesh.cells[id]) { owners[id] is not none }
+    }
+
+    invariant every id, owner in owners {
+      every edge: Edge {
+        if owner is not none and ground.has_edge_in(mesh, id, edge) { is_in_patches(patches, edge) }
+      }
+    }
+
     if cell.is_leaf() and owners[seed] is none and ground.is_in(cell) {
       owners[seed] = patches.size
       patches.push(Patch { rings: rings.join(flood(mesh, ground, seed, edit owners)), seed })
@@ -90,14 +112,69 @@ fn find_patches(mesh: Mesh, ground: Ground, edit owners: Owners) -> List<Patch> 
 
 // Gives the seed's owner each cell that its ground reaches, and returns the edges around it.
 fn flood(mesh: Mesh, ground: Ground, seed: CellId, edit owners: Owners) -> List<Edge> {
+  proved require seed < mesh.cells.size == owners.size and ground.has_leaf(mesh.cells[seed])
+  proved require owners[seed] is not none
+
+  claim owners.size == mesh.cells.size
+    and every id, owner in old owners { owner is none or owners[id] is not none }
+  claim every edge in result { ground.has_edge(mesh, edge) }
+  claim every id, owner in owners {
+    if id == seed or (owner is not none and (old owners)[id] is none) {
+      ground.is_traced(mesh, id, result)
+    }
+  }
+
   var edges = List<Edge>(), pending: List<CellId> = [seed]
   while pending.pop() is some(id) {
+    invariant owners.size == mesh.cells.size
+      and every i, owner in old owners { owner is none or owners[i] is not none }
+    invariant every i in pending { i < mesh.cells.size and ground.has_leaf(mesh.cells[i]) }
+    invariant every edge in edges { ground.has_edge(mesh, edge) }
+    invariant every i, owner in owners {
+      if i == seed or (owner is not none and (old owners)[i] is none) {
+        pending.has(i) or ground.is_traced(mesh, i, edges)
+      }
+    }
+
     cell = mesh.cells[id]
     if ground is :at_least(level) and line_through(cell, level) is some(line) {
       edges.push(edge_along(line, :line))
     }
 
-    for side in cell.sides() {
+    prove every edge: Edge {
+      if ground.has_line(cell, edge) {
+        edges.has(edge) and ground.has_edge_in(mesh, id, edge) and ground.has_edge(mesh, edge)
+      }
+    }
+
+    for done, side in cell.sides() {
+      invariant owners.size == mesh.cells.size
+        and every i, owner in old owners { owner is none or owners[i] is not none }
+      invariant every i in pending { i < mesh.cells.size and ground.has_leaf(mesh.cells[i]) }
+      invariant every edge in edges { ground.has_edge(mesh, edge) }
+      invariant every i, owner in owners {
+        if i != id and (i == seed or (owner is not none and (old owners)[i] is none)) {
+          pending.has(i) or ground.is_traced(mesh, i, edges)
+        }
+      }
+
+      invariant every edge: Edge {
+        if ground.has_line(cell, edge) { edges.has(edge) }
+      }
+
+      invariant every k in 0..done {
+        every edge: Edge {
+          if ground.stops_at(mesh, cell, cell.sides()[k], edge) { edges.has(edge) }
+        }
+      }
+
+      proof look_across(mesh, id, side)
+      prove every edge: Edge {
+        if ground.stops_at(mesh, cell, side, edge) {
+          ground.has_edge_in(mesh, id, edge) and ground.has_edge(mesh, edge)
+        }
+      }
+
       part = ground.part_of(side) else continue
       match mesh.across(side) {
         none => edges.push(edge_along(part, :map_edge))
