@@ -47,10 +47,14 @@ pub fn line_through(cell: Cell, level: Level) -> Segment? {
   Segment { from: try from, to: try to }
 }
 
+spec fn rises_at(quiet: Corner, loud: Corner, level: Level, spot: Spot) -> Bool {
+  crossing(quiet, loud, level) returns _ and crossing(quiet, loud, level) == spot
+}
+
 // The line starts where one of the cell's sides falls below the level, and ends where one rises.
 pub spec fn is_line_through(cell: Cell, level: Level, line: Segment) -> Bool {
-  (any side in cell.sides() { crossing(side.to, side.from, level) == line.from })
-    and any side in cell.sides() { crossing(side.from, side.to, level) == line.to }
+  (any side in cell.sides() { rises_at(side.to, side.from, level, line.from) })
+    and any side in cell.sides() { rises_at(side.from, side.to, level, line.to) }
 }
 
 pub spec fn draws(cell: Cell, level: Level, line: Segment) -> Bool {

@@ -24,6 +24,7 @@ pub spec fn Point.is_at(self, spot: Spot) -> Bool { identical(self, spot.point()
 
 // Two points in a row of the path are at these spots.
 pub spec fn has_link(path: [Point], from: Spot, to: Spot) -> Bool {
+  opaque
   any i in 1..path.size { path[i - 1].is_at(from) and path[i].is_at(to) }
 }
 

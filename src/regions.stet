@@ -5,7 +5,7 @@ part proofs/regions
 import ./crossings { Segment, is_line_of, line_through, loud_part }
 import ./geometry { Point, Spot, has_link }
 import ./levels { Level, Levels }
-import ./mesh { Cell, CellId, Mesh, Side, look_across }
+import ./mesh { Cell, CellId, Mesh, Side, look_across, look_back }
 import ./plane { is_between, is_on, is_straight }
 import ./rings { Border, Edge, End, Outline, Ring, have_edge, is_path_along, square_units }
 
@@ -24,6 +24,11 @@ pub data Region {
   parent: Size?,
 }
 
+// One of the region's rings runs straight from one spot to the other.
+pub spec fn Region.has_side(self, from: Spot, to: Spot) -> Bool {
+  has_link(@outer, from, to) or any hole in @holes { has_link(hole, from, to) }
+}
+
 // Everything that's drawn for one level.
 pub data Contour {
   level: F64,
@@ -35,21 +40,63 @@ pub data Contour {
   area: F64,
 }
 
+// One of the outlines runs straight from one spot to the other.
+pub spec fn Contour.has_line(self, from: Spot, to: Spot) -> Bool {
+  any outline in @outlines { has_link(outline.points, from, to) }
+}
+
+// There's an outline along all of the region's boundary.
+pub spec fn Contour.encloses(self, region: Region) -> Bool {
+  @runs_along(region.outer) and every hole in region.holes { @runs_along(hole) }
+}
+
+spec fn Contour.runs_along(self, path: [Point]) -> Bool {
+  every i in 1..path.size {
+    any from: Spot {
+      any to: Spot {
+        path[i - 1].is_at(from) and path[i].is_at(to) and @has_line(from, to)
+      }
+    }
+  }
+}
+
 pub fn contours(mesh: Mesh, levels: Levels) -> List<Contour> {
+  claim are_contours_of(result, mesh, levels)
+
   var found = List<Contour>(), below = no_owners(mesh)
-  for rank, level in levels.values {
+  for rank in 0..levels.values.size {
+    invariant found.size == rank
+      and every i in 0..rank { found[i].is_drawn_from(mesh, levels.at(i)) }
+
     var owners = no_owners(mesh)
-    patches = find_patches(mesh, :at_least(levels.at(rank)), edit owners)
-    regions = patches.map(patch => patch.region(below[patch.seed]))
-    outlines = patches.flat_map(patch => patch.rings.flat_map(ring => ring.outlines()))
-    found.push(Contour { level, outlines, area: regions.sum(region => region.area), regions })
+    level = levels.at(rank)
+    patches = find_patches(mesh, :at_least(level), edit owners)
+    contour = Contour.of(patches, level, below)
+    proof patches_make_a_contour(mesh, level, patches, contour)
+    found.push(contour)
     below = owners
   }
 
   found
 }
 
+fn Contour.of(patches: [Patch], level: Level, below: Owners) -> Contour {
+  claim result.is_made_of(patches) and identical(result.level, level.value)
+
+  regions = patches.map(patch => patch.region(below[patch.seed]))
+  var outlines = List<Outline>()
+  for done, patch in patches {
+    invariant are_outlines_of(outlines, patches[..done])
+
+    outlines.append(patch.outlines())
+  }
+
+  Contour { level: level.value, outlines, area: regions.sum(region => region.area), regions }
+}
+
 pub fn gaps(mesh: Mesh) -> List<Region> {
+  claim are_gaps_of(result, mesh)
+
   var owners = no_owners(mesh)
   find_patches(mesh, :gaps, edit owners).map(patch => patch.region(none))
 }
@@ -195,13 +242,28 @@ fn edge_along(segment: Segment, border: Border) -> Edge {
   Edge { from: segment.from, to: segment.to, border }
 }
 
+fn Patch.outlines(self) -> List<Outline> {
+  claim are_stretches_of(result, @rings)
+
+  var outlines = List<Outline>()
+  for done, ring in @rings {
+    invariant are_stretches_of(outlines, @rings[..done])
+
+    outlines.append(ring.outlines())
+  }
+
+  outlines
+}
+
 fn Patch.region(self, parent: Size?) -> Region {
+  claim result.is_made_of(self)
+
   [outer] =
     @rings.filter(ring => ring.double_area() > 0) else panic("connected ground has one outer ring")
 
   Region {
     outer: outer.points(),
-    holes: @rings.filter(ring => ring.double_area() < 0).map(ring => ring.points()),
+    holes: @rings.filter(ring => ring.double_area() <= 0).map(ring => ring.points()),
     area: square_units(@rings.sum(ring => ring.double_area())),
     is_cut_off: @rings.any(ring => ring.edges.any(edge => edge.border != :line)),
     parent,

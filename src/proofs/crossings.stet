@@ -36,7 +36,7 @@ proof fn crossings_keep_order(
   q: Spot,
 ) {
   require is_straight(quiet.spot, loud.spot), not quiet.value.is_nan(), low.is_below(high)
-  require crossing(quiet, loud, low) == p, crossing(quiet, loud, high) == q
+  require rises_at(quiet, loud, low, p), rises_at(quiet, loud, high, q)
 
   claim is_between(p, q, loud.spot)
 
@@ -112,7 +112,7 @@ proof fn higher_crossing_is_on_the_left(
   spot: Spot,
 ) {
   require cell.is_right_triangle(), not cell.is_gap(), low.is_below(high)
-  require is_line_through(cell, low, line), crossing(quiet, loud, high) == spot
+  require is_line_through(cell, low, line), rises_at(quiet, loud, high, spot)
   require cell.has(Side { from: quiet, to: loud }) or cell.has(Side { from: loud, to: quiet })
 
   claim twice_area(line.from, line.to, spot) > 0
@@ -136,13 +136,13 @@ proof fn lines_in_one_cell_never_meet(cell: Cell, low: Level, high: Level, a: Se
   claim never_meet(a.from, a.to, b.from, b.to)
 
   prove every side in cell.sides() {
-    if crossing(side.to, side.from, high) == b.from { twice_area(a.from, a.to, b.from) > 0 }
+    if rises_at(side.to, side.from, high, b.from) { twice_area(a.from, a.to, b.from) > 0 }
   } by {
     higher_crossing_is_on_the_left(cell, low, high, a, side.to, side.from, b.from)
   }
 
   prove every side in cell.sides() {
-    if crossing(side.from, side.to, high) == b.to { twice_area(a.from, a.to, b.to) > 0 }
+    if rises_at(side.from, side.to, high, b.to) { twice_area(a.from, a.to, b.to) > 0 }
   } by {
     higher_crossing_is_on_the_left(cell, low, high, a, side.from, side.to, b.to)
   }
@@ -153,7 +153,7 @@ proof fn lines_in_one_cell_never_meet(cell: Cell, low: Level, high: Level, a: Se
 // ---- Lines in different cells ----
 
 spec fn crosses(side: Side, level: Level, spot: Spot) -> Bool {
-  crossing(side.from, side.to, level) == spot or crossing(side.to, side.from, level) == spot
+  rises_at(side.from, side.to, level, spot) or rises_at(side.to, side.from, level, spot)
 }
 
 proof fn crossings_differ(
@@ -184,7 +184,7 @@ proof fn crossings_differ(
     and is_between(second.from.spot, q, second.to.spot)
   if p == q {
     touching_sides_match(mesh, i, j, first, second, p)
-    if crossing(first.from, first.to, low) == p {
+    if rises_at(first.from, first.to, low, p) {
       crossings_keep_order(first.from, first.to, low, high, p, q)
     } else {
       crossings_keep_order(first.to, first.from, low, high, p, q)

@@ -299,6 +299,14 @@ pub proof fn look_across(mesh: Mesh, id: Int, side: Side) {
   }
 }
 
+pub proof fn look_back(mesh: Mesh, id: CellId, side: Side) {
+  require id < mesh.cells.size, mesh.cells[id].is_leaf(), mesh.cells[id].has(side)
+
+  claim mesh.across(side.reversed()) == id
+
+  unfold is_tiling(mesh.cells, mesh.leaves)
+}
+
 spec fn no_leaf_runs(cells: [Cell], from: Spot, to: Spot) -> Bool {
   every side: Side {
     if has_side(cells, side) { side.from.spot != from or side.to.spot != to }

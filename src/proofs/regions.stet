@@ -7,16 +7,20 @@ spec fn Ground.has_leaf(self, cell: Cell) -> Bool { cell.is_leaf() and @is_in(ce
 spec fn Ground.has_line(self, cell: Cell, edge: Edge) -> Bool {
   self is :at_least(level)
     and edge.border == :line
+    and line_through(cell, level) returns _
     and line_through(cell, level) == Segment { from: edge.from, to: edge.to }
 }
 
 // The edge is the ground's part of this side, and what's beyond it is off the map or across a rim.
 spec fn Ground.stops_at(self, mesh: Mesh, cell: Cell, side: Side, edge: Edge) -> Bool {
-  @part_of(side) == Segment { from: edge.from, to: edge.to } and match mesh.across(side) {
-    none => edge.border == :map_edge
-    some(next) =>
-      edge.border == :gap and next < mesh.cells.size and mesh.cells[next].is_gap() != cell.is_gap()
-  }
+  @part_of(side) returns _
+    and @part_of(side) == Segment { from: edge.from, to: edge.to }
+    and match mesh.across(side) {
+      none => edge.border == :map_edge
+      some(next) => edge.border == :gap
+        and next < mesh.cells.size
+        and mesh.cells[next].is_gap() != cell.is_gap()
+    }
 }
 
 // The edge is part of the ground's boundary, and is in this cell.
@@ -43,4 +47,243 @@ spec fn is_in_patches(patches: [Patch], edge: Edge) -> Bool {
 
 spec fn are_all_patches(patches: [Patch], mesh: Mesh, ground: Ground) -> Bool {
   every edge: Edge { is_in_patches(patches, edge) == ground.has_edge(mesh, edge) }
+}
+
+// ---- From patches to what the caller gets ----
+
+spec fn is_ring_of(path: [Point], patch: Patch) -> Bool {
+  any ring in patch.rings { is_path_along(path, ring.edges) }
+}
+
+spec fn Region.is_made_of(self, patch: Patch) -> Bool {
+  (every edge: Edge {
+    if have_edge(patch.rings, edge) { @has_side(edge.from, edge.to) }
+  })
+    and is_ring_of(@outer, patch)
+    and (every hole in @holes { is_ring_of(hole, patch) })
+    and @is_cut_off == any ring in patch.rings {
+      any edge in ring.edges { edge.border != :line }
+    }
+}
+
+spec fn are_stretches_of(outlines: [Outline], rings: [Ring]) -> Bool {
+  (every outline in outlines {
+    any ring in rings { outline.is_stretch_of(ring) }
+  })
+    and every edge: Edge {
+      if edge.border == :line and have_edge(rings, edge) {
+        any outline in outlines { has_link(outline.points, edge.from, edge.to) }
+      }
+    }
+}
+
+spec fn are_outlines_of(outlines: [Outline], patches: [Patch]) -> Bool {
+  (every outline in outlines {
+    any patch in patches {
+      any ring in patch.rings { outline.is_stretch_of(ring) }
+    }
+  })
+    and every edge: Edge {
+      if edge.border == :line and is_in_patches(patches, edge) {
+        any outline in outlines { has_link(outline.points, edge.from, edge.to) }
+      }
+    }
+}
+
+spec fn Contour.is_made_of(self, patches: [Patch]) -> Bool {
+  @regions.size == patches.size
+    and (every i, region in @regions { region.is_made_of(patches[i]) })
+    and are_outlines_of(@outlines, patches)
+}
+
+pub spec fn is_line_link(mesh: Mesh, level: Level, from: Point, to: Point) -> Bool {
+  any line: Segment {
+    from.is_at(line.from) and to.is_at(line.to) and is_line_of(mesh, level, line)
+  }
+}
+
+spec fn is_on_border(mesh: Mesh, border: Border, spot: Spot) -> Bool {
+  match border {
+    :line => false
+    :map_edge => mesh.grid.is_along_edge(spot, spot)
+    :gap => any rim: Edge {
+      Ground.gaps.has_edge(mesh, rim) and is_on(rim.from, spot, rim.to)
+    }
+  }
+}
+
+spec fn is_end_in(mesh: Mesh, end: End, point: Point) -> Bool {
+  any border: Border {
+    any spot: Spot {
+      end.is_at(border) and point.is_at(spot) and is_on_border(mesh, border, spot)
+    }
+  }
+}
+
+spec fn is_outline_in(mesh: Mesh, level: Level, outline: Outline) -> Bool {
+  points = outline.points
+  points.size >= 2
+    and (every i in 1..points.size { is_line_link(mesh, level, points[i - 1], points[i]) })
+    and if outline.start == :closed {
+      outline.finish == :closed and identical(points[0], points[points.size - 1])
+    } else {
+      is_end_in(mesh, outline.start, points[0])
+        and is_end_in(mesh, outline.finish, points[points.size - 1])
+    }
+}
+
+// The outlines are made of the level's lines through the leaves, and none of those is left out.
+spec fn Contour.is_drawn_from(self, mesh: Mesh, level: Level) -> Bool {
+  opaque
+  identical(@level, level.value)
+    and (every outline in @outlines { is_outline_in(mesh, level, outline) })
+    and (every cell in mesh.cells {
+      if cell.is_leaf()
+          and not cell.is_gap()
+          and line_through(cell, level) returns _
+          and line_through(cell, level) is some(line) {
+        @has_line(line.from, line.to)
+      }
+    })
+    and every region in @regions { region.is_cut_off or @encloses(region) }
+}
+
+pub spec fn are_contours_of(contours: [Contour], mesh: Mesh, levels: Levels) -> Bool {
+  contours.size == levels.values.size
+    and every rank in 0..contours.size { contours[rank].is_drawn_from(mesh, levels.at(rank)) }
+}
+
+pub spec fn are_gaps_of(gaps: [Region], mesh: Mesh) -> Bool {
+  every rim: Edge {
+    if Ground.gaps.has_edge(mesh, rim) {
+      any gap in gaps { gap.has_side(rim.from, rim.to) }
+    }
+  }
+}
+
+spec fn is_true_edge(mesh: Mesh, level: Level, edge: Edge) -> Bool {
+  if edge.border == :line {
+    is_line_of(mesh, level, Segment { from: edge.from, to: edge.to })
+  } else {
+    is_on_border(mesh, edge.border, edge.from) and is_on_border(mesh, edge.border, edge.to)
+  }
+}
+
+proof fn edge_is_true(mesh: Mesh, level: Level, id: Int, edge: Edge) {
+  require Ground.at_least(level).has_edge_in(mesh, id, edge)
+
+  claim is_true_edge(mesh, level, edge)
+
+  unfold Ground.at_least(level).has_edge_in(mesh, id, edge)
+  cell = mesh.cells[id]
+  prove every side in cell.sides() {
+    if Ground.at_least(level).stops_at(mesh, cell, side, edge) { is_true_edge(mesh, level, edge) }
+  } by {
+    look_across(mesh, id, side)
+    prove is_straight(side.from.spot, side.to.spot)
+    prove is_on(side.to.spot, edge.from, side.from.spot)
+      and is_on(side.to.spot, edge.to, side.from.spot)
+    if mesh.across(side) is some(next) {
+      look_across(mesh, next, side.reversed())
+      look_back(mesh, id, side)
+      rim = Edge { from: side.to.spot, to: side.from.spot, border: :gap }
+      prove Ground.gaps.stops_at(mesh, mesh.cells[next], side.reversed(), rim)
+      prove Ground.gaps.has_edge_in(mesh, next, rim)
+      prove Ground.gaps.has_edge(mesh, rim)
+    }
+  }
+}
+
+proof fn stretch_is_in_mesh(mesh: Mesh, level: Level, ring: Ring, outline: Outline) {
+  require outline.is_stretch_of(ring), every edge in ring.edges { is_true_edge(mesh, level, edge) }
+
+  claim is_outline_in(mesh, level, outline)
+
+  unfold outline.is_stretch_of(ring)
+}
+
+proof fn uncut_region_is_enclosed(contour: Contour, patch: Patch, region: Region) {
+  require region.is_made_of(patch), not region.is_cut_off
+  require every edge: Edge {
+    if edge.border == :line and have_edge(patch.rings, edge) {
+      contour.has_line(edge.from, edge.to)
+    }
+  }
+
+  claim contour.encloses(region)
+
+  prove every ring in patch.rings {
+    every edge in ring.edges {
+      have_edge(patch.rings, edge) and contour.has_line(edge.from, edge.to)
+    }
+  }
+
+  prove every ring in patch.rings {
+    every path: List<Point> {
+      if is_path_along(path, ring.edges) { contour.runs_along(path) }
+    }
+  } by {
+    prove every i in 1..path.size {
+      path[i - 1].is_at(ring.edges[i - 1].from)
+        and path[i].is_at(ring.edges[i - 1].to)
+        and contour.has_line(ring.edges[i - 1].from, ring.edges[i - 1].to)
+    }
+  }
+}
+
+proof fn patches_make_a_contour(mesh: Mesh, level: Level, patches: [Patch], contour: Contour) {
+  require are_all_patches(patches, mesh, :at_least(level))
+  require contour.is_made_of(patches), identical(contour.level, level.value)
+
+  claim contour.is_drawn_from(mesh, level)
+
+  ground = Ground.at_least(level)
+  prove every edge: Edge {
+    every id in 0..mesh.cells.size {
+      if ground.has_edge_in(mesh, id, edge) { is_true_edge(mesh, level, edge) }
+    }
+  } by {
+    edge_is_true(mesh, level, id, edge)
+  }
+
+  prove every patch in patches {
+    every ring in patch.rings {
+      every edge in ring.edges {
+        is_in_patches(patches, edge) and is_true_edge(mesh, level, edge)
+      }
+    }
+  }
+
+  prove every outline in contour.outlines {
+    every patch in patches {
+      every ring in patch.rings {
+        if outline.is_stretch_of(ring) { is_outline_in(mesh, level, outline) }
+      }
+    }
+  } by {
+    stretch_is_in_mesh(mesh, level, ring, outline)
+  }
+
+  prove every id, cell in mesh.cells {
+    if cell.is_leaf()
+        and not cell.is_gap()
+        and line_through(cell, level) returns _
+        and line_through(cell, level) is some(line) {
+      contour.has_line(line.from, line.to)
+    }
+  } by {
+    if line_through(cell, level) is some(found) {
+      edge = Edge { from: found.from, to: found.to, border: :line }
+      prove ground.has_edge_in(mesh, id, edge)
+      prove is_in_patches(patches, edge)
+    }
+  }
+
+  prove every i, region in contour.regions { region.is_cut_off or contour.encloses(region) } by {
+    prove every edge: Edge {
+      if have_edge(patches[i].rings, edge) { is_in_patches(patches, edge) }
+    }
+
+    uncut_region_is_enclosed(contour, patches[i], region)
+  }
 }
