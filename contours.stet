@@ -10,6 +10,7 @@ import ./src/mesh { Depth, Mesh }
 import ./src/refine { Address, Goal }
 import ./src/regions
 import ./src/rings
+import ./src/rules
 import ./src/sampler { Sampler }
 
 pub type Border = rings.Border
@@ -125,16 +126,49 @@ export fn draw(request: Request, model: fn(Point) -> F64) -> NoiseMap fails Prob
 
   claim if succeeds { result.samples == sampler.ask.calls.size } else { sampler.ask never called }
 
+  // Every outline closes, or ends on the map's edge or on the rim of one of the map's gaps.
+  claim if succeeds {
+    every contour in result.contours {
+      every outline in contour.outlines {
+        rules.closes_or_stops(outline, request.grid, result.gaps)
+      }
+    }
+  }
+
+  // Outlines for different levels never cross or touch.
+  claim if succeeds {
+    every high in 0..result.contours.size {
+      every low in 0..high {
+        rules.stay_apart(result.contours[low], result.contours[high])
+      }
+    }
+  }
+
+  // Each level has a contour, and a region that isn't cut off has an outline all the way around.
+  claim if succeeds {
+    result.contours.size == request.levels.size and every rank, contour in result.contours {
+      identical(contour.level, request.levels[rank])
+        and every region in contour.regions { region.is_cut_off or contour.encloses(region) }
+    }
+  }
+
   goal = check(request)
 
   var samples = Sampler.new()
   sampled = sample_addresses(request.addresses, edit samples, model)
   findings = sampled.map(address => addresses.classify(address.value, goal.levels, request.margin))
   cells = refine.build_mesh(request.grid, goal, sampled, edit samples, model)
+  contours = regions.contours(cells, goal.levels)
+  gaps = regions.gaps(cells)
+  proof {
+    regions.outlines_close_or_stop(cells, goal.levels, contours, gaps)
+    regions.contours_stay_apart(cells, goal.levels, contours)
+    regions.contours_enclose_uncut_regions(cells, goal.levels, contours)
+  }
 
   NoiseMap {
-    contours: regions.contours(cells, goal.levels),
-    gaps: regions.gaps(cells),
+    contours,
+    gaps,
     too_close: addresses.close_calls(findings),
     misdrawn: find_misdrawn(request.addresses, findings, cells, goal.levels),
     findings,

@@ -17,7 +17,15 @@ pub type Ticks = Int where -max_ticks <= it <= max_ticks
 pub data Spot { x: Ticks, y: Ticks }
 
 pub fn Spot.point(self) -> Point {
+  // Nothing is rounded. The prover can't show that, and the claims about outlines rest on it.
+  tested claim is_exactly(result.x, @x) and is_exactly(result.y, @y)
+
   Point { x: F64(@x) / F64(ticks_per_unit), y: F64(@y) / F64(ticks_per_unit) }
+}
+
+spec fn is_exactly(units: F64, ticks: Ticks) -> Bool {
+  scaled = units * F64(ticks_per_unit)
+  scaled == scaled.floor() and scaled.to_int() == ticks
 }
 
 pub spec fn Point.is_at(self, spot: Spot) -> Bool { identical(self, spot.point()) }

@@ -89,6 +89,7 @@ pub fn Mesh.new(grid: Grid, edit samples: Sampler, model: fn(Point) -> F64) -> M
 
   claim before sampler.ask(point, _) { (old samples).is_new(point) }
   claim samples.follows(old samples)
+  claim result.grid == grid
 
   var corners = List<List<Corner>>()
   for row in 0..grid.rows + 1 {

@@ -21,6 +21,7 @@ pub fn build_mesh(
 ) -> Mesh {
   claim before sampler.ask(point, _) { (old samples).is_new(point) }
   claim samples.follows(old samples)
+  claim result.grid == grid
 
   var mesh = Mesh.new(grid, edit samples, model), id = 0
 

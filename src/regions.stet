@@ -2,12 +2,13 @@
 
 part proofs/regions
 
-import ./crossings { Segment, is_line_of, line_through, loud_part }
+import ./crossings { Segment, is_line_of, line_through, lines_never_meet, loud_part }
 import ./geometry { Point, Spot, has_link }
 import ./levels { Level, Levels }
 import ./mesh { Cell, CellId, Mesh, Side, look_across, look_back }
-import ./plane { is_between, is_on, is_straight }
+import ./plane { is_between, is_on, is_straight, never_meet }
 import ./rings { Border, Edge, End, Outline, Ring, have_edge, is_path_along, square_units }
+import ./rules
 
 // A connected piece of ground. The last point of each of its rings repeats the first.
 pub data Region {

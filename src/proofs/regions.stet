@@ -287,3 +287,120 @@ proof fn patches_make_a_contour(mesh: Mesh, level: Level, patches: [Patch], cont
     uncut_region_is_enclosed(contour, patches[i], region)
   }
 }
+
+// ---- The rules for a whole map ----
+
+pub proof fn outlines_close_or_stop(
+  mesh: Mesh,
+  levels: Levels,
+  contours: [Contour],
+  gaps: [Region],
+) {
+  require are_contours_of(contours, mesh, levels), are_gaps_of(gaps, mesh)
+
+  claim every contour in contours {
+    every outline in contour.outlines { rules.closes_or_stops(outline, mesh.grid, gaps) }
+  }
+
+  prove every end: End {
+    every point: Point {
+      if is_end_in(mesh, end, point) { rules.is_true_end(end, point, mesh.grid, gaps) }
+    }
+  }
+
+  prove every rank in 0..contours.size {
+    every outline in contours[rank].outlines { rules.closes_or_stops(outline, mesh.grid, gaps) }
+  } by {
+    unfold contours[rank].is_drawn_from(mesh, levels.at(rank))
+  }
+}
+
+proof fn links_stay_apart(
+  mesh: Mesh,
+  low: Level,
+  high: Level,
+  p: Point,
+  q: Point,
+  r: Point,
+  s: Point,
+) {
+  require low.is_below(high), is_line_link(mesh, low, p, q), is_line_link(mesh, high, r, s)
+
+  claim rules.links_never_meet(p, q, r, s)
+
+  prove every a: Segment {
+    every b: Segment {
+      if p.is_at(a.from)
+          and q.is_at(a.to)
+          and is_line_of(mesh, low, a)
+          and r.is_at(b.from)
+          and s.is_at(b.to)
+          and is_line_of(mesh, high, b) {
+        rules.links_never_meet(p, q, r, s)
+      }
+    }
+  } by {
+    lines_never_meet(mesh, low, high, a, b)
+    spots_stand_for_points(p, q, r, s, (a.from, a.to, b.from, b.to))
+  }
+}
+
+proof fn spots_stand_for_points(
+  p: Point,
+  q: Point,
+  r: Point,
+  s: Point,
+  spots: (Spot, Spot, Spot, Spot),
+) {
+  require p.is_at(spots.0), q.is_at(spots.1), r.is_at(spots.2), s.is_at(spots.3)
+  require never_meet(spots.0, spots.1, spots.2, spots.3)
+
+  claim rules.links_never_meet(p, q, r, s)
+}
+
+proof fn two_contours_stay_apart(
+  mesh: Mesh,
+  low: Level,
+  high: Level,
+  lower: Contour,
+  higher: Contour,
+) {
+  require low.is_below(high), lower.is_drawn_from(mesh, low), higher.is_drawn_from(mesh, high)
+
+  claim rules.stay_apart(lower, higher)
+
+  unfold lower.is_drawn_from(mesh, low)
+  unfold higher.is_drawn_from(mesh, high)
+  prove every a in lower.outlines {
+    every b in higher.outlines {
+      every i in 1..a.points.size {
+        every j in 1..b.points.size {
+          rules.links_never_meet(a.points[i - 1], a.points[i], b.points[j - 1], b.points[j])
+        }
+      }
+    }
+  } by {
+    links_stay_apart(mesh, low, high, a.points[i - 1], a.points[i], b.points[j - 1], b.points[j])
+  }
+}
+
+pub proof fn contours_stay_apart(mesh: Mesh, levels: Levels, contours: [Contour]) {
+  require are_contours_of(contours, mesh, levels)
+
+  claim every high in 0..contours.size {
+    every low in 0..high { rules.stay_apart(contours[low], contours[high]) }
+  } by {
+    two_contours_stay_apart(mesh, levels.at(low), levels.at(high), contours[low], contours[high])
+  }
+}
+
+pub proof fn contours_enclose_uncut_regions(mesh: Mesh, levels: Levels, contours: [Contour]) {
+  require are_contours_of(contours, mesh, levels)
+
+  claim every rank, contour in contours {
+    identical(contour.level, levels.values[rank])
+      and every region in contour.regions { region.is_cut_off or contour.encloses(region) }
+  } by {
+    unfold contours[rank].is_drawn_from(mesh, levels.at(rank))
+  }
+}
