@@ -60,7 +60,8 @@ pub data NoiseMap {
   // The indexes of the addresses that are too close to call, in ascending order.
   too_close: List<Size>,
   // The indexes of the addresses that have a band, but that the outlines put in another one, even
-  // with the finest cells. Their findings are right, and the map is too coarse there.
+  // with the finest cells. Their findings are right, and the map is too coarse there. They're in
+  // ascending order.
   misdrawn: List<Size>,
   // How many times the model was called.
   samples: Size,

@@ -180,7 +180,51 @@ test "a lobe that's far narrower than the grid is followed to its tip" {
 }
 
 test "ground that's far from every level gets only its corners and centers sampled" {
-  expect draw(Request { ..plain, depth: 16 }, point => point.x / 10.0).samples == 25 + 16
+  request = Request { ..plain, depth: each(1, 16) }
+  expect draw(request, point => point.x / 10.0).samples == 25 + 16
+  value = each(F64.infinity(), -F64.infinity())
+  expect draw(request, _ => value).samples == 25 + 16
+}
+
+test "a line beside an infinite value crosses the side halfway" {
+  (quiet, loud) = each((0.0, F64.infinity()), (-F64.infinity(), 70.0))
+  map = draw(plain, point => if point.x < 50.0 { quiet } else { loud })
+  for contour in map.contours {
+    expect ends(contour) == [(:map_edge, :map_edge)] and contour.regions.size == 1
+    expect contour.outlines[0].points.all(point => (point.x - 37.5).abs() < 1e-6)
+  }
+}
+
+test "the rim of infinite ground is split to the full depth, even far from any level" {
+  infinite = F64.infinity()
+  (west, east) = each(
+    (infinite, 100.0),
+    (infinite, 0.0),
+    (0.0, -infinite),
+    (infinite, -infinite),
+    (F64.nan(), 0.0),
+  )
+  var asked = List<Point>()
+  _ = draw(Request { ..plain, depth: 4, tolerance: 1.0 }, point => {
+    asked.push(point)
+    if point.x < 40.0 { west } else { east }
+  })
+
+  // The finest cells are 25 / 16 across, and the rim is between these two columns of their corners.
+  expect asked.count(point => point.x == 39.0625) == 65
+    and asked.count(point => point.x == 40.625) == 65
+}
+
+test "one infinite point has the finest cells around it" {
+  (spike, ground) = each((F64.infinity(), 100.0), (-F64.infinity(), 0.0))
+  corner = each(at(50.0, 50.0), at(25.0, 0.0))
+  var is_fine = false
+  _ = draw(Request { ..plain, depth: 16, tolerance: 1.0 }, point => {
+    if point == at(corner.x + 25.0 / 65_536.0, corner.y) { is_fine = true }
+    if point == corner { spike } else { ground }
+  })
+
+  expect is_fine
 }
 
 test "one point with no value makes a gap of only the finest cells" {
@@ -213,6 +257,19 @@ test "an address in a spot that's too small to draw keeps its own band, and is l
   map = draw(Request { ..plain, depth: 3, addresses: [at(5.0, 5.0), home] }, p => hot_spot(p, 0.01))
   expect map.contours[0].regions.is_empty()
   expect map.findings[1].verdict == :band(1) and map.misdrawn == [1] and map.too_close.is_empty()
+}
+
+test "an address is only called misdrawn once its cell is as fine as it can be" {
+  depth = each(1..=8)
+  side = 25.0 / F64(1 << depth)
+  var near = 0
+  map = draw(Request { ..plain, depth, addresses: [home] }, point => {
+    if (point.x - home.x).abs() < side and (point.y - home.y).abs() < side { near += 1 }
+    if point == home { 60.0 } else { 40.0 }
+  })
+
+  // The address, and at least the three corners of its cell.
+  expect map.misdrawn == [0] and 4 <= near <= 5
 }
 
 test "an address with no value uncovers a gap" {

@@ -77,6 +77,10 @@ fn Goal.wants_split(self, cell: Cell) -> Bool {
   // A gap's rim is always traced finely, since a large gap cell could hide a line.
   if cell.is_gap() { return not cell.values().all(value => value.is_nan()) }
 
+  // So is the rim of infinite ground, where a sample can match its prediction and yet say nothing.
+  [a, b, c] = cell.values()
+  if cell.values().any(value => not value.is_finite()) and not a == b == c { return true }
+
   // One miss only measures the curve in one direction, so it takes two to trust a cell.
   is_accurate = cell.generation >= 2 and estimated_error(cell) < @tolerance
   not is_accurate and is_near_level(cell, @levels)

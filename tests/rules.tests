@@ -365,6 +365,13 @@ fn Drawing.expect_samples_covered(self) {
   }
 }
 
+// No ground is hidden in a gap unless the model had no answer somewhere in it.
+fn Drawing.expect_real_gaps(self) {
+  for gap in @map.gaps {
+    expect @asked.any(((point, value)) => value.is_nan() and placing(point, [gap]) != :outside)
+  }
+}
+
 // An address is classified from the model's answer there.
 fn Drawing.expect_right_findings(self) {
   for index, address in @addresses {
@@ -386,6 +393,8 @@ fn Drawing.expect_right_findings(self) {
 // An address is listed as misdrawn just when the regions put it in another band.
 fn Drawing.expect_misdrawn_listed(self) {
   Drawing { grid, addresses, map, .. } = self
+  expect map.misdrawn.all(index => index < addresses.size)
+  expect every i in 1..map.misdrawn.size { map.misdrawn[i - 1] < map.misdrawn[i] }
   for index, address in addresses {
     // It's both on drawn ground and in a gap.
     if placing(address, map.gaps) == :on_boundary { continue }
@@ -439,6 +448,7 @@ fn Drawing.expect_rules(self) {
   @expect_cut_offs_marked()
   @expect_outlines_apart()
   @expect_samples_covered()
+  @expect_real_gaps()
   @expect_right_findings()
   @expect_misdrawn_listed()
   @expect_sound_rings()
