@@ -1,5 +1,7 @@
 // Joins the edges around a piece of ground into rings, and picks the outlines out of those.
 
+part proofs/rings
+
 import ./geometry { Point, Spot, has_link, ticks_per_unit, turn }
 
 // What a region's boundary runs along.
@@ -66,16 +68,6 @@ pub fn join(edges: [Edge]) -> List<Ring> {
 
 pub spec fn have_edge(rings: [Ring], edge: Edge) -> Bool {
   any ring in rings { ring.edges.has(edge) }
-}
-
-spec fn is_by_start(unused: Map<Spot, List<Edge>>) -> Bool {
-  every spot, edges in unused {
-    every edge in edges { edge.from == spot }
-  }
-}
-
-spec fn is_unused(unused: Map<Spot, List<Edge>>, edge: Edge) -> Bool {
-  unused.get(edge.from) is some(edges) and edges.has(edge)
 }
 
 // Twice the area in square ticks. It's negative for a hole, which runs clockwise.
@@ -193,31 +185,6 @@ pub spec fn Outline.is_stretch_of(self, ring: Ring) -> Bool {
 
 pub spec fn End.is_at(self, border: Border) -> Bool {
   (self == :map_edge and border == :map_edge) or (self == :gap and border == :gap)
-}
-
-// Counts on into a second time around the ring.
-spec fn Ring.edge_at(self, position: Int) -> Edge {
-  @edges.get(position) else @edges.get(position - @edges.size) else @edges[0]
-}
-
-proof fn stretch_is_an_outline(ring: Ring, after: Int, stretch: [Edge], outline: Outline) {
-  require after >= 0, stretch.size > 0, after + stretch.size + 1 < 2 * ring.edges.size
-  require every i, edge in stretch { edge.border == :line and edge == ring.edge_at(after + 1 + i) }
-  require outline.start.is_at(ring.edge_at(after).border)
-  require outline.finish.is_at(ring.edge_at(after + stretch.size + 1).border)
-  require is_path_along(outline.points, stretch)
-
-  claim outline.is_stretch_of(ring)
-  claim every edge in stretch { has_link(outline.points, edge.from, edge.to) }
-
-  prove ring.edges.has(ring.edge_at(after)) and ring.edge_at(after).to == stretch[0].from
-  prove ring.edges.has(ring.edge_at(after + stretch.size + 1))
-    and ring.edge_at(after + stretch.size + 1).from == stretch[stretch.size - 1].to
-  prove every i in 1..outline.points.size {
-    ring.edges.has(stretch[i - 1])
-      and outline.points[i - 1].is_at(stretch[i - 1].from)
-      and outline.points[i].is_at(stretch[i - 1].to)
-  }
 }
 
 fn end_at(border: Border) -> End {

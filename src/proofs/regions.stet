@@ -1,4 +1,5 @@
-// Proves that the rings of the regions have each edge of their ground, and no others.
+// Proves that the regions' rings have each edge of their ground and no others, and from that, the
+// rules about a whole map's outlines.
 
 part of regions
 
