@@ -118,7 +118,6 @@ fn Mesh.between(corners: [List<Corner>], grid: Grid) -> Mesh {
   claim result.grid == grid
 
   var cells = List<Cell>(), leaves = Leaves()
-  proof start_squares(cells, leaves, corners, grid)
   for row in 0..grid.rows {
     invariant is_tiling(cells, leaves) and has_squares(cells, corners, grid, 0, row)
 
@@ -133,8 +132,6 @@ fn Mesh.between(corners: [List<Corner>], grid: Grid) -> Mesh {
       _ = add(edit cells, edit leaves, Cell { apex: northwest, left: southwest, right: northeast })
       proof add_square(before, cells, was, leaves, corners, grid, column, row)
     }
-
-    proof finish_row(cells, corners, grid, row)
   }
 
   proof squares_have_no_cracks(cells, corners, grid)
@@ -218,8 +215,6 @@ fn Mesh.split_base(edit self, id: CellId, middle: Corner) {
       (old @cells)[neighbor],
       middle,
     )
-  } else {
-    edge_split_leaves_no_cracks(old @cells, @cells, @grid, cell, middle)
   }
 }
 
@@ -230,7 +225,6 @@ fn halve(edit cells: List<Cell>, edit leaves: Leaves, id: CellId, middle: Corner
   claim is_tiling(cells, leaves) and is_halved(old cells, cells, id, middle)
   claim has_halved_sides(old cells, cells, (old cells)[id], middle)
 
-  proof unfold is_tiling(cells, leaves)
   cell = cells[id]
   half = Cell {
     ..cell,

@@ -76,9 +76,6 @@ pub proof fn between_stays_left(from: Spot, to: Spot, a: Spot, p: Spot, b: Spot)
 
   near = max((p.x - a.x).abs(), (p.y - a.y).abs())
   far = max((b.x - p.x).abs(), (b.y - p.y).abs())
-  prove near > 0 and far > 0
-  prove far * (p.x - a.x) == near * (b.x - p.x)
-  prove far * (p.y - a.y) == near * (b.y - p.y)
   area_averages(from, to, a, b, p, p, Weights { a: far, b: near, c: far, d: near })
 }
 
@@ -87,10 +84,6 @@ proof fn area_averages(from: Spot, to: Spot, a: Spot, b: Spot, c: Spot, d: Spot,
 
   claim w.a * twice_area(from, to, a) + w.b * twice_area(from, to, b)
     == w.c * twice_area(from, to, c) + w.d * twice_area(from, to, d)
-
-  multiply_both_sides(w.a * a.x + w.b * b.x, w.c * c.x + w.d * d.x, to.y - from.y)
-  multiply_both_sides(w.a * a.y + w.b * b.y, w.c * c.y + w.d * d.y, to.x - from.x)
-  multiply_both_sides(w.a + w.b, w.c + w.d, (to.y - from.y) * from.x - (to.x - from.x) * from.y)
 }
 
 pub proof fn all_on_the_left_never_meets(a: Spot, b: Spot, c: Spot, d: Spot) {
@@ -98,7 +91,6 @@ pub proof fn all_on_the_left_never_meets(a: Spot, b: Spot, c: Spot, d: Spot) {
 
   claim never_meet(a, b, c, d)
 
-  area_ignores_start(a, b, c)
   prove every w: Weights { not meet_at(a, b, c, d, w) } by { area_averages(a, b, a, b, c, d, w) }
 }
 
@@ -133,11 +125,6 @@ pub proof fn fenced_segments_never_meet(
   claim never_meet(a, b, c, d)
 
   prove every w: Weights { not meet_at(a, b, c, d, w) } by {
-    prove w.a * height(a, axis) + w.b * height(b, axis)
-        == w.c * height(c, axis) + w.d * height(d, axis) by {
-      cases axis
-    }
-
     one_end_has_no_weight(
       fence - height(a, axis),
       fence - height(b, axis),
@@ -155,7 +142,4 @@ proof fn one_end_has_no_weight(a: Int, b: Int, c: Int, d: Int, fence: Int, w: We
   require w.a * (fence - a) + w.b * (fence - b) == w.c * (fence + c) + w.d * (fence + d)
 
   claim (w.a == 0 or w.b == 0) and (w.c == 0 or w.d == 0)
-
-  multiply_both_sides(w.a + w.b, w.c + w.d, fence)
-  prove w.a * a + w.b * b + w.c * c + w.d * d == 0
 }

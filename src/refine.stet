@@ -33,8 +33,6 @@ pub fn build_mesh(
     // New cells go at the end, so this reaches the halves of a neighbor that had to be split too.
     // That's how a narrow lobe is followed into cells whose own corners gave no sign of it.
     while id < mesh.cells.size {
-      invariant samples.follows(old samples)
-
       if mesh.cells[id].is_leaf() and goal.wants_split(mesh.cells[id]) {
         mesh.split(id, edit samples, model)
       }
@@ -43,11 +41,7 @@ pub fn build_mesh(
     }
 
     for address in addresses {
-      invariant samples.follows(old samples)
-
       while goal.cell_to_split_for(address, mesh) is some(leaf) {
-        invariant samples.follows(old samples)
-
         mesh.split(leaf, edit samples, model)
       }
     }

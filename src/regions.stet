@@ -66,9 +66,6 @@ pub fn contours(mesh: Mesh, levels: Levels) -> List<Contour> {
 
   var found = List<Contour>(), below = no_owners(mesh)
   for rank in 0..levels.values.size {
-    invariant found.size == rank
-      and every i in 0..rank { found[i].is_drawn_from(mesh, levels.at(i)) }
-
     var owners = no_owners(mesh)
     level = levels.at(rank)
     patches = find_patches(mesh, :at_least(level), edit owners)
@@ -134,7 +131,6 @@ fn find_patches(mesh: Mesh, ground: Ground, edit owners: Owners) -> List<Patch> 
 
   var patches = List<Patch>()
   for seed, cell in mesh.cells {
-    invariant owners.size == mesh.cells.size
     invariant every edge: Edge {
       if is_in_patches(patches, edge) { ground.has_edge(mesh, edge) }
     }
@@ -247,11 +243,7 @@ fn Patch.outlines(self) -> List<Outline> {
   claim are_stretches_of(result, @rings)
 
   var outlines = List<Outline>()
-  for done, ring in @rings {
-    invariant are_stretches_of(outlines, @rings[..done])
-
-    outlines.append(ring.outlines())
-  }
+  for ring in @rings { outlines.append(ring.outlines()) }
 
   outlines
 }

@@ -131,11 +131,7 @@ pub fn Ring.outlines(self) -> List<Outline> {
   for step in 1..@edges.size + 1 {
     invariant 0 <= last_stop < step and stretch.size == step - 1 - last_stop
     invariant start != :line and start == @edge_at(stop + last_stop).border
-    invariant every i, part in stretch {
-      part.border == :line and part == @edge_at(stop + last_stop + 1 + i)
-    }
 
-    invariant every outline in outlines { outline.is_stretch_of(self) }
     invariant every i, part in @edges {
       if part.border == :line
           and (if i > stop { i - stop } else { i - stop + @edges.size }) <= last_stop {

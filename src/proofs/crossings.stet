@@ -1,4 +1,8 @@
 // Proves that the lines for different levels never meet.
+//
+// In one cell, the higher line has both ends on the left of the lower one. Two cells are on
+// opposite sides of a straight fence, so their lines could only meet at an end. But cells that
+// touch there share that whole side, and different levels cross a side at different spots.
 
 part of crossings
 
@@ -50,12 +54,8 @@ proof fn cut_corner_is_on_the_left(a: Spot, b: Spot, c: Spot, from: Spot, to: Sp
 
   claim twice_area(from, to, a) > 0
 
-  area_ignores_start(a, b, c)
   between_stays_left(a, b, a, to, c)
-  area_ignores_start(a, b, to)
-  area_ignores_start(to, a, b)
   between_stays_left(to, a, a, from, b)
-  area_ignores_start(to, a, from)
 }
 
 // A line from the side ca to the side ab has b and c on its left.
@@ -64,19 +64,11 @@ proof fn far_corners_are_on_the_left(a: Spot, b: Spot, c: Spot, from: Spot, to: 
 
   claim twice_area(from, to, b) > 0 and twice_area(from, to, c) > 0
 
-  area_ignores_start(a, b, c)
   between_stays_left(a, b, a, from, c)
-  area_ignores_start(a, b, from)
-  area_ignores_start(b, from, a)
   between_stays_left(b, from, b, to, a)
-  area_ignores_start(b, from, to)
 
-  area_ignores_start(c, a, b)
   between_stays_left(c, a, a, to, b)
-  area_ignores_start(c, a, to)
-  area_ignores_start(to, c, a)
   between_stays_left(to, c, c, from, a)
-  area_ignores_start(to, c, from)
 }
 
 pub proof fn louder_ground_is_on_the_left(cell: Cell, level: Level, line: Segment) {
@@ -87,8 +79,6 @@ pub proof fn louder_ground_is_on_the_left(cell: Cell, level: Level, line: Segmen
   }
 
   (a, b, c) = (cell.apex.spot, cell.left.spot, cell.right.spot)
-  prove twice_area(a, b, c) > 0 by { unfold twice_area(a, b, c) }
-  area_ignores_start(a, b, c)
   (is_a, is_b, is_c) = (
     cell.apex.value >= level.value,
     cell.left.value >= level.value,
@@ -125,6 +115,8 @@ proof fn higher_crossing_is_on_the_left(
     lower = if cell.has(Side { from: quiet, to: loud }) { line.to } else { line.from }
     crossings_keep_order(quiet, loud, low, high, lower, spot)
     area_ignores_start(line.from, line.to, spot)
+
+    // The spot is between the lower line's own end and a loud corner.
     between_stays_left(line.from, line.to, lower, spot, loud.spot)
   }
 }
@@ -176,12 +168,6 @@ proof fn crossings_differ(
 
   claim p != q
 
-  leaves_are_on_the_map(mesh, i)
-  leaves_are_on_the_map(mesh, j)
-  prove is_straight(first.from.spot, first.to.spot)
-    and is_straight(second.from.spot, second.to.spot)
-  prove is_between(first.from.spot, p, first.to.spot)
-    and is_between(second.from.spot, q, second.to.spot)
   if p == q {
     touching_sides_match(mesh, i, j, first, second, p)
     if rises_at(first.from, first.to, low, p) {
@@ -201,8 +187,6 @@ proof fn line_is_inside(cell: Cell, level: Level, line: Segment, axis: Axis) {
 
   claim cell.low(axis) <= min(from, to) and max(from, to) <= cell.high(axis)
   claim 2 * cell.low(axis) < from + to < 2 * cell.high(axis)
-
-  cases axis
 }
 
 proof fn lines_in_two_cells_never_meet(
@@ -241,8 +225,6 @@ proof fn lines_in_two_cells_never_meet(
   }
 
   prove a.from != b.from and a.from != b.to and a.to != b.from and a.to != b.to
-  leaves_are_on_the_map(mesh, i)
-  leaves_are_on_the_map(mesh, j)
   leaves_are_apart(mesh, i, j)
   prove every axis: Axis {
     if is_before(one, other, axis) or is_before(other, one, axis) {

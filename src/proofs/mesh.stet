@@ -79,10 +79,6 @@ proof fn parts_stay_apart(part: Cell, whole: Cell, other: Cell) {
   claim are_apart(part, other) and are_apart(other, part)
 }
 
-proof fn apart_by(a: Cell, b: Cell, axis: Axis) {
-  claim if is_before(a, b, axis) or is_before(b, a, axis) { are_apart(a, b) and are_apart(b, a) }
-}
-
 proof fn apart_cells_share_no_side(a: Cell, b: Cell, from: Spot, to: Spot) {
   require a.is_right_triangle(), b.is_right_triangle(), are_apart(a, b)
 
@@ -92,8 +88,6 @@ proof fn apart_cells_share_no_side(a: Cell, b: Cell, from: Spot, to: Spot) {
     if is_before(a, b, axis) or is_before(b, a, axis) {
       not (a.runs(from, to) and b.runs(from, to))
     }
-  } by {
-    cases axis
   }
 }
 
@@ -115,11 +109,6 @@ proof fn halves_fit(first: Cell, second: Cell, cell: Cell, middle: Corner) {
   claim first.is_right_triangle() and second.is_right_triangle()
   claim first.is_within(cell) and second.is_within(cell)
   claim are_apart(first, second) and are_apart(second, first)
-
-  apart_by(first, second, :x)
-  apart_by(first, second, :y)
-  apart_by(first, second, :sum)
-  apart_by(first, second, :difference)
 }
 
 // ---- A split ----
@@ -149,6 +138,7 @@ proof fn halving_keeps_tiles(before: [Cell], after: [Cell], id: Int, middle: Cor
         and are_apart(other, second)
     }
   } by {
+    // Whatever kept the whole cell apart from another keeps each half apart from it.
     parts_stay_apart(first, before[id], other)
     parts_stay_apart(second, before[id], other)
   }
@@ -193,17 +183,9 @@ proof fn halving_keeps_index(
   claim (now.get(key) == i)
     == (i < after.size and after[i].is_leaf() and after[i].runs(key.0, key.1))
 
-  prove (was.get(key) == id) == before[id].runs(key.0, key.1)
-  prove (was.get(key) == i)
-    == (i < before.size and before[i].is_leaf() and before[i].runs(key.0, key.1))
-
   if i < after.size and after[i].is_leaf() {
     if i != before.size {
       apart_cells_share_no_side(after[i], after[before.size], key.0, key.1)
-    }
-
-    if i != before.size + 1 {
-      apart_cells_share_no_side(after[i], after[before.size + 1], key.0, key.1)
     }
   }
 }
@@ -229,27 +211,6 @@ proof fn halving_changes_sides(before: [Cell], after: [Cell], id: Int, middle: C
   require is_halved(before, after, id, middle), are_tiles(before)
 
   claim has_halved_sides(before, after, before[id], middle)
-
-  sides_are_its_own(before, id)
-  prove every side: Side {
-    has_side(after, side)
-      == (is_new_side(side, before[id], middle)
-        or (has_side(before, side)
-          and not (side.from.spot == before[id].left.spot
-            and side.to.spot == before[id].right.spot)))
-  } by {
-    unfold has_side(after, side)
-    unfold has_side(before, side)
-    prove if after[before.size].has(side) or after[before.size + 1].has(side) {
-      has_side(after, side)
-    }
-
-    prove every i, cell in before {
-      if i != id and cell.is_leaf() and cell.has(side) {
-        after[i].has(side) and has_side(after, side)
-      }
-    }
-  }
 }
 
 pub proof fn leaves_are_on_the_map(mesh: Mesh, id: Int) {
@@ -278,9 +239,6 @@ pub proof fn look_across(mesh: Mesh, id: Int, side: Side) {
       and mesh.cells[other].has(side.reversed())
   }
 
-  unfold is_tiling(mesh.cells, mesh.leaves)
-  unfold has_no_cracks(mesh.cells, mesh.grid)
-  prove has_side(mesh.cells, side)
   leaves_are_on_the_map(mesh, id)
   unfold has_side(mesh.cells, side.reversed())
   key = (side.to.spot, side.from.spot)
@@ -294,8 +252,6 @@ pub proof fn look_across(mesh: Mesh, id: Int, side: Side) {
     prove other < mesh.cells.size
       and mesh.cells[other].is_leaf()
       and mesh.cells[other].runs(key.0, key.1)
-    leaves_are_on_the_map(mesh, other)
-    prove not mesh.grid.is_along_edge(side.from.spot, side.to.spot)
   }
 }
 
@@ -303,8 +259,6 @@ pub proof fn look_back(mesh: Mesh, id: CellId, side: Side) {
   require id < mesh.cells.size, mesh.cells[id].is_leaf(), mesh.cells[id].has(side)
 
   claim mesh.across(side.reversed()) == id
-
-  unfold is_tiling(mesh.cells, mesh.leaves)
 }
 
 spec fn no_leaf_runs(cells: [Cell], from: Spot, to: Spot) -> Bool {
@@ -315,24 +269,6 @@ spec fn no_leaf_runs(cells: [Cell], from: Spot, to: Spot) -> Bool {
 
 pub spec fn Cell.is_on(self, grid: Grid) -> Bool {
   grid.covers(@apex.spot) and grid.covers(@left.spot) and grid.covers(@right.spot)
-}
-
-proof fn edge_split_leaves_no_cracks(
-  before: [Cell],
-  after: [Cell],
-  grid: Grid,
-  cell: Cell,
-  middle: Corner,
-) {
-  require has_no_cracks(before, grid), has_halved_sides(before, after, cell, middle)
-  require cell.is_on(grid), is_midway(cell.left.spot, middle.spot, cell.right.spot)
-  require grid.is_along_edge(cell.left.spot, cell.right.spot),
-    no_leaf_runs(before, cell.right.spot, cell.left.spot)
-
-  claim has_no_cracks(after, grid)
-
-  unfold has_no_cracks(before, grid)
-  unfold has_no_cracks(after, grid)
 }
 
 proof fn shared_split_leaves_no_cracks(
@@ -355,9 +291,6 @@ proof fn shared_split_leaves_no_cracks(
     cell.left.spot != cell.right.spot
 
   claim has_no_cracks(after, grid)
-
-  unfold has_no_cracks(before, grid)
-  unfold has_no_cracks(after, grid)
 }
 
 // ---- Leaves that touch ----
@@ -380,8 +313,6 @@ proof fn touching_side_lies_along(cell: Cell, side: Side, spot: Spot, axis: Axis
   claim cell.low(axis) <= height(spot, axis) <= cell.high(axis)
   claim if height(spot, axis) == cell.high(axis) { side.heading() == heading }
   claim if height(spot, axis) == cell.low(axis) { side.heading() == (-heading.0, -heading.1) }
-
-  cases axis
 }
 
 proof fn touching_sides_are_opposed(a: Cell, b: Cell, first: Side, second: Side, spot: Spot) {
@@ -396,6 +327,7 @@ proof fn touching_sides_are_opposed(a: Cell, b: Cell, first: Side, second: Side,
       first.heading() == second.reversed().heading()
     }
   } by {
+    // Both sides lie along the line between the cells, and each has its own cell on its left.
     touching_side_lies_along(a, first, spot, axis)
     touching_side_lies_along(b, second, spot, axis)
   }
@@ -408,8 +340,6 @@ pub proof fn leaves_are_apart(mesh: Mesh, i: Int, j: Int) {
     mesh.cells[j].is_leaf()
 
   claim i == j or are_apart(mesh.cells[i], mesh.cells[j])
-
-  unfold is_tiling(mesh.cells, mesh.leaves)
 }
 
 // If two leaves share a spot that's partway along a side of each, they share that whole side.
@@ -433,20 +363,14 @@ pub proof fn touching_sides_match(
 
   look_across(mesh, i, first)
   leaves_are_on_the_map(mesh, j)
-  leaves_are_apart(mesh, i, j)
   touching_sides_are_opposed(mesh.cells[i], mesh.cells[j], first, second, spot)
+
+  // Another leaf across the first side would be opposed to both. And there's no room for the second
+  // leaf beyond the map's edge.
   if mesh.across(first) is some(k) {
-    leaves_are_apart(mesh, k, j)
     if k != j {
       touching_sides_are_opposed(mesh.cells[k], mesh.cells[j], first.reversed(), second, spot)
     }
-
-    prove k == j
-  } else {
-    touching_side_lies_along(mesh.cells[i], first, spot, :x)
-    touching_side_lies_along(mesh.cells[i], first, spot, :y)
-    touching_side_lies_along(mesh.cells[j], second, spot, :x)
-    touching_side_lies_along(mesh.cells[j], second, spot, :y)
   }
 }
 
@@ -503,18 +427,6 @@ spec fn has_squares(
     }
 }
 
-proof fn start_squares(cells: [Cell], leaves: Leaves, corners: [List<Corner>], grid: Grid) {
-  require cells.is_empty(), leaves.is_empty()
-
-  claim is_tiling(cells, leaves) and has_squares(cells, corners, grid, 0, 0)
-}
-
-proof fn finish_row(cells: [Cell], corners: [List<Corner>], grid: Grid, row: Int) {
-  require grid.spacing > 0, has_squares(cells, corners, grid, grid.columns, row)
-
-  claim has_squares(cells, corners, grid, 0, row + 1)
-}
-
 proof fn add_square(
   before: [Cell],
   after: [Cell],
@@ -549,75 +461,17 @@ proof fn add_square(
   claim is_tiling(after, now)
   claim has_squares(after, corners, grid, column + 1, row)
 
-  unfold is_tiling(before, was)
   unfold has_squares(before, corners, grid, column, row)
   prove lower.is_right_triangle() and upper.is_right_triangle()
-  apart_by(lower, upper, :difference)
-  prove every cell in before { are_apart(cell, lower) and are_apart(lower, cell) } by {
-    apart_by(cell, lower, :x)
-    apart_by(cell, lower, :y)
-  }
+  prove every cell in before { are_apart(cell, lower) and are_apart(lower, cell) }
 
-  prove every cell in before { are_apart(cell, upper) and are_apart(upper, cell) } by {
-    apart_by(cell, upper, :x)
-    apart_by(cell, upper, :y)
-  }
+  prove every cell in before { are_apart(cell, upper) and are_apart(upper, cell) }
 
-  prove are_tiles(after)
   sides_are_its_own(after, before.size)
-  sides_are_its_own(after, before.size + 1)
-  prove is_index(now, after)
-  prove every side: Side {
-    square_has(corners, column, row, side) == (lower.has(side) or upper.has(side))
-  }
-
-  prove every side: Side {
-    has_side(after, side) == (has_side(before, side) or lower.has(side) or upper.has(side))
-  }
 }
 
 proof fn squares_have_no_cracks(cells: [Cell], corners: [List<Corner>], grid: Grid) {
   require are_grid_corners(corners, grid), has_squares(cells, corners, grid, 0, grid.rows)
 
   claim has_no_cracks(cells, grid)
-
-  unfold has_squares(cells, corners, grid, 0, grid.rows)
-  prove every side: Side {
-    every row in 0..grid.rows {
-      every column in 0..grid.columns {
-        if square_has(corners, column, row, side) {
-          grid.covers(side.from.spot)
-            and grid.covers(side.to.spot)
-            and (grid.is_along_edge(side.from.spot, side.to.spot)
-              or has_side(cells, side.reversed()))
-        }
-      }
-    }
-  } by {
-    squares_share_sides(corners, grid, column, row, side)
-  }
-}
-
-proof fn squares_share_sides(
-  corners: [List<Corner>],
-  grid: Grid,
-  column: Int,
-  row: Int,
-  side: Side,
-) {
-  require are_grid_corners(corners, grid), 0 <= column < grid.columns, 0 <= row < grid.rows
-  require square_has(corners, column, row, side)
-
-  spec back = side.reversed()
-
-  claim grid.covers(side.from.spot) and grid.covers(side.to.spot)
-  claim grid.is_along_edge(side.from.spot, side.to.spot)
-    or square_has(corners, column, row, back)
-    or (column > 0 and square_has(corners, column - 1, row, back))
-    or (column + 1 < grid.columns and square_has(corners, column + 1, row, back))
-    or (row > 0 and square_has(corners, column, row - 1, back))
-    or (row + 1 < grid.rows and square_has(corners, column, row + 1, back))
-
-  prove grid.x_at(0) <= grid.x_at(column) <= grid.x_at(column + 1) <= grid.x_at(grid.columns)
-  prove grid.y_at(0) <= grid.y_at(row) <= grid.y_at(row + 1) <= grid.y_at(grid.rows)
 }

@@ -175,13 +175,11 @@ proof fn edge_is_true(mesh: Mesh, level: Level, id: Int, edge: Edge) {
 
   claim is_true_edge(mesh, level, edge)
 
-  unfold Ground.at_least(level).has_edge_in(mesh, id, edge)
   cell = mesh.cells[id]
   prove every side in cell.sides() {
     if Ground.at_least(level).stops_at(mesh, cell, side, edge) { is_true_edge(mesh, level, edge) }
   } by {
     look_across(mesh, id, side)
-    prove is_straight(side.from.spot, side.to.spot)
     prove is_on(side.to.spot, edge.from, side.from.spot)
       and is_on(side.to.spot, edge.to, side.from.spot)
     if mesh.across(side) is some(next) {
@@ -190,7 +188,6 @@ proof fn edge_is_true(mesh: Mesh, level: Level, id: Int, edge: Edge) {
       rim = Edge { from: side.to.spot, to: side.from.spot, border: :gap }
       prove Ground.gaps.stops_at(mesh, mesh.cells[next], side.reversed(), rim)
       prove Ground.gaps.has_edge_in(mesh, next, rim)
-      prove Ground.gaps.has_edge(mesh, rim)
     }
   }
 }
@@ -199,8 +196,6 @@ proof fn stretch_is_in_mesh(mesh: Mesh, level: Level, ring: Ring, outline: Outli
   require outline.is_stretch_of(ring), every edge in ring.edges { is_true_edge(mesh, level, edge) }
 
   claim is_outline_in(mesh, level, outline)
-
-  unfold outline.is_stretch_of(ring)
 }
 
 proof fn uncut_region_is_enclosed(contour: Contour, patch: Patch, region: Region) {
@@ -216,18 +211,6 @@ proof fn uncut_region_is_enclosed(contour: Contour, patch: Patch, region: Region
   prove every ring in patch.rings {
     every edge in ring.edges {
       have_edge(patch.rings, edge) and contour.has_line(edge.from, edge.to)
-    }
-  }
-
-  prove every ring in patch.rings {
-    every path: List<Point> {
-      if is_path_along(path, ring.edges) { contour.runs_along(path) }
-    }
-  } by {
-    prove every i in 1..path.size {
-      path[i - 1].is_at(ring.edges[i - 1].from)
-        and path[i].is_at(ring.edges[i - 1].to)
-        and contour.has_line(ring.edges[i - 1].from, ring.edges[i - 1].to)
     }
   }
 }
@@ -276,15 +259,10 @@ proof fn patches_make_a_contour(mesh: Mesh, level: Level, patches: [Patch], cont
     if line_through(cell, level) is some(found) {
       edge = Edge { from: found.from, to: found.to, border: :line }
       prove ground.has_edge_in(mesh, id, edge)
-      prove is_in_patches(patches, edge)
     }
   }
 
   prove every i, region in contour.regions { region.is_cut_off or contour.encloses(region) } by {
-    prove every edge: Edge {
-      if have_edge(patches[i].rings, edge) { is_in_patches(patches, edge) }
-    }
-
     uncut_region_is_enclosed(contour, patches[i], region)
   }
 }
@@ -307,12 +285,6 @@ pub proof fn outlines_close_or_stop(
     every point: Point {
       if is_end_in(mesh, end, point) { rules.is_true_end(end, point, mesh.grid, gaps) }
     }
-  }
-
-  prove every rank in 0..contours.size {
-    every outline in contours[rank].outlines { rules.closes_or_stops(outline, mesh.grid, gaps) }
-  } by {
-    unfold contours[rank].is_drawn_from(mesh, levels.at(rank))
   }
 }
 
@@ -342,21 +314,7 @@ proof fn links_stay_apart(
     }
   } by {
     lines_never_meet(mesh, low, high, a, b)
-    spots_stand_for_points(p, q, r, s, (a.from, a.to, b.from, b.to))
   }
-}
-
-proof fn spots_stand_for_points(
-  p: Point,
-  q: Point,
-  r: Point,
-  s: Point,
-  spots: (Spot, Spot, Spot, Spot),
-) {
-  require p.is_at(spots.0), q.is_at(spots.1), r.is_at(spots.2), s.is_at(spots.3)
-  require never_meet(spots.0, spots.1, spots.2, spots.3)
-
-  claim rules.links_never_meet(p, q, r, s)
 }
 
 proof fn two_contours_stay_apart(
@@ -370,8 +328,6 @@ proof fn two_contours_stay_apart(
 
   claim rules.stay_apart(lower, higher)
 
-  unfold lower.is_drawn_from(mesh, low)
-  unfold higher.is_drawn_from(mesh, high)
   prove every a in lower.outlines {
     every b in higher.outlines {
       every i in 1..a.points.size {
@@ -401,7 +357,5 @@ pub proof fn contours_enclose_uncut_regions(mesh: Mesh, levels: Levels, contours
   claim every rank, contour in contours {
     identical(contour.level, levels.values[rank])
       and every region in contour.regions { region.is_cut_off or contour.encloses(region) }
-  } by {
-    unfold contours[rank].is_drawn_from(mesh, levels.at(rank))
   }
 }

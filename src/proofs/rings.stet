@@ -26,13 +26,4 @@ proof fn stretch_is_an_outline(ring: Ring, after: Int, stretch: [Edge], outline:
 
   claim outline.is_stretch_of(ring)
   claim every edge in stretch { has_link(outline.points, edge.from, edge.to) }
-
-  prove ring.edges.has(ring.edge_at(after)) and ring.edge_at(after).to == stretch[0].from
-  prove ring.edges.has(ring.edge_at(after + stretch.size + 1))
-    and ring.edge_at(after + stretch.size + 1).from == stretch[stretch.size - 1].to
-  prove every i in 1..outline.points.size {
-    ring.edges.has(stretch[i - 1])
-      and outline.points[i - 1].is_at(stretch[i - 1].from)
-      and outline.points[i].is_at(stretch[i - 1].to)
-  }
 }
