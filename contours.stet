@@ -153,6 +153,11 @@ export fn draw(request: Request, model: fn(Point) -> F64) -> NoiseMap fails Prob
     }
   }
 
+  // The contours are handed on whole, and `regions.contours` claims that they leave out no line.
+  claim if succeeds {
+    any regions.contours(_, _) returned drawn { identical(drawn, result.contours) }
+  }
+
   goal = check(request)
 
   var samples = Sampler.new()
