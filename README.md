@@ -65,27 +65,49 @@ The header, dist/c/contours.h, describes every field. A map has:
   `tolerance` is an estimate and not a bound.
 - **A tolerance of 0 splits every cell on a line to the full depth,** which can take many samples.
 - **The library itself takes about 5 µs and 1 KB for each sample,** and more time with hundreds of
-  levels. The model is called on your thread, which should have 1.1 MB of stack to spare.
+  levels. The model is called on your thread, which should have 72 KB of stack to spare, as well as
+  what the model needs.
 
 ## What's proved
-- An address's verdict follows from the value that was sampled at that address. It's listed as too
-  close to call exactly when that value is within the margin of a level.
-- A request is refused exactly when it breaks one of the limits, has levels out of order, or has a
-  number that's not finite or is out of its range.
-- The store of samples calls the model once for a place that's new, never for one that it has, and
-  forgets nothing. That every sample of a map goes through one such store is only tested.
-- The distance along a cell's side at which a line crosses is strictly between the corners, and is
-  strictly nearer to the louder one for a higher level. That the outlines built from those distances
-  never cross or touch is only tested.
+These hold for every request and every model, whenever `draw` returns. The claims are at the top of
+`draw` in contours.stet, src/rules.stet defines those about outlines, and the steps are in src/proofs/.
+
+- **No place is computed twice in one map,** `samples` is the number of calls, and a refused request
+  makes none. The proof counts the calls of one function, `ask`, which is proved to call the model
+  once and return its answer. That no other code calls the model is only tested.
+- **An address's value is what the model returned for that address,** and its verdict follows from
+  that value. It's too close to call exactly when it's within the margin of a level, and then the
+  nearest level is named. `too_close` lists just those addresses, each once and in order. A distance
+  from a level is what subtracting two doubles gives.
+- **Every outline closes, or ends where it says:** on the map's edge, or on the boundary of one of
+  the map's `gaps`.
+- **Outlines for different levels never cross or touch.** That an outline never meets itself, or
+  another for the same level, is only tested.
+- **No outline goes missing.** If a cell isn't a gap and has corners on both sides of a level, its
+  line is in one of that level's outlines, and the outlines have nothing but such lines. The cells
+  never overlap, and each side of one is on the map's edge or is a whole side of another.
+- **A region that isn't marked `is_cut_off` has an outline all the way around it,** and around each
+  of its holes. That one which is marked really touches a gap or the edge is only tested.
+- **A request is refused exactly when** it breaks one of the limits, has levels out of order, or has
+  a number that's not finite or is out of its range.
+
+The proofs about outlines stop in two places. They're about positions in whole steps of 2^-26 of a
+unit, and it's only tested that the doubles you get are exactly those. And they say that the lines
+are sound, not that they follow your model. That the cells cover the map, have the model's values at
+their corners and are split where they should be is only tested.
 
 ## What's checked on every call
-A region's boundary closes, and has one outer ring. If not, the library stops the process, as it
-does if memory runs out or its own arithmetic overflows. `contours_TRY`, in contours_rt.h, turns
-those into a status.
+A region's boundary closes, and has one outer ring. A cell is split at exactly the middle of its
+side, and a side that's crossed has room for every level. If not, the library stops the process, as
+it does if memory runs out or its own arithmetic overflows. `contours_TRY`, in contours_rt.h, turns
+those into a status. It isn't proved that this never happens, or that `draw` always finishes.
 
 ## What's only tested
-tests/rules.tests draws random models that have ties, infinities and gaps, and checks with exact
-geometry of its own that outlines close or end at the edge or a gap, that they never meet, and that
-regions, holes, parents, areas and `misdrawn` are right. Accuracy and the number of samples are
-tested on models with known answers. hosts/c/test_contours.c tests the C interface, with up to
-200,000 addresses and 1,000 levels.
+Besides what's named above: which ground each region and gap covers, holes, parents, areas,
+`misdrawn`, accuracy and the number of samples.
+
+tests/rules.tests draws random models that have ties, infinities and gaps, and checks every rule in
+NOTES.md with exact geometry of its own. Its maps go to depth 16 around a patch of random values, or
+have up to 40 levels, and their addresses can be any doubles. One more has 1,000 levels in the
+smallest cell. Accuracy and the number of samples are tested on models with known answers.
+hosts/c/test_contours.c tests the C interface, with up to 200,000 addresses and 1,000 levels.
