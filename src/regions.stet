@@ -254,9 +254,20 @@ fn Patch.region(self, parent: Size?) -> Region {
   [outer] =
     @rings.filter(ring => ring.double_area() > 0) else panic("connected ground has one outer ring")
 
+  hole_rings = @rings.filter(ring => ring.double_area() <= 0)
+  holes = hole_rings.map(ring => ring.points())
+
+  // Every ring is kept, as the outer one or as a hole.
+  prove every ring in @rings { identical(ring, outer) or hole_rings.has(ring) }
+
+  // And a hole's points follow its edges.
+  prove every i, ring in hole_rings {
+    every edge in ring.edges { has_link(holes[i], edge.from, edge.to) }
+  }
+
   Region {
     outer: outer.points(),
-    holes: @rings.filter(ring => ring.double_area() <= 0).map(ring => ring.points()),
+    holes,
     area: square_units(@rings.sum(ring => ring.double_area())),
     is_cut_off: @rings.any(ring => ring.edges.any(edge => edge.border != :line)),
     parent,

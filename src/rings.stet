@@ -82,6 +82,7 @@ pub fn square_units(double_area: i128) -> F64 {
 // The last point repeats the first.
 pub fn Ring.points(self) -> List<Point> {
   claim is_path_along(result, @edges)
+  claim every edge in @edges { has_link(result, edge.from, edge.to) }
 
   points_along(@edges)
 }
