@@ -106,8 +106,8 @@ those into a status. It isn't proved that this never happens, or that `draw` alw
 Besides what's named above: which ground each region and gap covers, holes, parents, areas,
 `misdrawn`, accuracy and the number of samples.
 
-tests/rules.tests draws random models that have ties, infinities and gaps, and checks each numbered rule
-in NOTES.md with exact geometry of its own. Its maps go to depth 16 around a patch of random values,
-or have up to 40 levels, and their addresses can be any doubles. One more has 1,000 levels in the
-smallest cell. Accuracy and the number of samples are tested on models with known answers.
+tests/rules.tests draws random models that have ties, infinities and gaps, and checks each numbered
+rule in NOTES.md with exact geometry of its own. Its maps go to depth 16 around a patch of random
+values, or have up to 40 levels, and their addresses can be any doubles. One more has 1,000 levels
+in the smallest cell. Accuracy and the number of samples are tested on models with known answers.
 hosts/c/test_contours.c tests the C interface, with up to 200,000 addresses and 1,000 levels.

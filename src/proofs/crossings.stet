@@ -114,7 +114,6 @@ proof fn higher_crossing_is_on_the_left(
   } else {
     lower = if cell.has(Side { from: quiet, to: loud }) { line.to } else { line.from }
     crossings_keep_order(quiet, loud, low, high, lower, spot)
-    area_ignores_start(line.from, line.to, spot)
 
     // The spot is between the lower line's own end and a loud corner.
     between_stays_left(line.from, line.to, lower, spot, loud.spot)

@@ -138,8 +138,10 @@ proof fn halving_keeps_tiles(before: [Cell], after: [Cell], id: Int, middle: Cor
         and are_apart(other, second)
     }
   } by {
-    // Whatever kept the whole cell apart from another keeps each half apart from it.
+    // Whatever kept the whole cell apart from another keeps its first half apart from it.
     parts_stay_apart(first, before[id], other)
+
+    // The same goes for its second.
     parts_stay_apart(second, before[id], other)
   }
 }
@@ -240,18 +242,11 @@ pub proof fn look_across(mesh: Mesh, id: Int, side: Side) {
   }
 
   leaves_are_on_the_map(mesh, id)
-  unfold has_side(mesh.cells, side.reversed())
   key = (side.to.spot, side.from.spot)
   prove every i, cell in mesh.cells {
     if cell.is_leaf() and cell.runs(key.0, key.1) {
       mesh.leaves.get(key) is some(found) and found == i
     }
-  }
-
-  if mesh.across(side) is some(other) {
-    prove other < mesh.cells.size
-      and mesh.cells[other].is_leaf()
-      and mesh.cells[other].runs(key.0, key.1)
   }
 }
 
@@ -327,8 +322,10 @@ proof fn touching_sides_are_opposed(a: Cell, b: Cell, first: Side, second: Side,
       first.heading() == second.reversed().heading()
     }
   } by {
-    // Both sides lie along the line between the cells, and each has its own cell on its left.
+    // The first side lies along the line between the cells, and has its own cell on its left.
     touching_side_lies_along(a, first, spot, axis)
+
+    // So does the second, whose cell is on the other side.
     touching_side_lies_along(b, second, spot, axis)
   }
 }
@@ -463,9 +460,6 @@ proof fn add_square(
 
   unfold has_squares(before, corners, grid, column, row)
   prove lower.is_right_triangle() and upper.is_right_triangle()
-  prove every cell in before { are_apart(cell, lower) and are_apart(lower, cell) }
-
-  prove every cell in before { are_apart(cell, upper) and are_apart(upper, cell) }
 
   sides_are_its_own(after, before.size)
 }

@@ -230,14 +230,6 @@ proof fn patches_make_a_contour(mesh: Mesh, level: Level, patches: [Patch], cont
     edge_is_true(mesh, level, id, edge)
   }
 
-  prove every patch in patches {
-    every ring in patch.rings {
-      every edge in ring.edges {
-        is_in_patches(patches, edge) and is_true_edge(mesh, level, edge)
-      }
-    }
-  }
-
   prove every outline in contour.outlines {
     every patch in patches {
       every ring in patch.rings {
