@@ -186,6 +186,11 @@ test "ground that's far from every level gets only its corners and centers sampl
   expect draw(request, _ => value).samples == 25 + 16
 }
 
+test "flat ground that's exactly at a level has no line, so it isn't split" {
+  map = draw(Request { ..plain, depth: 3 }, _ => 55.0)
+  expect map.contours[0].outlines.is_empty() and map.samples == 25 + 16
+}
+
 test "a line beside an infinite value crosses the side halfway" {
   (quiet, loud) = each((0.0, F64.infinity()), (-F64.infinity(), 70.0))
   map = draw(plain, point => if point.x < 50.0 { quiet } else { loud })
