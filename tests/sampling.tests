@@ -1,0 +1,57 @@
+// Draws maps of random models, and checks where their samples are spent.
+
+import contours { Grid, Point, Request }
+import random
+
+const grid = Grid { west: -32, south: -32, spacing: 16, columns: 4, rows: 4 }
+
+// The grid's finest cells are at least 1 across, so their corners are whole numbers.
+fn places_asked(request: Request, model: fn(Point) -> F64) -> Set<(Int, Int)> {
+  var asked = Set<(Int, Int)>()
+  _ = contours.draw(request, point => {
+    asked.add((point.x.to_int_clamped(), point.y.to_int_clamped()))
+    model(point)
+  }) catch problem {
+    panic("{problem}")
+  }
+
+  asked
+}
+
+// A smooth hill that's 60 dB at its top. It may be round, or so long that it's a ridge.
+data Hill { top: Point, heading: F64, length: F64, width: F64 }
+
+fn Hill.random(edit rng: random.Rng) -> Hill {
+  degrees = if rng.chance(0.5) { F64(45 * rng.below(4)) } else { 180.0 * rng.float() }
+  Hill {
+    top: Point { x: 64.0 * rng.float() - 32.0, y: 64.0 * rng.float() - 32.0 },
+    heading: degrees.to_radians(),
+    length: if rng.chance(0.5) { F64.infinity() } else { 4.0 + 60.0 * rng.float() },
+    width: 2.0 + 20.0 * rng.float(),
+  }
+}
+
+fn Hill.noise_at(self, point: Point) -> F64 {
+  (east, north) = (point.x - @top.x, point.y - @top.y)
+  along = (east * @heading.cos() + north * @heading.sin()) / @length
+  across = (north * @heading.cos() - east * @heading.sin()) / @width
+  60.0 - 10.0 * (1.0 + along * along + across * across).log10()
+}
+
+fn random_request(levels: [F64], edit rng: random.Rng) -> Request {
+  tolerance = if rng.chance(0.5) { 0.0 } else { rng.float() }
+  Request { grid, levels, depth: 1 + rng.below(4), tolerance }
+}
+
+// A value that equals a level reaches it, so both levels have the same ground on each side.
+test "a level that the model's values equal takes the same samples as one just under it" (
+  seed: u64,
+) {
+  var rng = random.new(seed)
+  hill = Hill.random(edit rng)
+  level = F64(50 + rng.below(11))
+  (tied, under) = ([level], [level - 0.001])
+  request = random_request(tied, edit rng)
+  expect places_asked(request, point => hill.noise_at(point).round())
+    == places_asked(Request { ..request, levels: under }, point => hill.noise_at(point).round())
+}
