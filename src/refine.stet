@@ -88,5 +88,7 @@ fn is_near_level(cell: Cell, levels: Levels) -> Bool {
   [a, b, c] = cell.values()
   (low, high) = (min(a, min(b, c)), max(a, max(b, c)))
   slack = 2.0 * estimated_error(cell)
-  not slack.is_finite() or levels.values.any(level => low - slack <= level <= high + slack)
+
+  // A line needs ground that's under its level, since a value that equals a level reaches it.
+  not slack.is_finite() or levels.values.any(level => low - slack < level <= high + slack)
 }
