@@ -179,6 +179,18 @@ test "a lobe that's far narrower than the grid is followed to its tip" {
   expect tip.points.all(point => 91.0 < point.x < 93.06) and tip.points.any(point => point.x > 93.0)
 }
 
+test "a narrow ridge is found along either of the grid's diagonals" {
+  slope = each(1.0, -1.0)
+  map = draw(Request { ..plain, levels: [55.0], depth: 6, tolerance: 0.1 }, point => {
+    offset = point.y - 62.5 - slope * (point.x - 50.0)
+    56.0 - offset * offset / 100.0
+  })
+
+  // It runs midway between the samples, and reaches 55 dB from 2.5 to 22.5 north of a diagonal.
+  expect ends(map.contours[0]) == [(:map_edge, :map_edge), (:map_edge, :map_edge)]
+  expect (map.contours[0].area / 1750.0 - 1.0).abs() < 0.05
+}
+
 test "ground that's far from every level gets only its corners and centers sampled" {
   request = Request { ..plain, depth: each(1, 16) }
   expect draw(request, point => point.x / 10.0).samples == 25 + 16
