@@ -5,11 +5,13 @@ import random
 
 const grid = Grid { west: -32, south: -32, spacing: 16, columns: 4, rows: 4 }
 
-// The grid's finest cells are at least 1 across, so their corners are whole numbers.
+// The finest cells here are at least 1 across, so their corners are whole numbers.
+fn place_of(point: Point) -> (Int, Int) { (point.x.to_int_clamped(), point.y.to_int_clamped()) }
+
 fn places_asked(request: Request, model: fn(Point) -> F64) -> Set<(Int, Int)> {
   var asked = Set<(Int, Int)>()
   _ = contours.draw(request, point => {
-    asked.add((point.x.to_int_clamped(), point.y.to_int_clamped()))
+    asked.add(place_of(point))
     model(point)
   }) catch problem {
     panic("{problem}")
@@ -54,4 +56,24 @@ test "a level that the model's values equal takes the same samples as one just u
   request = random_request(tied, edit rng)
   expect places_asked(request, point => hill.noise_at(point).round())
     == places_asked(Request { ..request, levels: under }, point => hill.noise_at(point).round())
+}
+
+// These two give all eight ways to turn or flip a square.
+type Mirror = east_to_west | diagonal
+
+fn Mirror.image_of(self, point: Point) -> Point {
+  match self {
+    :east_to_west => Point { x: -point.x, y: point.y }
+    :diagonal => Point { x: point.y, y: point.x }
+  }
+}
+
+test "the same samples are taken, whichever way the airport faces" (seed: u64, mirror: Mirror) {
+  var rng = random.new(seed)
+  hill = Hill.random(edit rng)
+  levels = [50.0 + 10.0 * rng.float()]
+  request = random_request(levels, edit rng)
+  mirrored = places_asked(request, point => hill.noise_at(mirror.image_of(point)))
+  expect places_asked(request, point => hill.noise_at(point))
+    == Set.of(mirrored.map(((x, y)) => place_of(mirror.image_of(Point { x: F64(x), y: F64(y) }))))
 }
