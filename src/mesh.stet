@@ -199,12 +199,13 @@ fn Mesh.split_base(edit self, id: CellId, middle: Corner) {
   spec cell = @cells[id]
   spec across = @across(cell.base())
   proof look_across(self, id, cell.base())
+  miss = @miss_of_split(id, middle.value)
   if @across(@cells[id].base()) is some(neighbor) {
-    halve(edit @cells, edit @leaves, neighbor, middle)
+    halve(edit @cells, edit @leaves, neighbor, middle, miss)
   }
 
   spec halfway = @cells
-  halve(edit @cells, edit @leaves, id, middle)
+  halve(edit @cells, edit @leaves, id, middle, miss)
   proof if across is some(neighbor) {
     shared_split_leaves_no_cracks(
       old @cells,
@@ -218,7 +219,7 @@ fn Mesh.split_base(edit self, id: CellId, middle: Corner) {
   }
 }
 
-fn halve(edit cells: List<Cell>, edit leaves: Leaves, id: CellId, middle: Corner) {
+fn halve(edit cells: List<Cell>, edit leaves: Leaves, id: CellId, middle: Corner, miss: F64) {
   proved require is_tiling(cells, leaves) and id < cells.size and cells[id].is_leaf()
   proved require is_midway(cells[id].left.spot, middle.spot, cells[id].right.spot)
 
@@ -230,7 +231,7 @@ fn halve(edit cells: List<Cell>, edit leaves: Leaves, id: CellId, middle: Corner
     ..cell,
     apex: middle,
     generation: cell.generation + 1,
-    miss: miss_at(middle.value, cell.left.value, cell.right.value),
+    miss,
     earlier_miss: cell.miss,
   }
 
@@ -251,6 +252,15 @@ fn halve(edit cells: List<Cell>, edit leaves: Leaves, id: CellId, middle: Corner
       halving_keeps_index(old cells, cells, id, middle, old leaves, leaves, key, i)
     }
   }
+}
+
+// A square's center is predicted along both diagonals, since a ridge that follows one seems flat.
+fn Mesh.miss_of_split(self, id: CellId, middle: F64) -> F64 {
+  cell = @cells[id]
+  miss = miss_at(middle, cell.left.value, cell.right.value)
+  if cell.generation > 0 { return miss }
+  other = @across(cell.base()) else panic("a square has two cells")
+  max(miss, miss_at(middle, cell.apex.value, @cells[other].apex.value))
 }
 
 // If nothing could be predicted, as beside a gap, the miss is infinite.

@@ -75,7 +75,7 @@ fn Goal.wants_split(self, cell: Cell) -> Bool {
   [a, b, c] = cell.values()
   if cell.values().any(value => not value.is_finite()) and not a == b == c { return true }
 
-  // One miss only measures the curve in one direction, so it takes two to trust a cell.
+  // A saddle can be flat along both of a square's diagonals, so one miss isn't trusted.
   is_accurate = cell.generation >= 2 and estimated_error(cell) < @tolerance
   not is_accurate and is_near_level(cell, @levels)
 }

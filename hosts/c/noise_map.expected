@@ -7,4 +7,4 @@
 The school       60.0 dB, too close to 60 to call
 3 Station Close  61.8 dB, over 60
 Quarry Cottage   the model has no value
-The model was called 6276 times.
+The model was called 6291 times.
