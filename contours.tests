@@ -336,6 +336,15 @@ test "an address that's a hair outside a line is misdrawn if it's loud, and one 
   expect map.misdrawn == [0]
 }
 
+test "an address on a gap's rim is misdrawn, whichever side the gap is on" {
+  (gap_x, rim) = each((0.0, at(25.0, 10.0)), (100.0, at(75.0, 10.0)))
+  map = draw(Request { ..plain, addresses: [rim] }, point => {
+    if point.x == gap_x { F64.nan() } else if point == rim { 40.0 } else { 60.0 }
+  })
+
+  expect map.findings[0].verdict == :band(0) and map.misdrawn == [0]
+}
+
 test "a saddle that's flat along both of a square's diagonals is still found" {
   grid = Grid { west: -10, south: -10, spacing: 20, columns: 1, rows: 1 }
   map = draw(Request { grid, levels: [60.5], depth: 5, tolerance: 0.1 }, point => {
