@@ -390,18 +390,24 @@ fn Drawing.expect_right_findings(self) {
   }
 }
 
+// Drawn ground takes in a gap's rim, but not the part of the map's edge that a gap runs along.
+fn Drawing.is_drawn_at(self, point: Point) -> Bool {
+  (west, east) = (F64(@grid.west), F64(@grid.west + @grid.columns * @grid.spacing))
+  (south, north) = (F64(@grid.south), F64(@grid.south + @grid.rows * @grid.spacing))
+  match placing(point, @map.gaps) {
+    :inside => false
+    :on_boundary => west < point.x < east and south < point.y < north
+    :outside => west <= point.x <= east and south <= point.y <= north
+  }
+}
+
 // An address is listed as misdrawn just when the regions put it in another band.
 fn Drawing.expect_misdrawn_listed(self) {
-  Drawing { grid, addresses, map, .. } = self
+  Drawing { addresses, map, .. } = self
   expect map.misdrawn.all(index => index < addresses.size)
   expect every i in 1..map.misdrawn.size { map.misdrawn[i - 1] < map.misdrawn[i] }
   for index, address in addresses {
-    // It's both on drawn ground and in a gap.
-    if placing(address, map.gaps) == :on_boundary { continue }
-
-    is_drawn = F64(grid.west) <= address.x <= F64(grid.west + grid.columns * grid.spacing)
-      and F64(grid.south) <= address.y <= F64(grid.south + grid.rows * grid.spacing)
-      and placing(address, map.gaps) == :outside
+    is_drawn = @is_drawn_at(address)
     shown = map.contours.count(contour => placing(address, contour.regions) != :outside)
     expect map.misdrawn.has(index)
       == (is_drawn and map.findings[index].verdict is :band(band) and band != shown)
