@@ -27,7 +27,8 @@
   a tie. With a margin of 0, only a value that equals a level is too close.
 - An address off the map is computed and classified like any other, but no cells are split for it.
 - An address that's off the map or in a gap is never listed as misdrawn. One that's exactly on a
-  line counts as drawn on its louder side. `misdrawn` is in ascending order.
+  line counts as drawn on its louder side, and one on a gap's rim as on the ground beside the gap.
+  `misdrawn` is in ascending order.
 - An infinite value is a real answer, above or below every level, and not a gap. A line beside one
   crosses the side halfway.
 - The rim of a gap, or of ground with infinite values, is split to the full depth, even far from
