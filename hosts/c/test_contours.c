@@ -5,6 +5,7 @@
 #include <stdio.h>
 #include <stdlib.h>
 #include <string.h>
+#include <time.h>
 
 #define COUNT(array) (sizeof(array) / sizeof(array)[0])
 #define CHECK(condition) check(condition, #condition, __LINE__)
@@ -196,11 +197,48 @@ static void test_whole_city(void) {
   contours_drop_NoiseMap(&map);
 }
 
+// A narrow road that's just over 55 dB. The grid only sees it where it joins the map's west edge.
+static double road(contours_Point point) {
+  return fabs(point.y - 16) < 0.5 || point.x < 1 ? 55.2 : 54.9;
+}
+
+// Each split for a home uncovers more of the road, which puts the next home on the wrong side.
+static double seconds_for_street(bool is_listed_from_east) {
+  static contours_Point homes[32000];
+  for (size_t i = 0; i < COUNT(homes); i++) {
+    homes[is_listed_from_east ? COUNT(homes) - 1 - i : i] = (contours_Point){i + 1.3, 17.3};
+  }
+
+  const double levels[] = {55};
+  contours_Request request = {
+      .grid = {.spacing = 64, .columns = 501, .rows = 1},
+      .levels = {levels, COUNT(levels)},
+      .depth = 6,
+      .tolerance = 0.5,
+      .addresses = {homes, COUNT(homes)},
+  };
+
+  clock_t start = clock();
+  contours_NoiseMap map = draw_recorded(&request, road);
+  double seconds = (double)(clock() - start) / CLOCKS_PER_SEC;
+
+  // The road is followed all the way.
+  CHECK(map.misdrawn.size == 0 && map.samples > 3 * (int64_t)COUNT(homes));
+  contours_drop_NoiseMap(&map);
+  return seconds;
+}
+
+static void test_long_street(void) {
+  double from_west = seconds_for_street(false), from_east = seconds_for_street(true);
+  CHECK(from_east < 10 * from_west && from_west < 10 * from_east);
+}
+
 int main(void) {
   test_addresses();
   test_slope();
   test_refusal();
   test_most_levels();
   test_whole_city();
+  test_long_street();
   puts("C tests passed");
 }
