@@ -5,13 +5,11 @@ import random
 
 const grid = Grid { west: -32, south: -32, spacing: 16, columns: 4, rows: 4 }
 
-// The finest cells here are at least 1 across, so their corners are whole numbers.
-fn place_of(point: Point) -> (Int, Int) { (point.x.to_int_clamped(), point.y.to_int_clamped()) }
-
-fn places_asked(request: Request, model: fn(Point) -> F64) -> Set<(Int, Int)> {
-  var asked = Set<(Int, Int)>()
+// Returns the points that the model is asked about, in order.
+fn questions(request: Request, model: fn(Point) -> F64) -> List<Point> {
+  var asked = List<Point>()
   _ = contours.draw(request, point => {
-    asked.add(place_of(point))
+    asked.push(point)
     model(point)
   }) catch problem {
     panic("{problem}")
@@ -20,13 +18,22 @@ fn places_asked(request: Request, model: fn(Point) -> F64) -> Set<(Int, Int)> {
   asked
 }
 
+// The finest cells here are at least 1 across, so their corners are whole numbers.
+fn places_of(corners: [Point]) -> Set<(Int, Int)> {
+  Set.of(corners.map(point => (point.x.to_int_clamped(), point.y.to_int_clamped())))
+}
+
+fn random_point(edit rng: random.Rng) -> Point {
+  Point { x: 64.0 * rng.float() - 32.0, y: 64.0 * rng.float() - 32.0 }
+}
+
 // A smooth hill that's 60 dB at its top. It may be round, or so long that it's a ridge.
 data Hill { top: Point, heading: F64, length: F64, width: F64 }
 
 fn Hill.random(edit rng: random.Rng) -> Hill {
   degrees = if rng.chance(0.5) { F64(45 * rng.below(4)) } else { 180.0 * rng.float() }
   Hill {
-    top: Point { x: 64.0 * rng.float() - 32.0, y: 64.0 * rng.float() - 32.0 },
+    top: random_point(edit rng),
     heading: degrees.to_radians(),
     length: if rng.chance(0.5) { F64.infinity() } else { 4.0 + 60.0 * rng.float() },
     width: 2.0 + 20.0 * rng.float(),
@@ -54,8 +61,8 @@ test "a level that the model's values equal takes the same samples as one just u
   level = F64(50 + rng.below(11))
   (tied, under) = ([level], [level - 0.001])
   request = random_request(tied, edit rng)
-  expect places_asked(request, point => hill.noise_at(point).round())
-    == places_asked(Request { ..request, levels: under }, point => hill.noise_at(point).round())
+  expect questions(request, point => hill.noise_at(point).round())
+    == questions(Request { ..request, levels: under }, point => hill.noise_at(point).round())
 }
 
 // These two give all eight ways to turn or flip a square.
@@ -73,7 +80,23 @@ test "the same samples are taken, whichever way the airport faces" (seed: u64, m
   hill = Hill.random(edit rng)
   levels = [50.0 + 10.0 * rng.float()]
   request = random_request(levels, edit rng)
-  mirrored = places_asked(request, point => hill.noise_at(mirror.image_of(point)))
-  expect places_asked(request, point => hill.noise_at(point))
-    == Set.of(mirrored.map(((x, y)) => place_of(mirror.image_of(Point { x: F64(x), y: F64(y) }))))
+  mirrored = questions(request, point => hill.noise_at(mirror.image_of(point)))
+  expect places_of(questions(request, point => hill.noise_at(point)))
+    == places_of(mirrored.map(point => mirror.image_of(point)))
+}
+
+// So no order of theirs can make a map slow.
+test "the same cells are split in the same order, however the addresses are listed" (seed: u64) {
+  var rng = random.new(seed)
+  hill = Hill.random(edit rng)
+  levels = [50.0 + 10.0 * rng.float()]
+  var homes = List.filled_by(rng.below(40), _ => random_point(edit rng))
+  base = random_request(levels, edit rng)
+  request = Request { ..base, address_depth: rng.below(base.depth + 1) }
+
+  // The addresses themselves are asked about first.
+  first = questions(Request { ..request, addresses: homes }, point => hill.noise_at(point))
+  rng.shuffle(edit homes)
+  second = questions(Request { ..request, addresses: homes }, point => hill.noise_at(point))
+  expect first[homes.size..] == second[homes.size..]
 }
