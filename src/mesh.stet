@@ -35,6 +35,8 @@ pub data Cell {
   // How far from its predicted value the sample was at the last split, and at the one before.
   miss: F64 = 0.0,
   earlier_miss: F64 = 0.0,
+  // The cell that it's a half of.
+  parent: CellId? = none,
   // Once it's split, the halves that have its left and its right corner.
   halves: (CellId, CellId)? = none,
 }
@@ -146,12 +148,15 @@ pub fn Mesh.leaf_at(self, point: Point) -> CellId? {
   (column, row) = try @grid.square_at(point)
   var id = 2 * (row * @grid.columns + column)
   if side_of(@cells[id].left.spot, @cells[id].right.spot, point) < 0 { id += 1 }
-  while @cells[id].halves is some((left_half, right_half)) {
-    is_left = side_of(@cells[id].apex.spot, @cells[left_half].apex.spot, point) < 0
-    id = if is_left { left_half } else { right_half }
-  }
-
+  while not @cells[id].is_leaf() { id = @half_at(id, point) }
   id
+}
+
+// Takes a cell that has been split, and a point of it. Returns a half that has the point.
+pub fn Mesh.half_at(self, id: CellId, point: Point) -> CellId {
+  (left_half, right_half) = @cells[id].halves else panic("the cell has been split")
+  is_left = side_of(@cells[id].apex.spot, @cells[left_half].apex.spot, point) < 0
+  if is_left { left_half } else { right_half }
 }
 
 // Splits a leaf, along with any others that it takes to keep the mesh free of cracks. None of
@@ -233,6 +238,7 @@ fn halve(edit cells: List<Cell>, edit leaves: Leaves, id: CellId, middle: Corner
     generation: cell.generation + 1,
     miss,
     earlier_miss: cell.miss,
+    parent: id,
   }
 
   leaves.swap_remove((cell.left.spot, cell.right.spot))

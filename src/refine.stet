@@ -23,31 +23,40 @@ pub fn build_mesh(
   claim samples.follows(old samples)
   claim result.grid == grid
 
-  var mesh = Mesh.new(grid, edit samples, model), id = 0
+  var mesh = Mesh.new(grid, edit samples, model), residents = Residents(), id = 0
+  for address in addresses {
+    leaf = mesh.leaf_at(address.point) else continue
+    residents.get_or_insert(leaf, []).push(address)
+  }
 
-  // Splitting for an address can uncover a line, and following a line can move it past an address.
-  // So the two take turns until neither adds a cell.
+  // New cells go at the end, so this reaches the halves of a neighbor that had to be split too.
+  // That's how a narrow lobe is followed into cells whose own corners gave no sign of it, and how
+  // an address is looked at again when a line has moved past it.
   while id < mesh.cells.size {
     invariant samples.follows(old samples)
 
-    // New cells go at the end, so this reaches the halves of a neighbor that had to be split too.
-    // That's how a narrow lobe is followed into cells whose own corners gave no sign of it.
-    while id < mesh.cells.size {
-      if mesh.cells[id].is_leaf() and goal.wants_split(mesh.cells[id]) {
-        mesh.split(id, edit samples, model)
-      }
-
-      id += 1
+    cell = mesh.cells[id]
+    if cell.parent is some(parent) { move_into_halves(edit residents, parent, mesh) }
+    here = residents.get(id) else []
+    if cell.is_leaf()
+        and (goal.wants_split(cell) or here.any(address => goal.wants_split_for(address, cell))) {
+      mesh.split(id, edit samples, model)
     }
 
-    for address in addresses {
-      while goal.cell_to_split_for(address, mesh) is some(leaf) {
-        mesh.split(leaf, edit samples, model)
-      }
-    }
+    id += 1
   }
 
   mesh
+}
+
+// The addresses in each cell. They stay with one that's split until its halves are reached.
+type Residents = Map<CellId, List<Address>>
+
+fn move_into_halves(edit residents: Residents, parent: CellId, mesh: Mesh) {
+  moving = residents.swap_remove(parent) else return
+  for address in moving {
+    residents.get_or_insert(mesh.half_at(parent, address.point), []).push(address)
+  }
 }
 
 // Returns the band that the map shows at a point, or none in a gap or off the map. It may be none
@@ -61,11 +70,9 @@ pub fn band_shown_at(point: Point, mesh: Mesh, levels: Levels) -> Size? {
   drawn_band(mesh.cells[try mesh.across(side)], point, levels)
 }
 
-fn Goal.cell_to_split_for(self, address: Address, mesh: Mesh) -> CellId? {
-  id = try mesh.leaf_at(address.point)
-  cell = mesh.cells[id]
+fn Goal.wants_split_for(self, address: Address, cell: Cell) -> Bool {
   agrees = drawn_band(cell, address.point, @levels) == @levels.band_of(address.value)
-  if cell.is_coarser_than(if agrees { @address_depth } else { @depth }) { id } else { none }
+  cell.is_coarser_than(if agrees { @address_depth } else { @depth })
 }
 
 fn Goal.wants_split(self, cell: Cell) -> Bool {
