@@ -1,6 +1,6 @@
 // Draws maps of random models, and checks where their samples are spent.
 
-import contours { Grid, Point, Request }
+import contours { Grid, NoiseMap, Point, Request }
 import random
 
 const grid = Grid { west: -32, south: -32, spacing: 16, columns: 4, rows: 4 }
@@ -99,4 +99,67 @@ test "the same cells are split in the same order, however the addresses are list
   rng.shuffle(edit homes)
   second = questions(Request { ..request, addresses: homes }, point => hill.noise_at(point))
   expect first[homes.size..] == second[homes.size..]
+}
+
+// Every outline takes steps that fit in a cell of this size.
+fn expect_fine_lines(map: NoiseMap, side: F64) {
+  for outline in map.contours.flat_map(contour => contour.outlines) {
+    for i in 1..outline.points.size {
+      expect reach(outline.points[i - 1], outline.points[i]) <= side
+    }
+  }
+}
+
+fn reach(a: Point, b: Point) -> F64 { max((a.x - b.x).abs(), (a.y - b.y).abs()) }
+
+fn side_at(depth: Int) -> F64 { F64(grid.spacing) / F64(1 << depth) }
+
+test "with a tolerance of 0, every level's lines are in the finest cells" (seed: u64) {
+  var rng = random.new(seed)
+  hill = Hill.random(edit rng)
+  levels = List.filled_by(1 + rng.below(5), i => 45.0 + 3.0 * (F64(i) + rng.float()))
+  request = Request { grid, levels, depth: rng.below(5) }
+
+  // A plane is predicted exactly, and has to be split all the same.
+  is_plane = rng.chance(0.25)
+  map = contours.draw(request, p => if is_plane { 52.0 + p.x / 4.0 } else { hill.noise_at(p) })
+  expect_fine_lines(map, side_at(request.depth))
+}
+
+test "a small ring is followed down to any depth" {
+  depth = each(1..=16)
+  radius = 1.7 * side_at(depth)
+  map = contours.draw(Request { grid, levels: [-radius], depth }, point => -point.x.hypot(point.y))
+  expect map.contours[0].outlines.size == 1
+  expect_fine_lines(map, side_at(depth))
+}
+
+test "each address has cells of address_depth around it, or the finest if it's misdrawn" (
+  seed: u64,
+) {
+  var rng = random.new(seed)
+  hill = Hill.random(edit rng)
+  homes = List.filled_by(rng.below(40), _ => random_point(edit rng))
+  depth = rng.below(9)
+  request = Request {
+    grid,
+    levels: [55.0],
+    depth,
+    tolerance: 1.0,
+    addresses: homes,
+    address_depth: rng.below(depth + 1),
+  }
+
+  // Some homes are loud spots that no cell can show.
+  spots = homes.filter(_ => rng.chance(0.2))
+  var asked = List<Point>()
+  map = contours.draw(request, point => {
+    asked.push(point)
+    if spots.has(point) { 70.0 } else { hill.noise_at(point) }
+  })
+
+  for index, home in homes {
+    side = side_at(if map.misdrawn.has(index) { depth } else { request.address_depth })
+    expect asked[homes.size..].count(corner => reach(corner, home) <= side) >= 3
+  }
 }
