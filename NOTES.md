@@ -7,6 +7,15 @@
   An address that the outlines put on the wrong side, but whose value is clear, still gets its band,
   and is listed separately as `misdrawn`.
 - **What is a gap?** Here it's ground where the model has no answer, which it says by returning NaN.
+- **How finely should a gap's rim be traced?** Here it's to the full `depth`, whatever the tolerance
+  and however far from a level, and so is the rim of infinite ground. That keeps gaps small, but
+  isn't "few samples": a map that takes 622 takes 50,000 at depth 10 with one gap 1.3 km across, and
+  790,000 at depth 14. The alternative is a separate depth for rims, in the request.
+- **Should a request be able to limit its samples?** Here it can't. A very large grid, or a deep map
+  of a rough model, runs until it's done or memory runs out. Nor does a map say where `depth` ran
+  out before `tolerance` was met. The alternative is a budget, and a list of the places left coarse.
+- **Should a gap's `is_cut_off` say anything?** Here it's always true. The alternative is to set it
+  only for a gap that reaches the map's edge.
 
 ## Rules that must always hold
 1. The model is never asked about the same place twice in one map.
@@ -30,11 +39,13 @@
   line counts as drawn on its louder side, and one on a gap's rim as on the ground beside the gap.
   `misdrawn` is in ascending order.
 - An infinite value is a real answer, above or below every level, and not a gap. A line beside one
-  crosses the side halfway.
-- The rim of a gap, or of ground with infinite values, is split to the full depth, even far from
-  any level. A gap takes in each cell that has a corner with no value.
-- A gap's own `is_cut_off` is always true.
+  crosses the side halfway, as it does between two values whose difference overflows a double.
+- A gap takes in each cell that has a corner with no value.
 - With a depth of 1 or more, the center of every square is sampled.
+- Flat ground that's exactly at a level has no line, and isn't split for that level.
+- Apart from those for addresses, the samples that are taken don't depend on which way the model
+  faces: mirroring it on the grid mirrors them.
+- The order of the addresses has no effect on the outlines, or on which cells are split.
 - A region's rings never cross, but may touch each other at a point where two gaps do, or where a
   gap meets the map's edge.
 - To keep lines apart, a crossing is moved along its side by about 2^-26 of a unit for each level.

@@ -61,12 +61,15 @@ The header, dist/c/contours.h, describes every field. A map has:
   and it has to stay within 100,000,000 of the origin. There can be 1,000 levels, and `depth` can be
   16. These limits let every point be an exact double, so rounding can't make lines cross.
 - **Choose a spacing that's no larger than the smallest feature you care about.** A loud spot or a
-  gap that lies between samples is missed unless it has an address in it. For the same reason,
+  gap that lies between samples can be missed unless it has an address in it. For the same reason,
   `tolerance` is an estimate and not a bound.
 - **A tolerance of 0 splits every cell on a line to the full depth,** which can take many samples.
-- **The library itself takes about 5 µs and 1 KB for each sample,** and more time with hundreds of
-  levels. The model is called on your thread, which should have 72 KB of stack to spare, as well as
-  what the model needs.
+- **A gap's rim is always split to the full depth,** and so is that of ground where the model is
+  infinite, as `log10(0)` is. Each step of `depth` doubles those samples, so if your model has such
+  ground, choose no more depth than you need.
+- **The library itself takes about 5 µs and 1 KB for each sample.** Each level adds about 0.5 µs, so
+  1,000 levels take 100 times as long. The model is called on your thread, which should have 72 KB
+  of stack to spare, as well as what the model needs.
 
 ## What's proved
 These hold for every request and every model, whenever `draw` returns. The claims are at the top of
@@ -110,4 +113,7 @@ tests/rules.tests draws random models that have ties, infinities and gaps, and c
 rule in NOTES.md with exact geometry of its own. Its maps go to depth 16 around a patch of random
 values, or have up to 40 levels, and their addresses can be any doubles. One more has 1,000 levels
 in the smallest cell. Accuracy and the number of samples are tested on models with known answers.
-hosts/c/test_contours.c tests the C interface, with up to 200,000 addresses and 1,000 levels.
+tests/sampling.tests draws random hills and ridges, and checks that lines and addresses get the
+cells that they're promised, and that mirroring, ties and the addresses' order don't change them.
+hosts/c/test_contours.c tests the C interface, with up to 200,000 addresses and 1,000 levels, and
+times a long street that's listed from each end.
