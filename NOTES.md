@@ -1,23 +1,11 @@
 # Notes
 
 ## Open questions
-- **What is "too close to a line to call"?** The spec doesn't say whether that's in decibels or in
-  distance. Since an address is classified from its own value, it's in decibels here: the caller
-  gives a margin, and an address is too close if its value is within that margin of a level.
-  An address that the outlines put on the wrong side, but whose value is clear, still gets its band,
-  and is listed separately as `misdrawn`.
-- **What is a gap?** Here it's ground where the model has no answer, which it says by returning NaN.
-- **How finely should a gap's rim be traced?** Here it's to the full `depth`, whatever the tolerance
-  and however far from a level, and so is the rim of infinite ground. That keeps gaps small, but
-  isn't "few samples": a map that takes 622 takes 50,000 at depth 10 with one gap 1.3 km across, and
-  790,000 at depth 14. The alternative is a separate depth for rims, in the request.
-- **Should a request be able to limit its samples?** Here it can't. A very large grid, or a deep map
-  of a rough model, runs until it's done or memory runs out. Nor does a map say where `depth` ran
-  out before `tolerance` was met. The alternative is a budget, and a list of the places left coarse.
-- **Should a gap's `is_cut_off` say anything?** Here it's always true. The alternative is to set it
-  only for a gap that reaches the map's edge.
+None.
 
 ## Rules that must always hold
+These hold at any search depth.
+
 1. The model is never asked about the same place twice in one map.
 2. An address is classified from the model's value at that address, whatever the map shows there.
 3. An address within the margin of a level is listed as too close to call, and no other is.
@@ -28,8 +16,20 @@
 7. A level's outlines are exactly the parts of its regions' boundaries that aren't the map's edge or
    a gap's rim.
 8. A region is marked `is_cut_off` exactly when it touches the map's edge or a gap.
+9. An outline that ends at a gap ends on one of the finest cells that `depth` allows.
+10. Lowering the search depth never samples a place that the higher one didn't, and a search depth
+    equal to `depth` gives the same map as none.
 
 ## Other rules
+- A search depth runs from 0 to `depth`. Any other is refused as `bad_search_depth`, but only if the
+  request has no other problem.
+- A cell *has a line* if, among its corners that have values, one reaches some level and another is
+  under that level. An infinite value is a value, and a gap's cell can have a line.
+- A cell that has a line may be split up to `depth`. Any other is split only while it's coarser than
+  the search depth, whether it's on a gap's rim, the rim of infinite ground or a cliff, or is just
+  near a level. The search depth doesn't limit a split that a neighbor or an address needs.
+- "Too close to call" is a margin in decibels, not a distance. An address whose value is clear, but
+  that the outlines put on the wrong side, keeps its band and is listed separately as `misdrawn`.
 - A value that equals a level counts as reaching it. So a lone sample that just equals a level gets
   a tiny ring, with almost no area.
 - An address that's within the margin of two levels is reported against the nearer, or the lower in
@@ -40,8 +40,11 @@
   `misdrawn` is in ascending order.
 - An infinite value is a real answer, above or below every level, and not a gap. A line beside one
   crosses the side halfway, as it does between two values whose difference overflows a double.
-- A gap takes in each cell that has a corner with no value.
-- With a depth of 1 or more, the center of every square is sampled.
+- A gap is where the model returns NaN. It takes in each cell that has a corner with no value.
+- A gap's own `is_cut_off` is always true.
+- With a depth of 1 or more, the center of every square is sampled, whatever the search depth.
+- A request can't limit its samples, and a map doesn't list the places that were left coarse. The
+  owner will ask for those separately.
 - Flat ground that's exactly at a level has no line, and isn't split for that level.
 - Apart from those for addresses, the samples that are taken don't depend on which way the model
   faces: mirroring it on the grid mirrors them.
