@@ -48,6 +48,10 @@ pub data Request {
   address_depth: Int = 0,
   // An address is too close to call if its value is within this of a level.
   margin: F64 = 0.0,
+  // How finely to look where no line has been found, from 0 to `depth`. A cell whose corners aren't
+  // on both sides of a level is split no further, unless a neighbor or an address needs it.
+  // Leaving it out is the same as giving `depth`.
+  search_depth: Int? = none,
 }
 
 pub data NoiseMap {
@@ -77,6 +81,7 @@ pub type Problem =
   | bad_margin
   // This holds the address's index.
   | bad_address(Size)
+  | bad_search_depth
 
 Problem is Shown {
   fn text(self) -> Text {
@@ -90,6 +95,7 @@ Problem is Shown {
       :bad_tolerance => "tolerance must be finite and not negative"
       :bad_margin => "margin must be finite and not negative"
       :bad_address(index) => "address {index} must have finite coordinates"
+      :bad_search_depth => "search_depth must be from 0 to depth"
     }
   }
 }
@@ -192,6 +198,7 @@ spec fn is_acceptable(request: Request) -> Bool {
     and request.levels.size <= 1000
     and levels.are_ascending(request.levels)
     and 0 <= request.address_depth <= request.depth <= 16
+    and (request.search_depth is not some(given) or 0 <= given <= request.depth)
     and 0.0 <= request.tolerance < F64.infinity()
     and 0.0 <= request.margin < F64.infinity()
     and every point in request.addresses { point.x.is_finite() and point.y.is_finite() }
@@ -208,7 +215,16 @@ fn check(request: Request) -> Goal fails Problem {
     fail :bad_address(index)
   }
 
-  Goal { levels: scale, depth, address_depth: request.address_depth, tolerance: request.tolerance }
+  search_depth = request.search_depth else depth
+  if not 0 <= search_depth <= depth { fail :bad_search_depth }
+
+  Goal {
+    levels: scale,
+    depth,
+    search_depth,
+    address_depth: request.address_depth,
+    tolerance: request.tolerance,
+  }
 }
 
 fn is_amount(decibels: F64) -> Bool { decibels.is_finite() and decibels >= 0.0 }

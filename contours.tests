@@ -35,6 +35,27 @@ test "a bad request is refused before the model is called" {
     == :bad_address(1)
 }
 
+test "a search depth is refused unless it's from 0 to depth" {
+  expect refusal(Request {
+    ..plain,
+    depth: 10,
+    search_depth: each(-1, 11, Int.min_value(), Int.max_value()),
+  }) == :bad_search_depth
+
+  expect refusal(Request { ..plain, search_depth: 1 }) == :bad_search_depth
+}
+
+test "any other problem is reported before a bad search depth" {
+  bad = Request { ..plain, depth: 10, search_depth: 11 }
+  expect refusal(Request { ..bad, grid: Grid { ..hundred, rows: 0 } }) == :bad_grid
+  expect refusal(Request { ..bad, levels: [65.0, 55.0] }) == :bad_levels
+  expect refusal(Request { ..bad, depth: -1 }) == :bad_depth
+  expect refusal(Request { ..bad, address_depth: 11 }) == :bad_address_depth
+  expect refusal(Request { ..bad, tolerance: -1.0 }) == :bad_tolerance
+  expect refusal(Request { ..bad, margin: -1.0 }) == :bad_margin
+  expect refusal(Request { ..bad, addresses: [at(0.0, F64.nan())] }) == :bad_address(0)
+}
+
 // Crossings are moved by a few ticks to keep them apart, so areas are a little off.
 fn is_about(area: F64, expected: F64) -> Bool { (area - expected).abs() < 1e-4 }
 
@@ -361,4 +382,5 @@ test describe {
   :bad_address_depth => "address_depth must be from 0 to depth"
   :bad_tolerance     => "tolerance must be finite and not negative"
   :bad_address(3)    => "address 3 must have finite coordinates"
+  :bad_search_depth  => "search_depth must be from 0 to depth"
 }

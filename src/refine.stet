@@ -7,7 +7,13 @@ import ./levels { Levels }
 import ./mesh { Cell, CellId, Depth, Mesh }
 import ./sampler { Sampler }
 
-pub data Goal { levels: Levels, depth: Depth, address_depth: Depth, tolerance: F64 }
+pub data Goal {
+  levels: Levels,
+  depth: Depth,
+  search_depth: Depth,
+  address_depth: Depth,
+  tolerance: F64,
+}
 
 // An address, with the model's value there.
 pub data Address { point: Point, value: F64 }
@@ -81,7 +87,9 @@ fn Goal.wants_split(self, cell: Cell) -> Bool {
   // Until a square's center is sampled, nothing says how much the model curves there.
   if cell.generation == 0 { return true }
 
-  // A gap's rim is always traced finely, since a large gap cell could hide a line.
+  if not cell.is_coarser_than(@search_depth) and not has_line(cell, @levels) { return false }
+
+  // A gap's rim is traced whatever the tolerance, since a large gap cell could hide a line.
   if cell.is_gap() { return not cell.values().all(value => value.is_nan()) }
 
   // So is the rim of infinite ground, where a sample can match its prediction and yet say nothing.
@@ -91,6 +99,14 @@ fn Goal.wants_split(self, cell: Cell) -> Bool {
   // A saddle can be flat along both of a square's diagonals, so one miss isn't trusted.
   is_accurate = cell.generation >= 2 and estimated_error(cell) < @tolerance
   not is_accurate and is_near_level(cell, @levels)
+}
+
+// A gap's cell can have a line too. Its NaN corners are neither at a level nor under it.
+fn has_line(cell: Cell, levels: Levels) -> Bool {
+  values = cell.values()
+  levels.values.any(
+    level => values.any(value => value >= level) and values.any(value => value < level)
+  )
 }
 
 // A smooth model's error halves with each split.

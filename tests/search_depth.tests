@@ -1,0 +1,118 @@
+// Draws one airport with gaps and cliffs in its model, and checks what a search depth saves and
+// what it costs.
+
+import contours { Grid, NoiseMap, Point, Request }
+
+const airport = Request {
+  grid: Grid { west: -3000, south: -3000, spacing: 500, columns: 12, rows: 12 },
+  levels: [55.0, 65.0],
+  depth: 10,
+  tolerance: 0.1,
+}
+
+fn distance(point: Point) -> F64 { point.x.hypot(point.y) }
+
+fn noise(point: Point) -> F64 { 120.0 - 20.0 * distance(point).log10() }
+
+fn with_far_sea(point: Point) -> F64 {
+  if point.y < -2600.0 { F64.nan() } else { noise(point) }
+}
+
+fn with_near_sea(point: Point) -> F64 {
+  if point.x > 300.0 { F64.nan() } else { noise(point) }
+}
+
+fn with_cliff(point: Point, radius: F64, beyond: F64) -> F64 {
+  if distance(point) > radius { beyond } else { noise(point) }
+}
+
+// The areas are in millions of square units, to three figures.
+fn expect_areas(map: NoiseMap, lower: Str, upper: Str) {
+  [low, high] = map.contours.map(contour => contour.area / 1e6) else panic("there are two levels")
+  expect low.to_fixed(2) == lower and high.to_fixed(3) == upper
+}
+
+fn expect_whole_circles(map: NoiseMap) {
+  for contour in map.contours {
+    expect contour.outlines.map(outline => outline.start) == [:closed]
+  }
+
+  expect_areas(map, "9.92", "0.994")
+}
+
+test "a sea that's far from every line is traced only to the search depth" {
+  set_time_limit(120s)
+  (search_depth, samples): (Int?, Int) = each((none, 61_485), (10, 61_485), (2, 732), (0, 549))
+  map = contours.draw(Request { ..airport, search_depth }, with_far_sea)
+  expect map.samples == samples
+  expect_whole_circles(map)
+}
+
+test "so is a cliff in the model, or the rim of infinite ground" {
+  set_time_limit(120s)
+  (search_depth, samples): (Int?, Int) = each((none, 206_609), (2, 1057))
+  beyond = each(0.0, -F64.infinity())
+  map = contours.draw(
+    Request { ..airport, search_depth },
+    point => with_cliff(point, 2700.0, beyond),
+  )
+  expect map.samples == samples
+  expect_whole_circles(map)
+}
+
+test "a line is followed all the way to a gap, though the region beside the gap loses area" {
+  set_time_limit(120s)
+  (search_depth, samples, lower, upper): (Int?, Int, Str, Str) =
+    each((none, 69_837, "6.02", "0.818"), (1, 935, "5.86", "0.777"))
+  map = contours.draw(Request { ..airport, search_depth }, with_near_sea)
+  expect map.samples == samples
+  expect_areas(map, lower, upper)
+
+  for contour in map.contours {
+    [outline] = contour.outlines else panic("each level has one outline")
+    expect outline.start == :gap and outline.finish == :gap
+    expect [0, outline.points.size - 1].all(end => 299.0 < outline.points[end].x < 300.0)
+  }
+}
+
+// Counts the edges that a ray to the east crosses.
+fn covers(regions: [contours.Region], point: Point) -> Bool {
+  var is_in = false
+  for ring in regions.flat_map(region => [region.outer] + region.holes) {
+    for i in 1..ring.size {
+      (a, b) = (ring[i - 1], ring[i])
+      if (a.y > point.y) == (b.y > point.y) { continue }
+      if point.x < a.x + (b.x - a.x) * (point.y - a.y) / (b.y - a.y) { is_in = not is_in }
+    }
+  }
+
+  is_in
+}
+
+test "an address that a wide gap would take in gets the cells that show it" {
+  home = Point { x: 290.0, y: 1100.0 }
+  request = Request { ..airport, search_depth: 1, margin: 0.5 }
+  expect covers(contours.draw(request, with_near_sea).gaps, home)
+
+  map = contours.draw(Request { ..request, addresses: [home] }, with_near_sea)
+  expect map.findings[0].value.to_fixed(2) == "58.88" and map.findings[0].verdict == :band(1)
+  expect covers(map.contours[0].regions, home) and not covers(map.gaps, home)
+  expect map.misdrawn.is_empty()
+}
+
+test "the rim of infinite ground is traced to the full depth where it's a level's line" {
+  set_time_limit(120s)
+  map = contours.draw(
+    Request { ..airport, search_depth: 0 },
+    point => with_cliff(point, 1200.0, -F64.infinity()),
+  )
+
+  [outline] = map.contours[0].outlines else panic("the rim is one outline")
+  expect outline.points.all(point => (distance(point) - 1200.0).abs() < 1.0)
+  expect (map.contours[0].area / 1e6).to_fixed(3) == "4.524"
+}
+
+test "a search depth of 0 still samples each square's center" {
+  map = contours.draw(Request { ..airport, levels: [], search_depth: 0 }, with_far_sea)
+  expect map.samples == 169 + 144
+}
