@@ -12,6 +12,13 @@ fn exact(coordinate: F64) -> i128 {
   scaled.to_int() else panic("a coordinate is in range")
 }
 
+// A cell's corner always is, but an address needn't be.
+fn is_on_a_tick(point: Point) -> Bool {
+  [point.x, point.y].all(
+    coordinate => (coordinate * 67_108_864.0).floor() == coordinate * 67_108_864.0
+  )
+}
+
 data Exact { x: i128, y: i128 }
 
 fn path_of(points: [Point]) -> List<Exact> {
@@ -114,6 +121,7 @@ fn placing(address: Point, regions: [Region]) -> Placing {
 data Drawing {
   grid: Grid,
   levels: List<F64>,
+  depth: Int,
   addresses: List<Point>,
   margin: F64,
   map: NoiseMap,
@@ -130,8 +138,8 @@ fn Drawing.of(request: Request, model: fn(Point) -> F64) -> Drawing {
     panic("{problem}")
   }
 
-  Request { grid, levels, addresses, margin, .. } = request
-  Drawing { grid, levels, addresses, margin, map, asked }
+  Request { grid, levels, depth, addresses, margin, .. } = request
+  Drawing { grid, levels, depth, addresses, margin, map, asked }
 }
 
 // Small, lopsided and as far from the origin as a grid can be, where floats have no bits to spare.
@@ -183,6 +191,10 @@ fn random_address(grid: Grid, edit rng: random.Rng) -> Point {
   }
 }
 
+fn random_search_depth(depth: Int, edit rng: random.Rng) -> Int? {
+  if rng.chance(0.5) { none } else { rng.below(depth + 1) }
+}
+
 // Each answer is random.
 fn draw_noise(levels: [F64], most_depth: Size, edit rng: random.Rng) -> Drawing {
   grid = grids[rng.below(grids.size)]
@@ -197,6 +209,7 @@ fn draw_noise(levels: [F64], most_depth: Size, edit rng: random.Rng) -> Drawing 
     addresses,
     address_depth: rng.below(depth + 1),
     margin: 1.0,
+    search_depth: random_search_depth(depth, edit rng),
   }
 
   Drawing.of(request, _ => random_value(levels, oddness, edit rng))
@@ -230,6 +243,7 @@ fn draw_deep_patch(edit rng: random.Rng) -> Drawing {
     addresses,
     address_depth: depth,
     margin: 0.25,
+    search_depth: random_search_depth(depth, edit rng),
   }
 
   (oddness, slope) = (1 + rng.below(12), 20.0 * rng.float() / F64(grid.spacing))
@@ -240,6 +254,44 @@ fn draw_deep_patch(edit rng: random.Rng) -> Drawing {
       random_value(levels, oddness, edit rng)
     } else {
       middle + slope * (east + north / 3.0)
+    }
+  })
+}
+
+// A round piece of ground that has one value, or none.
+data Lake { center: Point, radius: F64, value: F64 }
+
+// Lines run down a slope and into lakes. Under a small search depth, the rest of a lake's rim is in
+// far larger cells than those.
+fn draw_lakes(edit rng: random.Rng) -> Drawing {
+  grid = grids[rng.below(grids.size)]
+  levels = random_levels(4, edit rng)
+  lakes = List.filled_by(1 + rng.below(3), _ => Lake {
+    center: random_address(grid, edit rng),
+    radius: F64(grid.spacing) * rng.float() * 0.7,
+    value: if rng.chance(0.6) { F64.nan() } else { random_value(levels, 2, edit rng) },
+  })
+
+  depth = 1 + rng.below(5)
+  request = Request {
+    grid,
+    levels,
+    depth,
+    tolerance: rng.float(),
+    addresses: List.filled_by(rng.below(4), _ => random_address(grid, edit rng)),
+    address_depth: rng.below(depth + 1),
+    margin: 0.25,
+    search_depth: rng.below(depth),
+  }
+
+  (origin, middle) = (random_address(grid, edit rng), rng.choice(levels) else 55.0)
+  slope = 20.0 * rng.float() / F64(grid.spacing)
+  Drawing.of(request, point => {
+    match lakes.first_where(
+      lake => (point.x - lake.center.x).hypot(point.y - lake.center.y) < lake.radius
+    ) {
+      some(lake) => lake.value
+      none => middle + slope * (point.x - origin.x + (point.y - origin.y) / 3.0)
     }
   })
 }
@@ -276,6 +328,31 @@ fn Drawing.expect_true_ends(self) {
 
 fn links_of(path: [Exact]) -> List<(Exact, Exact)> {
   List.filled_by(path.size - 1, i => (path[i], path[i + 1]))
+}
+
+fn reach(a: Exact, b: Exact) -> i128 { max((a.x - b.x).abs(), (a.y - b.y).abs()) }
+
+// An outline ends at a gap on a side of a finest cell, whose third corner has no value.
+fn Drawing.expect_fine_gap_ends(self) {
+  finest = exact(F64(@grid.spacing)) / (1 << @depth)
+  rim = shapes_of(@map.gaps).flat_map(gap => gap.rings()).flat_map(ring => links_of(ring))
+  unanswered = path_of(
+    @asked
+      .filter(((point, value)) => value.is_nan() and is_on_a_tick(point))
+      .map(((point, _)) => point)
+  )
+
+  for outline in @map.contours.flat_map(contour => contour.outlines) {
+    path = path_of(outline.points)
+    for (end, p) in [(outline.start, path[0]), (outline.finish, path[path.size - 1])] {
+      if end != :gap { continue }
+      (a, b) = rim.first_where(((from, to)) => is_on(from, to, p)) else panic("it's on a rim")
+      expect reach(a, b) == finest
+      expect unanswered.any(
+        c => reach(a, c) == finest and reach(b, c) == finest and cross(a, b, c) == finest * finest
+      )
+    }
+  }
 }
 
 // The straight pieces of the map's edge and of the gaps' rims, which are where drawn ground stops.
@@ -450,6 +527,7 @@ fn Drawing.expect_rules(self) {
   expect @map.contours.map(contour => contour.level) == @levels
   @expect_no_repeats()
   @expect_true_ends()
+  @expect_fine_gap_ends()
   @expect_whole_outlines()
   @expect_cut_offs_marked()
   @expect_outlines_apart()
@@ -476,6 +554,12 @@ test "the rules hold in the finest cells, and in those of every size around them
   set_time_limit(120s)
   var rng = random.new(seed)
   draw_deep_patch(edit rng).expect_rules()
+}
+
+test "the rules hold where a search depth leaves rims coarse" (seed: u64) {
+  set_time_limit(120s)
+  var rng = random.new(seed)
+  draw_lakes(edit rng).expect_rules()
 }
 
 test "the most levels stay apart in the smallest cell, where crossings are a tick from each other" {
