@@ -47,9 +47,14 @@ fn Hill.noise_at(self, point: Point) -> F64 {
   60.0 - 10.0 * (1.0 + along * along + across * across).log10()
 }
 
+fn random_search_depth(depth: Int, edit rng: random.Rng) -> Int? {
+  if rng.chance(0.5) { none } else { rng.below(depth + 1) }
+}
+
 fn random_request(levels: [F64], edit rng: random.Rng) -> Request {
   tolerance = if rng.chance(0.5) { 0.0 } else { rng.float() }
-  Request { grid, levels, depth: 1 + rng.below(4), tolerance }
+  depth = 1 + rng.below(4)
+  Request { grid, levels, depth, tolerance, search_depth: random_search_depth(depth, edit rng) }
 }
 
 // A value that equals a level reaches it, so both levels have the same ground on each side.
@@ -118,7 +123,8 @@ test "with a tolerance of 0, every level's lines are in the finest cells" (seed:
   var rng = random.new(seed)
   hill = Hill.random(edit rng)
   levels = List.filled_by(1 + rng.below(5), i => 45.0 + 3.0 * (F64(i) + rng.float()))
-  request = Request { grid, levels, depth: rng.below(5) }
+  depth = rng.below(5)
+  request = Request { grid, levels, depth, search_depth: random_search_depth(depth, edit rng) }
 
   // A plane is predicted exactly, and has to be split all the same.
   is_plane = rng.chance(0.25)
@@ -148,6 +154,7 @@ test "each address has cells of address_depth around it, or the finest if it's m
     tolerance: 1.0,
     addresses: homes,
     address_depth: rng.below(depth + 1),
+    search_depth: random_search_depth(depth, edit rng),
   }
 
   // Some homes are loud spots that no cell can show.
@@ -162,4 +169,72 @@ test "each address has cells of address_depth around it, or the finest if it's m
     side = side_at(if map.misdrawn.has(index) { depth } else { request.address_depth })
     expect asked[homes.size..].count(corner => reach(corner, home) <= side) >= 3
   }
+}
+
+// A hill that's cut off by a shore. Beyond it, the model has one value or none.
+data Coast { hill: Hill, center: Point, radius: F64, sea: F64 }
+
+fn Coast.random(edit rng: random.Rng) -> Coast {
+  seas = [F64.nan(), F64.nan(), -F64.infinity(), F64.infinity(), 0.0, 100.0]
+  Coast {
+    hill: Hill.random(edit rng),
+    center: random_point(edit rng),
+    radius: 30.0 * rng.float(),
+    sea: seas[rng.below(seas.size)],
+  }
+}
+
+fn Coast.noise_at(self, point: Point) -> F64 {
+  is_at_sea = (point.x - @center.x).hypot(point.y - @center.y) < @radius
+  if is_at_sea { @sea } else { @hill.noise_at(point) }
+}
+
+fn Coast.places(self, request: Request) -> Set<(u64, u64)> {
+  asked = questions(request, point => @noise_at(point))
+  Set.of(asked.map(point => (point.x.bits(), point.y.bits())))
+}
+
+test "a lower search depth samples no new place, and one equal to depth is the same as none" (
+  seed: u64,
+) {
+  set_time_limit(120s)
+  var rng = random.new(seed)
+  coast = Coast.random(edit rng)
+  levels = List.filled_by(rng.below(4), i => 48.0 + 4.0 * (F64(i) + rng.float()))
+  homes = List.filled_by(rng.below(6), _ => random_point(edit rng))
+  base = random_request(levels, edit rng)
+  request = Request {
+    ..base,
+    addresses: homes,
+    address_depth: rng.below(base.depth + 1),
+    search_depth: none,
+  }
+
+  places =
+    List.filled_by(request.depth + 1, i => coast.places(Request { ..request, search_depth: i }))
+  for i in 1..places.size { expect places[i].has_all(places[i - 1]) }
+
+  full = Request { ..request, search_depth: request.depth }
+  expect questions(full, p => coast.noise_at(p)) == questions(request, p => coast.noise_at(p))
+
+  // An address's value may be NaN, so the findings can't be compared with ==.
+  maps = [full, request].map(asked => contours.draw(asked, point => coast.noise_at(point)))
+  expect NoiseMap { ..maps[0], findings: [] } == NoiseMap { ..maps[1], findings: [] }
+}
+
+test "a search takes the samples of a map of that depth, and no more unless it finds a line" (
+  seed: u64,
+) {
+  var rng = random.new(seed)
+  coast = Coast.random(edit rng)
+  level = 50.0 + 15.0 * rng.float()
+  search_depth = 1 + rng.below(3)
+  shallow = Request { grid, levels: [level], depth: search_depth, tolerance: rng.float() }
+  values = questions(shallow, point => coast.noise_at(point)).map(point => coast.noise_at(point))
+  is_crossed = values.any(value => value >= level) and values.any(value => value < level)
+
+  depth = if is_crossed { 4 } else { 16 }
+  searched = coast.places(Request { ..shallow, depth, search_depth })
+  expect searched.has_all(coast.places(shallow))
+  expect is_crossed or searched.size == values.size
 }
