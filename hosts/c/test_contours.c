@@ -77,6 +77,16 @@ static void test_refusal(void) {
   contours_drop_Text(&text);
 }
 
+static void test_bad_search_depth(void) {
+  contours_Request request = {
+      .grid = hundred, .depth = 10, .search_depth = {.is_some = true, .value = 11}};
+
+  int64_t calls = 0;
+  contours_NoiseMapOrProblem result = contours_draw(&request, ramp, &calls);
+  CHECK(result.kind == contours_NoiseMapOrProblem_failed && calls == 0);
+  CHECK(result.failed.kind == contours_Problem_bad_search_depth);
+}
+
 // ---- Large maps ----
 
 // A model that keeps every point that it's asked about.
@@ -118,6 +128,37 @@ static contours_NoiseMap draw_recorded(const contours_Request *request,
 
   free(recorder.asked);
   return result.ok;
+}
+
+// The model has no answer over a sea that's far from every line.
+static double airport(contours_Point point) {
+  return point.y < -2600 ? NAN : 120 - 20 * log10(hypot(point.x, point.y));
+}
+
+static int64_t samples_for_airport(const contours_Request *request) {
+  contours_NoiseMap map = draw_recorded(request, airport);
+  int64_t samples = map.samples;
+  contours_drop_NoiseMap(&map);
+  return samples;
+}
+
+static void test_search_depth(void) {
+  const double levels[] = {55, 65};
+  contours_Request request = {
+      .grid = {.west = -3000, .south = -3000, .spacing = 500, .columns = 12, .rows = 12},
+      .levels = {levels, COUNT(levels)},
+      .depth = 10,
+      .tolerance = 0.1,
+  };
+
+  // A field that's left zeroed gives no search depth, which isn't the same as one of 0.
+  CHECK(samples_for_airport(&request) == 61485);
+  request.search_depth = (contours_IntOrNone){.is_some = true, .value = 0};
+  CHECK(samples_for_airport(&request) == 549);
+
+  // So more depth costs nothing at the sea. Without a search depth, this would take 4 million.
+  request.depth = contours_max_depth;
+  CHECK(samples_for_airport(&request) == 549);
 }
 
 static const contours_Grid city = {
@@ -237,6 +278,8 @@ int main(void) {
   test_addresses();
   test_slope();
   test_refusal();
+  test_bad_search_depth();
+  test_search_depth();
   test_most_levels();
   test_whole_city();
   test_long_street();
