@@ -142,6 +142,13 @@ export fn draw(request: Request, model: fn(Point) -> F64) -> NoiseMap fails Prob
     }
   }
 
+  // Whatever the search depth, a gap's cell that a line runs into is split to the full depth.
+  claim if succeeds {
+    every regions.contours(drawn_from, _) returned _ {
+      refine.meets_gaps_finely(drawn_from.cells, request.levels, request.depth)
+    }
+  }
+
   // Outlines for different levels never cross or touch.
   claim if succeeds {
     every high in 0..result.contours.size {

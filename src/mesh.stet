@@ -166,9 +166,10 @@ pub fn Mesh.split(edit self, id: CellId, edit samples: Sampler, model: fn(Point)
 
   claim before sampler.ask(point, _) { (old samples).is_new(point) }
   claim samples.follows(old samples)
+  claim not @cells[id].is_leaf() and keeps_unsplit_leaves(old @cells, @cells)
 
   while @cells[id].is_leaf() {
-    invariant samples.follows(old samples)
+    invariant samples.follows(old samples) and keeps_unsplit_leaves(old @cells, @cells)
 
     var largest = id
     while @larger_neighbor(largest) is some(neighbor) {
@@ -199,7 +200,7 @@ fn Mesh.split_base(edit self, id: CellId, middle: Corner) {
     or (other < @cells.size and @cells[other].left.spot == @cells[id].right.spot)
   proved require is_midway(@cells[id].left.spot, middle.spot, @cells[id].right.spot)
 
-  claim @grid == old @grid
+  claim @grid == old @grid and keeps_unsplit_leaves(old @cells, @cells)
 
   spec cell = @cells[id]
   spec across = @across(cell.base())

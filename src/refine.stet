@@ -18,6 +18,23 @@ pub data Goal {
 // An address, with the model's value there.
 pub data Address { point: Point, value: F64 }
 
+// Each gap's leaf that a line runs into has been split as often as the depth allows.
+pub spec fn meets_gaps_finely(cells: [Cell], levels: [F64], depth: Int) -> Bool {
+  every cell in cells {
+    if cell.is_leaf() and cell.is_gap() and has_crossed_side(cell, levels) {
+      cell.generation >= 2 * depth
+    }
+  }
+}
+
+spec fn has_crossed_side(cell: Cell, levels: [F64]) -> Bool {
+  any level in levels {
+    any side in cell.sides() {
+      side.from.value < level <= side.to.value or side.to.value < level <= side.from.value
+    }
+  }
+}
+
 pub fn build_mesh(
   grid: Grid,
   goal: Goal,
@@ -28,6 +45,7 @@ pub fn build_mesh(
   claim before sampler.ask(point, _) { (old samples).is_new(point) }
   claim samples.follows(old samples)
   claim result.grid == grid
+  claim meets_gaps_finely(result.cells, goal.levels.values, goal.depth)
 
   var mesh = Mesh.new(grid, edit samples, model), residents = Residents(), id = 0
   for address in addresses {
@@ -40,6 +58,8 @@ pub fn build_mesh(
   // an address is looked at again when a line has moved past it.
   while id < mesh.cells.size {
     invariant samples.follows(old samples)
+    invariant id <= mesh.cells.size
+      and meets_gaps_finely(mesh.cells[..id], goal.levels.values, goal.depth)
 
     cell = mesh.cells[id]
     if cell.parent is some(parent) { move_into_halves(edit residents, parent, mesh) }
@@ -103,6 +123,8 @@ fn Goal.wants_split(self, cell: Cell) -> Bool {
 
 // A gap's cell can have a line too. Its NaN corners are neither at a level nor under it.
 fn has_line(cell: Cell, levels: Levels) -> Bool {
+  claim result == has_crossed_side(cell, levels.values)
+
   values = cell.values()
   levels.values.any(
     level => values.any(value => value >= level) and values.any(value => value < level)

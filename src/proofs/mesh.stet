@@ -123,6 +123,13 @@ spec fn is_halved(before: [Cell], after: [Cell], id: Int, middle: Corner) -> Boo
     and every i in 0..before.size { i == id or identical(after[i], before[i]) }
 }
 
+// No cell is removed, and each one that's still a leaf is as it was.
+pub spec fn keeps_unsplit_leaves(before: [Cell], after: [Cell]) -> Bool {
+  after.size >= before.size and every i, cell in before {
+    if after[i].is_leaf() { identical(after[i], cell) }
+  }
+}
+
 proof fn halving_keeps_tiles(before: [Cell], after: [Cell], id: Int, middle: Corner) {
   require is_halved(before, after, id, middle), are_tiles(before)
 
