@@ -172,11 +172,7 @@ pub fn Mesh.split(edit self, id: CellId, edit samples: Sampler, model: fn(Point)
     invariant samples.follows(old samples) and keeps_unsplit_leaves(old @cells, @cells)
 
     var largest = id
-    while @larger_neighbor(largest) is some(neighbor) {
-      invariant largest < @cells.size and @cells[largest].is_leaf()
-
-      largest = neighbor
-    }
+    while @larger_neighbor(largest) is some(neighbor) { largest = neighbor }
 
     proof look_across(self, largest, @cells[largest].base())
     base = @cells[largest].base()

@@ -136,6 +136,8 @@ proof fn halving_keeps_tiles(before: [Cell], after: [Cell], id: Int, middle: Cor
   claim are_tiles(after)
 
   (first, second) = (after[before.size], after[before.size + 1])
+
+  // The halves are right triangles that lie within the cell, and don't overlap each other.
   halves_fit(first, second, before[id], middle)
   prove every i, other in before {
     if i != id and other.is_leaf() {
@@ -249,12 +251,6 @@ pub proof fn look_across(mesh: Mesh, id: Int, side: Side) {
   }
 
   leaves_are_on_the_map(mesh, id)
-  key = (side.to.spot, side.from.spot)
-  prove every i, cell in mesh.cells {
-    if cell.is_leaf() and cell.runs(key.0, key.1) {
-      mesh.leaves.get(key) is some(found) and found == i
-    }
-  }
 }
 
 pub proof fn look_back(mesh: Mesh, id: CellId, side: Side) {
