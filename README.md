@@ -30,6 +30,7 @@ int main(void) {
       .levels = {levels, 2},
       .depth = 6,        // The finest cells are 500 m / 2^6 across.
       .tolerance = 0.1,  // Stop splitting where lines are good to about 0.1 dB.
+      .search_depth = {.is_some = true, .value = 3},  // Halve at most 3 times to look for a line.
       .addresses = {homes, 2},
       .address_depth = 2,  // Halve the cells around each address at least twice.
       .margin = 0.5,       // Within 0.5 dB of a level is too close to call.
@@ -64,12 +65,37 @@ The header, dist/c/contours.h, describes every field. A map has:
   gap that lies between samples can be missed unless it has an address in it. For the same reason,
   `tolerance` is an estimate and not a bound.
 - **A tolerance of 0 splits every cell on a line to the full depth,** which can take many samples.
-- **A gap's rim is always split to the full depth,** and so is that of ground where the model is
-  infinite, as `log10(0)` is. Each step of `depth` doubles those samples, so if your model has such
-  ground, choose no more depth than you need.
+- **Give a search depth if your model has gaps, cliffs or infinite ground,** as `log10(0)` is.
+  Without one their rims are split to the full depth, and each step of `depth` doubles those samples.
 - **The library itself takes about 5 µs and 1 KB for each sample.** Each level adds about 0.5 µs, so
   1,000 levels take 100 times as long. The model is called on your thread, which should have 72 KB
   of stack to spare, as well as what the model needs.
+
+## Choosing a search depth
+`search_depth` says how finely to look where no line has been found. It's counted as `depth` is, and
+runs from 0 to `depth`. A cell with corners on both sides of a level is still split up to `depth`,
+and so are those that addresses need. Leaving it out, or zeroed in C, is the same as giving `depth`.
+To give one from C, set `is_some` as well as `value`.
+
+Choose it so that `spacing / 2^search_depth` is about the smallest loud spot that you need to find,
+or the widest strip that you can lose beside a gap. 2 or 3 is a good start. Lowering it never adds
+a sample, but a small one has costs:
+
+- **A gap is drawn wider, so a region beside it loses area.** The rim can be out by a whole cell of
+  that size, and a line that lies within those cells can be hidden. Where an outline runs into the
+  gap, it's still followed to one of the finest cells.
+- **A small loud spot is more easily missed,** and so is the narrow tip of a lobe, since a cell that's
+  only near a level isn't split past it. An address in the spot still uncovers it.
+
+Here's the example's model with no addresses, at depth 10, and with no answer over a sea:
+
+| `search_depth` | Samples, if the sea is far from the lines | If the lines run into it | km² at 55 dB then |
+|-|-:|-:|-:|
+| 0 | 549 | 911 | 5.74 |
+| 2 | 732 | 1,026 | 5.86 |
+| 4 | 1,857 | 1,943 | 5.96 |
+| 6 | 4,420 | 4,978 | 6.01 |
+| none | 61,485 | 69,837 | 6.02 |
 
 ## What's proved
 These hold for every request and every model, whenever `draw` returns. The claims are at the top of
@@ -84,6 +110,9 @@ These hold for every request and every model, whenever `draw` returns. The claim
   from a level is what subtracting two doubles gives.
 - **Every outline closes, or ends where it says:** on the map's edge, or on the boundary of one of
   the map's `gaps`.
+- **A gap's cell that a line runs into is split as often as `depth` allows,** whatever the search
+  depth. That's any with a side whose ends are on both sides of a level. That an outline's end is on
+  such a cell, and that the cell is then of the finest size, is only tested.
 - **Outlines for different levels never cross or touch.** That an outline never meets itself, or
   another for the same level, is only tested.
 - **No outline goes missing.** If a cell isn't a gap and has corners on both sides of a level, its
@@ -107,13 +136,15 @@ those into a status. It isn't proved that this never happens, or that `draw` alw
 
 ## What's only tested
 Besides what's named above: which ground each region and gap covers, holes, parents, areas,
-`misdrawn`, accuracy and the number of samples.
+`misdrawn`, accuracy, the number of samples and what a search depth saves.
 
-tests/rules.tests draws random models that have ties, infinities and gaps, and checks each numbered
-rule in NOTES.md with exact geometry of its own. Its maps go to depth 16 around a patch of random
-values, or have up to 40 levels, and their addresses can be any doubles. One more has 1,000 levels
-in the smallest cell. Accuracy and the number of samples are tested on models with known answers.
-tests/sampling.tests draws random hills and ridges, and checks that lines and addresses get the
-cells that they're promised, and that mirroring, ties and the addresses' order don't change them.
+tests/rules.tests draws random models that have ties, infinities and gaps, at random search depths,
+and checks rules 1 to 9 in NOTES.md with exact geometry of its own. Its maps go to depth 16 around a
+patch of random values, or have up to 40 levels, and their addresses can be any doubles. One more
+has 1,000 levels in the smallest cell. Accuracy and the number of samples are tested on models with
+known answers, and tests/search_depth.tests has those for seas and cliffs.
+tests/sampling.tests draws random hills, ridges and coasts, and checks that lines and addresses get
+the cells that they're promised, and that mirroring, ties and the addresses' order don't change
+them. It also checks rule 10, that a lower search depth samples no new place.
 hosts/c/test_contours.c tests the C interface, with up to 200,000 addresses and 1,000 levels, and
 times a long street that's listed from each end.

@@ -48,9 +48,9 @@ pub data Request {
   address_depth: Int = 0,
   // An address is too close to call if its value is within this of a level.
   margin: F64 = 0.0,
-  // How finely to look where no line has been found, from 0 to `depth`. A cell whose corners aren't
-  // on both sides of a level is split no further, unless a neighbor or an address needs it.
-  // Leaving it out is the same as giving `depth`.
+  // How finely to look where no line has been found, from 0 to `depth`. Past this, a cell is split
+  // only if it has corners on both sides of a level, or a neighbor or an address needs it. Even 0
+  // doesn't skip a square's center. Leaving it out is the same as giving `depth`.
   search_depth: Int? = none,
 }
 

@@ -156,7 +156,7 @@ static void test_search_depth(void) {
   request.search_depth = (contours_IntOrNone){.is_some = true, .value = 0};
   CHECK(samples_for_airport(&request) == 549);
 
-  // So more depth costs nothing at the sea. Without a search depth, this would take 4 million.
+  // So more depth costs nothing at the sea. Without a search depth, this would take 5 million.
   request.depth = contours_max_depth;
   CHECK(samples_for_airport(&request) == 549);
 }
