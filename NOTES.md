@@ -4,10 +4,10 @@
 None.
 
 ## Rules that must always hold
-These hold at any search depth.
+These hold at any search depth, and however early a limit stops the map.
 
-1. The model is never asked about the same place twice in one map.
-2. An address is classified from the model's value at that address, whatever the map shows there.
+1. The model is never called more often than the limit, twice for one place, or for a known place.
+2. An address is classified from its own value, known or computed, whatever the map shows there.
 3. An address within the margin of a level is listed as too close to call, and no other is.
 4. Every outline closes, or ends at the map's edge or at a marked gap.
 5. Outlines never cross or touch, whether they're for the same level or for different ones.
@@ -16,13 +16,20 @@ These hold at any search depth.
 7. A level's outlines are exactly the parts of its regions' boundaries that aren't the map's edge or
    a gap's rim.
 8. A region is marked `is_cut_off` exactly when it touches the map's edge or a gap.
-9. An outline that ends at a gap ends on one of the finest cells that `depth` allows.
-10. Lowering the search depth never samples a place that the higher one didn't, and a search depth
-    equal to `depth` gives the same map as none.
+9. An outline that ends at a gap ends on one of the finest cells that `depth` allows, or on a
+   gap's cell that's listed for the limit.
+10. Among finished maps, lowering the search depth never samples a place that the higher one didn't.
+    A search depth equal to `depth` gives the same map as none.
+11. A limit of a, and then of b with the first map's samples, makes the same calls and draws the same
+    map as a limit of a + b.
+12. A finished map is drawn exactly as with no limit and nothing known, down to the order of its
+    points, if the known values are the model's.
+13. A map is finished exactly when no cell is listed for the limit. If it isn't, the whole limit was
+    spent.
 
 ## Other rules
 - A search depth runs from 0 to `depth`. Any other is refused as `bad_search_depth`, but only if the
-  request has no other problem.
+  request has no other problem, apart from its known samples and its limit.
 - A cell *has a line* if, among its corners that have values, one reaches some level and another is
   under that level. An infinite value is a value, and a gap's cell can have a line.
 - A cell that has a line may be split up to `depth`. Any other is split only while it's coarser than
@@ -43,11 +50,16 @@ These hold at any search depth.
 - A gap is where the model returns NaN. It takes in each cell that has a corner with no value.
 - A gap's own `is_cut_off` is always true.
 - With a depth of 1 or more, the center of every square is sampled, whatever the search depth.
-- A request can't limit its samples, and a map doesn't list the places that were left coarse. The
-  owner will ask for those separately.
+- A bad known sample is reported after every older problem, and too small a limit after that. A
+  negative limit is too small even if everything is known.
+- 0 and -0 are one place, and equal values. Of a place that's given twice, the first is handed back.
+- Once the limit is spent, splits that need no call still happen. That includes a neighbor's split
+  for a cell that then can't be split itself.
+- A cell has no estimate, so that its error is infinite, before its square's center is sampled, in a
+  gap, on the rim of infinite ground, or if either of its last two splits couldn't be predicted.
 - Flat ground that's exactly at a level has no line, and isn't split for that level.
-- Apart from those for addresses, the samples that are taken don't depend on which way the model
-  faces: mirroring it on the grid mirrors them.
+- Apart from those for addresses, the samples that a finished map takes don't depend on which way
+  the model faces: mirroring it on the grid mirrors them.
 - The order of the addresses has no effect on the outlines, or on which cells are split.
 - A region's rings never cross, but may touch each other at a point where two gaps do, or where a
   gap meets the map's edge.
