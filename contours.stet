@@ -31,6 +31,7 @@ pub type Outline = rings.Outline
 pub type End = rings.End
 pub type Finding = addresses.Finding
 pub type Verdict = addresses.Verdict
+pub type Sample = sampler.Sample
 
 pub data Request {
   grid: Grid,
@@ -52,6 +53,9 @@ pub data Request {
   // only if it has corners on both sides of a level, or a neighbor or an address needs it. Even 0
   // doesn't skip a square's center. Leaving it out is the same as giving `depth`.
   search_depth: Int? = none,
+  // Each of these stands in for the model at exactly its place. They're usually an earlier map's
+  // `known`, and are only good while the model is unchanged.
+  known: [Sample] = [],
 }
 
 pub data NoiseMap {
@@ -69,6 +73,9 @@ pub data NoiseMap {
   misdrawn: List<Size>,
   // How many times the model was called.
   samples: Size,
+  // The samples to bring to the next request: this one's in their order, each place once, and then
+  // the new ones in the order of the calls.
+  known: List<Sample>,
 }
 
 // What's wrong with a request.
@@ -82,6 +89,8 @@ pub type Problem =
   // This holds the address's index.
   | bad_address(Size)
   | bad_search_depth
+  // This holds the index of the first known sample that's at fault.
+  | bad_known_sample(Size)
 
 Problem is Shown {
   fn text(self) -> Text {
@@ -96,6 +105,8 @@ Problem is Shown {
       :bad_margin => "margin must be finite and not negative"
       :bad_address(index) => "address {index} must have finite coordinates"
       :bad_search_depth => "search_depth must be from 0 to depth"
+      :bad_known_sample(index) => "known sample {index} must have finite coordinates, and the same "
+        + "value as any earlier one at its place"
     }
   }
 }
@@ -173,7 +184,7 @@ export fn draw(request: Request, model: fn(Point) -> F64) -> NoiseMap fails Prob
 
   goal = check(request)
 
-  var samples = Sampler.new()
+  var samples = start_from(request.known)
   sampled = sample_addresses(request.addresses, edit samples, model)
   findings = sampled.map(address => addresses.classify(address.value, goal.levels, request.margin))
   cells = refine.build_mesh(request.grid, goal, sampled, edit samples, model)
@@ -192,6 +203,7 @@ export fn draw(request: Request, model: fn(Point) -> F64) -> NoiseMap fails Prob
     misdrawn: find_misdrawn(request.addresses, findings, cells, goal.levels),
     findings,
     samples: samples.count(),
+    known: samples.all(),
   }
 }
 
@@ -235,6 +247,15 @@ fn check(request: Request) -> Goal fails Problem {
 }
 
 fn is_amount(decibels: F64) -> Bool { decibels.is_finite() and decibels >= 0.0 }
+
+fn start_from(known: [Sample]) -> Sampler fails Problem {
+  var samples = Sampler.new()
+  for index, sample in known {
+    if not samples.add(sample) { fail :bad_known_sample(index) }
+  }
+
+  samples
+}
 
 fn sample_addresses(
   points: [Point],

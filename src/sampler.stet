@@ -1,32 +1,47 @@
-// Remembers the model's answers, so that it's asked about each place only once.
+// Remembers the model's answers, and those that the caller brought, so that no place is computed
+// twice.
 
 import ./geometry { Point }
 
 // A Point as a Map's key.
 type Place = (u64, u64)
 
-pub type Sampler { values: Map<Place, F64> = Map() }
+// The model's value at a place. NaN and the infinities are values too.
+pub data Sample { point: Point, value: F64 }
+
+pub type Sampler { samples: Map<Place, Sample> = Map(), calls: Size = 0 }
 
 pub fn Sampler.new() -> Sampler { Sampler {} }
 
 // How many times the model has been called.
-pub fn Sampler.count(self) -> Size { @values.size }
+pub fn Sampler.count(self) -> Size { @calls }
+
+// Returns one sample for each place, in the order that they were added or computed.
+pub fn Sampler.all(self) -> List<Sample> { @samples.values() }
+
+// Lets a sample stand in for the model. Returns false if its place isn't finite, or already has
+// another value.
+pub fn Sampler.add(edit self, sample: Sample) -> Bool {
+  if not sample.point.is_finite() { return false }
+  first = @samples.get_or_insert(place_of(sample.point), sample).value
+  first == sample.value or (first.is_nan() and sample.value.is_nan())
+}
 
 // 0 and -0 are the same place.
 pub spec fn is_same_place(a: Point, b: Point) -> Bool { a.x == b.x and a.y == b.y }
 
 // The model hasn't been asked about this point, either for these samples or since.
 pub spec fn Sampler.is_new(self, point: Point) -> Bool {
-  not @values.has(place_of(point))
+  not @samples.has(place_of(point))
     and every ask(earlier, _) returned _ { not is_same_place(earlier, point) }
 }
 
 // These samples are the earlier ones, and one more for each answer that the model has given since.
 pub spec fn Sampler.follows(self, earlier: Sampler) -> Bool {
-  @values.size == earlier.values.size + ask.calls.size
-    and (every ask(point, _) returned _ { @values.has(place_of(point)) })
+  @calls == earlier.calls + ask.calls.size
+    and (every ask(point, _) returned _ { @samples.has(place_of(point)) })
     and every place: Place {
-      if earlier.values.has(place) { identical(@values.get(place), earlier.values.get(place)) }
+      if earlier.samples.has(place) { identical(@samples.get(place), earlier.samples.get(place)) }
     }
 }
 
@@ -37,33 +52,36 @@ pub spec fn was_answered(point: Point, value: F64) -> Bool {
 
 // Each value that's kept is an answer that the model gave for that place.
 pub spec fn Sampler.has_only_answers(self) -> Bool {
-  every place, value in @values {
-    any ask(asked, _) returned answer { place_of(asked) == place and identical(answer, value) }
+  every place, sample in @samples {
+    any ask(asked, _) returned answer {
+      place_of(asked) == place and identical(answer, sample.value)
+    }
   }
 }
 
 // Returns the model's value at a point. All of the library's calls of the model go through here.
 pub fn Sampler.value_at(edit self, point: Point, model: fn(Point) -> F64) -> F64 {
   spec place = place_of(point)
-  spec known = (old @values).get(place)
+  spec known = (old @samples).get(place)
 
   claim before ask(asked, _) { (old self).is_new(asked) }
   claim @follows(old self)
   claim ask.calls.size == if known is none { 1 } else { 0 }
-  claim if known is some(value) { identical(result, value) }
+  claim if known is some(sample) { identical(result, sample.value) }
   claim every ask(asked, _) returned answer {
     identical(asked, point) and identical(answer, result)
   }
 
-  claim identical(@values.get(place), some(result))
+  claim @samples.get(place) is some(kept) and identical(kept.value, result)
   claim every other: Place {
-    other == place or identical(@values.get(other), (old @values).get(other))
+    other == place or identical(@samples.get(other), (old @samples).get(other))
   }
 
   key = place_of(point)
-  if @values.get(key) is some(value) { return value }
+  if @samples.get(key) is some(sample) { return sample.value }
   value = ask(point, model)
-  @values[key] = value
+  @samples[key] = Sample { point, value }
+  @calls += 1
   value
 }
 

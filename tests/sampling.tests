@@ -2,6 +2,7 @@
 
 import contours { Grid, NoiseMap, Point, Request }
 import random
+import ./helpers { are_drawn_alike }
 
 const grid = Grid { west: -32, south: -32, spacing: 16, columns: 4, rows: 4 }
 
@@ -217,9 +218,8 @@ test "a lower search depth samples no new place, and one equal to depth is the s
   full = Request { ..request, search_depth: request.depth }
   expect questions(full, p => coast.noise_at(p)) == questions(request, p => coast.noise_at(p))
 
-  // An address's value may be NaN, so the findings can't be compared with ==.
   maps = [full, request].map(asked => contours.draw(asked, point => coast.noise_at(point)))
-  expect NoiseMap { ..maps[0], findings: [] } == NoiseMap { ..maps[1], findings: [] }
+  expect are_drawn_alike(maps[0], maps[1]) and maps[0].samples == maps[1].samples
 }
 
 test "a search takes the samples of a map of that depth, and no more unless it finds a line" (

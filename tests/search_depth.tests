@@ -1,30 +1,8 @@
 // Draws one airport with gaps and cliffs in its model, and checks what a search depth saves and
 // what it costs.
 
-import contours { Grid, NoiseMap, Point, Request }
-
-const airport = Request {
-  grid: Grid { west: -3000, south: -3000, spacing: 500, columns: 12, rows: 12 },
-  levels: [55.0, 65.0],
-  depth: 10,
-  tolerance: 0.1,
-}
-
-fn distance(point: Point) -> F64 { point.x.hypot(point.y) }
-
-fn noise(point: Point) -> F64 { 120.0 - 20.0 * distance(point).log10() }
-
-fn with_far_sea(point: Point) -> F64 {
-  if point.y < -2600.0 { F64.nan() } else { noise(point) }
-}
-
-fn with_near_sea(point: Point) -> F64 {
-  if point.x > 300.0 { F64.nan() } else { noise(point) }
-}
-
-fn with_cliff(point: Point, radius: F64, beyond: F64) -> F64 {
-  if distance(point) > radius { beyond } else { noise(point) }
-}
+import contours { NoiseMap, Point, Request }
+import ./helpers { airport, distance, with_cliff, with_far_sea, with_near_sea }
 
 // The areas are in millions of square units, to three figures.
 fn expect_areas(map: NoiseMap, lower: Str, upper: Str) {
