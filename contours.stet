@@ -32,6 +32,8 @@ pub type End = rings.End
 pub type Finding = addresses.Finding
 pub type Verdict = addresses.Verdict
 pub type Sample = sampler.Sample
+pub type CoarseCell = refine.CoarseCell
+pub type Reason = refine.Reason
 
 pub data Request {
   grid: Grid,
@@ -76,6 +78,8 @@ pub data NoiseMap {
   // The samples to bring to the next request: this one's in their order, each place once, and then
   // the new ones in the order of the calls.
   known: List<Sample>,
+  // The cells where the map falls short of the request.
+  coarse_cells: List<CoarseCell>,
 }
 
 // What's wrong with a request.
@@ -187,7 +191,7 @@ export fn draw(request: Request, model: fn(Point) -> F64) -> NoiseMap fails Prob
   var samples = start_from(request.known)
   sampled = sample_addresses(request.addresses, edit samples, model)
   findings = sampled.map(address => addresses.classify(address.value, goal.levels, request.margin))
-  cells = refine.build_mesh(request.grid, goal, sampled, edit samples, model)
+  (cells, coarse_cells) = refine.build_mesh(request.grid, goal, sampled, edit samples, model)
   contours = regions.contours(cells, goal.levels)
   gaps = regions.gaps(cells)
   proof {
@@ -204,6 +208,7 @@ export fn draw(request: Request, model: fn(Point) -> F64) -> NoiseMap fails Prob
     findings,
     samples: samples.count(),
     known: samples.all(),
+    coarse_cells,
   }
 }
 

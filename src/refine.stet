@@ -18,6 +18,22 @@ pub data Goal {
 // An address, with the model's value there.
 pub data Address { point: Point, value: F64 }
 
+// Why a cell wasn't split.
+pub type Reason =
+  // It's of the finest size, isn't a gap and has a line, but its error isn't under the tolerance.
+  | depth
+  // It would have been split, and not just for a neighbor, but the limit ran out.
+  | limit
+
+// A place where the map falls short of the request.
+pub data CoarseCell {
+  // They run counterclockwise, from the right angle.
+  corners: [Point; 3],
+  // The estimated error, in the model's unit. It's infinite where there's no estimate.
+  error: F64,
+  reason: Reason,
+}
+
 // Each gap's leaf that a line runs into has been split as often as the depth allows.
 pub spec fn meets_gaps_finely(cells: [Cell], levels: [F64], depth: Int) -> Bool {
   every cell in cells {
@@ -35,19 +51,21 @@ spec fn has_crossed_side(cell: Cell, levels: [F64]) -> Bool {
   }
 }
 
+// Returns the mesh, and those of its leaves that are left coarse.
 pub fn build_mesh(
   grid: Grid,
   goal: Goal,
   addresses: [Address],
   edit samples: Sampler,
   model: fn(Point) -> F64,
-) -> Mesh {
+) -> (Mesh, List<CoarseCell>) {
   claim before sampler.ask(point, _) { (old samples).is_new(point) }
   claim samples.follows(old samples)
-  claim result.grid == grid
-  claim meets_gaps_finely(result.cells, goal.levels.values, goal.depth)
+  claim result.0.grid == grid
+  claim meets_gaps_finely(result.0.cells, goal.levels.values, goal.depth)
 
   var mesh = Mesh.new(grid, edit samples, model), residents = Residents(), id = 0
+  var coarse = List<CoarseCell>()
   for address in addresses {
     leaf = mesh.leaf_at(address.point) else continue
     residents.get_or_insert(leaf, []).push(address)
@@ -67,12 +85,19 @@ pub fn build_mesh(
     if cell.is_leaf()
         and (goal.wants_split(cell) or here.any(address => goal.wants_split_for(address, cell))) {
       mesh.split(id, edit samples, model)
+    } else if goal.is_short_of_depth(cell) {
+      coarse.push(CoarseCell.of(cell, :depth))
     }
 
     id += 1
   }
 
-  mesh
+  (mesh, coarse)
+}
+
+fn CoarseCell.of(cell: Cell, reason: Reason) -> CoarseCell {
+  corners = [cell.apex.spot.point(), cell.left.spot.point(), cell.right.spot.point()]
+  CoarseCell { corners, error: estimated_error(cell), reason }
 }
 
 // The addresses in each cell. They stay with one that's split until its halves are reached.
@@ -112,13 +137,17 @@ fn Goal.wants_split(self, cell: Cell) -> Bool {
   // A gap's rim is traced whatever the tolerance, since a large gap cell could hide a line.
   if cell.is_gap() { return not cell.values().all(value => value.is_nan()) }
 
-  // So is the rim of infinite ground, where a sample can match its prediction and yet say nothing.
-  [a, b, c] = cell.values()
-  if cell.values().any(value => not value.is_finite()) and not a == b == c { return true }
-
   // A saddle can be flat along both of a square's diagonals, so one miss isn't trusted.
   is_accurate = cell.generation >= 2 and estimated_error(cell) < @tolerance
   not is_accurate and is_near_level(cell, @levels)
+}
+
+// A cell of the finest size is always a leaf, since no neighbor is smaller.
+fn Goal.is_short_of_depth(self, cell: Cell) -> Bool {
+  not cell.is_coarser_than(@depth)
+    and not cell.is_gap()
+    and estimated_error(cell) >= @tolerance
+    and has_line(cell, @levels)
 }
 
 // A gap's cell can have a line too. Its NaN corners are neither at a level nor under it.
@@ -131,8 +160,17 @@ fn has_line(cell: Cell, levels: Levels) -> Bool {
   )
 }
 
-// A smooth model's error halves with each split.
-fn estimated_error(cell: Cell) -> F64 { max(cell.miss, cell.earlier_miss / 2.0) }
+// It's infinite where there's no estimate.
+fn estimated_error(cell: Cell) -> F64 {
+  if cell.generation == 0 { return F64.infinity() }
+
+  // On the rim of infinite ground, a sample can match its prediction and yet say nothing.
+  [a, b, c] = cell.values()
+  if cell.values().any(value => not value.is_finite()) and not a == b == c { return F64.infinity() }
+
+  // A smooth model's error halves with each split.
+  max(cell.miss, cell.earlier_miss / 2.0)
+}
 
 // A line may pass through a cell whose corners are all on one side of it, as at a lobe's tip.
 fn is_near_level(cell: Cell, levels: Levels) -> Bool {

@@ -1,0 +1,44 @@
+// Checks which cells a map lists as left coarse, and what it says of them.
+
+import contours { Grid, Request }
+import ./helpers { airport, at, noise, with_cliff, with_near_sea }
+
+test "the finest cells are listed if they have a line that isn't true to the tolerance" {
+  (depth, listed) = each((0, 64), (1, 48), (2, 64), (3, 0))
+  cells = contours.draw(Request { ..airport, depth }, noise).coarse_cells
+
+  expect cells.size == listed
+  for cell in cells {
+    // The source is infinitely loud, so the centers of the squares around it can't be predicted.
+    is_by_source = cell.corners.all(corner => max(corner.x.abs(), corner.y.abs()) <= 500.0)
+    expect (cell.error == F64.infinity()) == (depth == 0 or (depth == 1 and is_by_source))
+    expect cell.reason == :depth and cell.error >= 0.1
+    expect airport.levels.any(level => 0 < cell.corners.count(corner => noise(corner) >= level) < 3)
+  }
+}
+
+test "a listed cell has its corners and its error, which may equal the tolerance" {
+  grid = Grid { west: 0, south: 0, spacing: 4, columns: 1, rows: 1 }
+  request = Request { grid, levels: [31.0], depth: 1, tolerance: 4.0 }
+  cells = contours.draw(request, p => p.x * p.x + p.y * p.y).coarse_cells
+
+  expect cells.map(cell => cell.error) == [4.0, 4.0]
+  expect cells.any(cell => cell.corners == [at(4.0, 2.0), at(4.0, 4.0), at(2.0, 2.0)])
+  expect cells.any(cell => cell.corners == [at(2.0, 4.0), at(2.0, 2.0), at(4.0, 4.0)])
+
+  looser = Request { ..request, tolerance: 4.0.nextafter(5.0) }
+  expect contours.draw(looser, p => p.x * p.x + p.y * p.y).coarse_cells.is_empty()
+}
+
+test "a gap's cell isn't listed for depth, though a line runs into it" {
+  expect contours.draw(Request { ..airport, depth: 3 }, with_near_sea).coarse_cells
+    .all(cell => cell.corners.all(corner => corner.x <= 300.0))
+}
+
+test "each cell of a line along infinite ground is listed, with no estimate" {
+  request = Request { ..airport, levels: [55.0], depth: 3 }
+  map = contours.draw(request, point => with_cliff(point, 1200.0, -F64.infinity()))
+
+  expect map.coarse_cells.size == map.contours[0].outlines[0].points.size - 1
+  expect map.coarse_cells.all(cell => cell.error == F64.infinity())
+}
