@@ -58,6 +58,10 @@ pub data Request {
   // Each of these stands in for the model at exactly its place. They're usually an earlier map's
   // `known`, and are only good while the model is unchanged.
   known: [Sample] = [],
+  // The most calls of the model to make. It has to cover the addresses, the grid's corners and, if
+  // `depth` is 1 or more, the squares' centers, apart from those that are known. Leaving it out
+  // means no limit, which isn't the same as giving 0.
+  limit: Int? = none,
 }
 
 pub data NoiseMap {
@@ -70,8 +74,8 @@ pub data NoiseMap {
   // The indexes of the addresses that are too close to call, in ascending order.
   too_close: List<Size>,
   // The indexes of the addresses that have a band, but that the outlines put in another one, even
-  // with the finest cells. Their findings are right, and the map is too coarse there. They're in
-  // ascending order.
+  // with the finest cells, or those that the limit left. Their findings are right, and the map is
+  // too coarse there. They're in ascending order.
   misdrawn: List<Size>,
   // How many times the model was called.
   samples: Size,
@@ -80,6 +84,8 @@ pub data NoiseMap {
   known: List<Sample>,
   // The cells where the map falls short of the request.
   coarse_cells: List<CoarseCell>,
+  // It's true exactly when none of `coarse_cells` is listed for the limit.
+  is_finished: Bool,
 }
 
 // What's wrong with a request.
@@ -95,6 +101,8 @@ pub type Problem =
   | bad_search_depth
   // This holds the index of the first known sample that's at fault.
   | bad_known_sample(Size)
+  // This holds the least limit that would do.
+  | limit_too_small(Int)
 
 Problem is Shown {
   fn text(self) -> Text {
@@ -111,6 +119,7 @@ Problem is Shown {
       :bad_search_depth => "search_depth must be from 0 to depth"
       :bad_known_sample(index) => "known sample {index} must have finite coordinates, and the same "
         + "value as any earlier one at its place"
+      :limit_too_small(least) => "limit must be at least {least}"
     }
   }
 }
@@ -119,7 +128,8 @@ Problem is Shown {
 export fn describe(problem: Problem) -> Text { "{problem}" }
 
 // Makes a map. `model` returns the noise at a point, or NaN where it has no answer. It's called at
-// most once for each point, and not at all if the request is refused.
+// most once for each point, never for a known one or past the limit, and not at all if the request
+// is refused.
 export fn draw(request: Request, model: fn(Point) -> F64) -> NoiseMap fails Problem {
   claim succeeds == is_acceptable(request)
 
@@ -188,7 +198,7 @@ export fn draw(request: Request, model: fn(Point) -> F64) -> NoiseMap fails Prob
 
   goal = check(request)
 
-  var samples = start_from(request.known)
+  var samples = start_sampler(request)
   sampled = sample_addresses(request.addresses, edit samples, model)
   findings = sampled.map(address => addresses.classify(address.value, goal.levels, request.margin))
   (cells, coarse_cells) = refine.build_mesh(request.grid, goal, sampled, edit samples, model)
@@ -208,6 +218,7 @@ export fn draw(request: Request, model: fn(Point) -> F64) -> NoiseMap fails Prob
     findings,
     samples: samples.count(),
     known: samples.all(),
+    is_finished: coarse_cells.all(cell => cell.reason != :limit),
     coarse_cells,
   }
 }
@@ -253,13 +264,25 @@ fn check(request: Request) -> Goal fails Problem {
 
 fn is_amount(decibels: F64) -> Bool { decibels.is_finite() and decibels >= 0.0 }
 
-fn start_from(known: [Sample]) -> Sampler fails Problem {
-  var samples = Sampler.new()
-  for index, sample in known {
+fn start_sampler(request: Request) -> Sampler fails Problem {
+  var samples = Sampler.new(request.limit)
+  for index, sample in request.known {
     if not samples.add(sample) { fail :bad_known_sample(index) }
   }
 
+  if request.limit is some(limit) {
+    least = least_limit(request, samples)
+    if limit < least { fail :limit_too_small(least) }
+  }
+
   samples
+}
+
+// Counts the calls that no map can do without.
+fn least_limit(request: Request, known: Sampler) -> Int {
+  new_addresses = known.missing(request.addresses)
+  paid_for = known.all().map(sample => sample.point) + new_addresses
+  new_addresses.size + grid.count_places(request.grid, request.depth > 0, paid_for)
 }
 
 fn sample_addresses(

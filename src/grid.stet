@@ -1,6 +1,6 @@
 // The coarse grid, which is also the map's extent.
 
-import ./geometry { Point, Spot, max_coordinate, ticks_per_unit }
+import ./geometry { Point, Spot, max_coordinate, midpoint, ticks_per_unit }
 
 // A grid of squares. Lengths are whole numbers in the caller's unit, such as metres or feet.
 pub data Grid {
@@ -55,6 +55,25 @@ internal fn Grid.square_at(self, point: Point) -> (Int, Int)? {
     try square_along(point.x, @west, @columns, @spacing),
     try square_along(point.y, @south, @rows, @spacing),
   )
+}
+
+// Counts the squares' corners, and perhaps their centers, apart from any that are among `except`,
+// which has no place twice. A grid can be far too large to go through.
+pub fn count_places(grid: Grid, has_centers: Bool, except: [Point]) -> Int {
+  corners = (grid.columns + 1) * (grid.rows + 1) - except.count(point => grid.has_corner_at(point))
+  if not has_centers { return corners }
+  corners + grid.columns * grid.rows - except.count(point => grid.has_center_at(point))
+}
+
+fn Grid.has_corner_at(self, point: Point) -> Bool {
+  (column, row) = @square_at(point) else return false
+  (low, high) = (@corner(column, row).point(), @corner(column + 1, row + 1).point())
+  (point.x == low.x or point.x == high.x) and (point.y == low.y or point.y == high.y)
+}
+
+fn Grid.has_center_at(self, point: Point) -> Bool {
+  (column, row) = @square_at(point) else return false
+  point == midpoint(@corner(column, row), @corner(column + 1, row + 1)).point()
 }
 
 fn square_along(coordinate: F64, start: Int, count: Int, spacing: Int) -> Int? {

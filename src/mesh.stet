@@ -160,13 +160,13 @@ pub fn Mesh.half_at(self, id: CellId, point: Point) -> CellId {
 }
 
 // Splits a leaf, along with any others that it takes to keep the mesh free of cracks. None of
-// those is smaller than this one.
-pub fn Mesh.split(edit self, id: CellId, edit samples: Sampler, model: fn(Point) -> F64) {
+// those is smaller than this one. Returns false if the limit stops it, perhaps after some of those.
+pub fn Mesh.split(edit self, id: CellId, edit samples: Sampler, model: fn(Point) -> F64) -> Bool {
   require @cells[id].is_leaf() and @cells[id].is_coarser_than(max_depth)
 
   claim before sampler.ask(point, _) { (old samples).is_new(point) }
   claim samples.follows(old samples)
-  claim not @cells[id].is_leaf() and keeps_unsplit_leaves(old @cells, @cells)
+  claim result != @cells[id].is_leaf() and keeps_unsplit_leaves(old @cells, @cells)
 
   while @cells[id].is_leaf() {
     invariant samples.follows(old samples) and keeps_unsplit_leaves(old @cells, @cells)
@@ -176,8 +176,12 @@ pub fn Mesh.split(edit self, id: CellId, edit samples: Sampler, model: fn(Point)
 
     proof look_across(self, largest, @cells[largest].base())
     base = @cells[largest].base()
-    @split_base(largest, sample(midpoint(base.from.spot, base.to.spot), edit samples, model))
+    middle = midpoint(base.from.spot, base.to.spot)
+    if not samples.can_answer(middle.point()) { return false }
+    @split_base(largest, sample(middle, edit samples, model))
   }
+
+  true
 }
 
 // A larger neighbor has this cell's base as a short side. One of its halves will have it as a base.

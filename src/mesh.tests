@@ -8,7 +8,7 @@ fn split_at(picks: [u8], edit samples: Sampler) -> Mesh {
   for pick in picks {
     id = mesh.cells.size - 1 - Int(pick) % mesh.cells.size
     if mesh.cells[id].is_leaf() and mesh.cells[id].is_coarser_than(max_depth) {
-      mesh.split(id, edit samples, point => point.x)
+      expect mesh.split(id, edit samples, point => point.x)
     }
   }
 

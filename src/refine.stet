@@ -84,7 +84,7 @@ pub fn build_mesh(
     here = residents.get(id) else []
     if cell.is_leaf()
         and (goal.wants_split(cell) or here.any(address => goal.wants_split_for(address, cell))) {
-      mesh.split(id, edit samples, model)
+      if not mesh.split(id, edit samples, model) { coarse.push(CoarseCell.of(cell, :limit)) }
     } else if goal.is_short_of_depth(cell) {
       coarse.push(CoarseCell.of(cell, :depth))
     }

@@ -1,5 +1,5 @@
 // Remembers the model's answers, and those that the caller brought, so that no place is computed
-// twice.
+// twice. It also keeps the calls within their limit.
 
 import ./geometry { Point }
 
@@ -9,9 +9,9 @@ type Place = (u64, u64)
 // The model's value at a place. NaN and the infinities are values too.
 pub data Sample { point: Point, value: F64 }
 
-pub type Sampler { samples: Map<Place, Sample> = Map(), calls: Size = 0 }
+pub type Sampler { samples: Map<Place, Sample> = Map(), calls: Size = 0, limit: Int? }
 
-pub fn Sampler.new() -> Sampler { Sampler {} }
+pub fn Sampler.new(limit: Int? = none) -> Sampler { Sampler { limit } }
 
 // How many times the model has been called.
 pub fn Sampler.count(self) -> Size { @calls }
@@ -25,6 +25,17 @@ pub fn Sampler.add(edit self, sample: Sample) -> Bool {
   if not sample.point.is_finite() { return false }
   first = @samples.get_or_insert(place_of(sample.point), sample).value
   first == sample.value or (first.is_nan() and sample.value.is_nan())
+}
+
+// The limit has a call left, or this point needs none.
+pub fn Sampler.can_answer(self, point: Point) -> Bool {
+  @limit is not some(most) or @calls < most or @samples.has(place_of(point))
+}
+
+// Returns the points that would need a call, each place once.
+pub fn Sampler.missing(self, points: [Point]) -> List<Point> {
+  unknown = points.filter(point => not @samples.has(place_of(point)))
+  Map.of(unknown, point => (place_of(point), point)).values()
 }
 
 // 0 and -0 are the same place.
@@ -61,6 +72,8 @@ pub spec fn Sampler.has_only_answers(self) -> Bool {
 
 // Returns the model's value at a point. All of the library's calls of the model go through here.
 pub fn Sampler.value_at(edit self, point: Point, model: fn(Point) -> F64) -> F64 {
+  require @can_answer(point)
+
   spec place = place_of(point)
   spec known = (old @samples).get(place)
 

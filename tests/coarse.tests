@@ -5,10 +5,10 @@ import ./helpers { airport, at, noise, with_cliff, with_near_sea }
 
 test "the finest cells are listed if they have a line that isn't true to the tolerance" {
   (depth, listed) = each((0, 64), (1, 48), (2, 64), (3, 0))
-  cells = contours.draw(Request { ..airport, depth }, noise).coarse_cells
+  map = contours.draw(Request { ..airport, depth }, noise)
 
-  expect cells.size == listed
-  for cell in cells {
+  expect map.is_finished and map.coarse_cells.size == listed
+  for cell in map.coarse_cells {
     // The source is infinitely loud, so the centers of the squares around it can't be predicted.
     is_by_source = cell.corners.all(corner => max(corner.x.abs(), corner.y.abs()) <= 500.0)
     expect (cell.error == F64.infinity()) == (depth == 0 or (depth == 1 and is_by_source))

@@ -66,8 +66,9 @@ test "a place that's given again with another value is refused, after any older 
   request = Request { ..airport, known: [sample(0.0, 5.0, 70.0), no_value, no_value, last] }
 
   expect refusal(request) == :bad_known_sample(3)
-  expect refusal(Request { ..request, margin: -1.0 }) == :bad_margin
-  expect refusal(Request { ..request, search_depth: 11 }) == :bad_search_depth
+  expect refusal(Request { ..request, limit: 0 }) == :bad_known_sample(3)
+  expect refusal(Request { ..request, limit: 0, margin: -1.0 }) == :bad_margin
+  expect refusal(Request { ..request, limit: 0, search_depth: 11 }) == :bad_search_depth
 }
 
 test "a place that isn't finite is refused, and the first fault of either kind is named" {

@@ -1,0 +1,103 @@
+// Stops one airport's map at a limit, and carries on from there.
+
+import contours { CoarseCell, Grid, Point, Request }
+import ./helpers { airport, are_drawn_alike, areas, at, noise, refusal, sample, with_near_sea }
+
+test "a limit that's enough gives the same map as none" {
+  limit: Int? = each(none, 865, 1_000_000, Int.max_value())
+  map = contours.draw(Request { ..airport, limit }, noise)
+
+  expect map.samples == 865 and map.known.size == 865
+  expect map.is_finished and map.coarse_cells.is_empty() and areas(map) == ["9.918", "0.994"]
+  expect are_drawn_alike(map, contours.draw(airport, noise))
+}
+
+test "a limit that's one short is all spent, and the map isn't finished" {
+  map = contours.draw(Request { ..airport, limit: 864 }, noise)
+  expect map.samples == 864 and not map.is_finished
+}
+
+test "the least limit still gives closed outlines, and lists the cells that it left" {
+  map = contours.draw(Request { ..airport, limit: 313 }, noise)
+  for contour in map.contours {
+    expect contour.outlines.map(outline => outline.start) == [:closed]
+  }
+
+  expect areas(map) == ["9.942", "0.956"]
+  expect map.coarse_cells.size == 136 and map.coarse_cells.all(cell => cell.reason == :limit)
+}
+
+test "a limit that doesn't cover the corners, centers and addresses is refused" {
+  expect refusal(Request { ..airport, limit: each(312, 0, -1, Int.min_value()) })
+    == :limit_too_small(313)
+  expect refusal(Request { ..airport, depth: 0, limit: 168 }) == :limit_too_small(169)
+
+  homes = [at(900.0, 200.0), at(900.0, 200.0), at(500.0, 500.0), at(9000.0, 0.0)]
+  expect refusal(Request { ..airport, addresses: homes, limit: 314 }) == :limit_too_small(315)
+}
+
+test "a known place is free, but saves nothing unless the limit had to cover it" {
+  (x, y, depth, least) = each(
+    (3000.0, 3000.0, 0, 168),
+    (-0.0, -3000.0, 1, 312),
+    (250.0, 250.0, 1, 312),
+    (250.0, 250.0, 0, 169),
+    (250.0, 500.0, 1, 313),
+    (3500.0, 0.0, 1, 313),
+    (5e-324, 0.0, 1, 313),
+  )
+
+  expect refusal(Request { ..airport, depth, known: [sample(x, y, 1.0)], limit: 0 })
+    == :limit_too_small(least)
+}
+
+test "the largest grid is refused at once" {
+  (start, count) = (-100_000_000, 200_000_000)
+  grid = Grid { west: start, south: start, spacing: 1, columns: count, rows: count }
+  expect refusal(Request { ..airport, grid, limit: 1000 })
+    == :limit_too_small(80_000_000_400_000_001)
+}
+
+test "a limit of 0 draws a new level from the samples that are known, and -1 is refused" {
+  known = contours.draw(airport, noise).known
+  request = Request { ..airport, levels: [55.0, 60.0, 65.0], known, limit: 0 }
+  map = contours.draw(request, noise)
+
+  expect map.samples == 0 and not map.is_finished and areas(map) == ["9.918", "3.111", "0.994"]
+  expect refusal(Request { ..request, limit: -1 }) == :limit_too_small(0)
+}
+
+test "a map that's drawn in four goes is the one that's drawn in one" {
+  var maps = List.filled(1, contours.draw(Request { ..airport, limit: 400 }, noise))
+  for i in 0..3 {
+    maps.push(contours.draw(Request { ..airport, known: maps[i].known, limit: 200 }, noise))
+  }
+
+  expect maps.map(map => map.samples) == [400, 200, 200, 65]
+  expect maps.map(map => map.is_finished) == [false, false, false, true]
+  expect are_drawn_alike(maps[1], contours.draw(Request { ..airport, limit: 600 }, noise))
+  expect are_drawn_alike(maps[3], contours.draw(airport, noise))
+}
+
+fn is_on_a_side(point: Point, cell: CoarseCell) -> Bool {
+  [a, b, c] = cell.corners.map(corner => at(corner.x - point.x, corner.y - point.y)) else {
+    panic("there are three")
+  }
+
+  [(a, b), (b, c), (c, a)].any(((p, q)) => p.x * q.y == p.y * q.x and p.x * q.x + p.y * q.y < 0.0)
+}
+
+test "where an outline meets a gap in a larger cell, that cell is listed" {
+  map = contours.draw(Request { ..airport, limit: 313 }, with_near_sea)
+  expect areas(map) == ["5.422", "0.608"]
+
+  in_gap = map.coarse_cells.filter(cell => cell.corners.any(corner => corner.x > 300.0))
+  expect in_gap.all(cell => cell.reason == :limit and cell.error == F64.infinity())
+  for contour in map.contours {
+    [outline] = contour.outlines else panic("each level has one outline")
+    expect outline.start == :gap and outline.finish == :gap
+    for end in [0, outline.points.size - 1] {
+      expect in_gap.any(cell => is_on_a_side(outline.points[end], cell))
+    }
+  }
+}
