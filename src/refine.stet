@@ -5,6 +5,7 @@ import ./geometry { Point, side_of }
 import ./grid { Grid }
 import ./levels { Levels }
 import ./mesh { Cell, CellId, Depth, Mesh }
+import ./queue { Lane, Queue }
 import ./sampler { Sampler }
 
 pub data Goal {
@@ -64,12 +65,14 @@ pub fn build_mesh(
   claim result.0.grid == grid
   claim meets_gaps_finely(result.0.cells, goal.levels.values, goal.depth)
 
-  var mesh = Mesh.new(grid, edit samples, model), residents = Residents(), id = 0
-  var coarse = List<CoarseCell>()
-  for address in addresses {
-    leaf = mesh.leaf_at(address.point) else continue
-    residents.get_or_insert(leaf, []).push(address)
+  if samples.has_limit() {
+    sample_worst_first(grid, goal, addresses, edit samples, model)
   }
+
+  // The cells are made in one order, however the samples were come by, so that the same samples
+  // always draw the same map.
+  var mesh = Mesh.new(grid, edit samples, model), residents = move_in(addresses, mesh)
+  var coarse = List<CoarseCell>(), id = 0
 
   // New cells go at the end, so this reaches the halves of a neighbor that had to be split too.
   // That's how a narrow lobe is followed into cells whose own corners gave no sign of it, and how
@@ -81,9 +84,7 @@ pub fn build_mesh(
 
     cell = mesh.cells[id]
     if cell.parent is some(parent) { move_into_halves(edit residents, parent, mesh) }
-    here = residents.get(id) else []
-    if cell.is_leaf()
-        and (goal.wants_split(cell) or here.any(address => goal.wants_split_for(address, cell))) {
+    if goal.needs_split(cell, residents.get(id) else []) {
       if not mesh.split(id, edit samples, model) { coarse.push(CoarseCell.of(cell, :limit)) }
     } else if goal.is_short_of_depth(cell) {
       coarse.push(CoarseCell.of(cell, :depth))
@@ -95,6 +96,64 @@ pub fn build_mesh(
   (mesh, coarse)
 }
 
+// Takes the samples that the finished map needs, until the limit runs out. Their order mustn't
+// depend on the limit or on what's known: that's what lets a later request retrace it, and go on.
+fn sample_worst_first(
+  grid: Grid,
+  goal: Goal,
+  addresses: [Address],
+  edit samples: Sampler,
+  model: fn(Point) -> F64,
+) {
+  claim before sampler.ask(point, _) { (old samples).is_new(point) }
+  claim samples.follows(old samples)
+
+  var mesh = Mesh.new(grid, edit samples, model), residents = move_in(addresses, mesh)
+  var waiting = Queue.new(), id = 0
+  loop {
+    invariant samples.follows(old samples)
+
+    if id == mesh.cells.size {
+      worst = waiting.pop(other => mesh.cells[other].is_leaf()) else return
+      if not mesh.split(worst, edit samples, model) { return }
+    }
+
+    cell = mesh.cells[id]
+    if cell.parent is some(parent) { move_into_halves(edit residents, parent, mesh) }
+    if goal.needs_split(cell, residents.get(id) else []) {
+      if cell.generation > 0 {
+        lane = goal.lane_of(cell)
+
+        // Only a smooth line's error says how much a split will help. Otherwise, size does.
+        urgency = if lane == :smooth_line { estimated_error(cell) } else { -F64(cell.generation) }
+        waiting.push(id, lane, urgency)
+      } else if not mesh.split(id, edit samples, model) {
+        panic("the limit covers the squares' centers")
+      }
+    }
+
+    id += 1
+  }
+}
+
+// Takes a cell that needs to be split.
+fn Goal.lane_of(self, cell: Cell) -> Lane {
+  if not @wants_split(cell) { return :address }
+
+  error = estimated_error(cell)
+  if not has_line(cell, @levels) {
+    return if error.is_finite() { :near_level } else { :rim }
+  }
+
+  // Across a cliff, the error stays at a quarter of the drop or more.
+  [a, b, c] = cell.values()
+  drop = max(a, max(b, c)) - min(a, min(b, c))
+  if error < drop / 5.0 { return :smooth_line }
+
+  bands = cell.values().filter_map(value => @levels.band_of(value)).sorted()
+  :rough_line(bands[0], bands[bands.size - 1])
+}
+
 fn CoarseCell.of(cell: Cell, reason: Reason) -> CoarseCell {
   corners = [cell.apex.spot.point(), cell.left.spot.point(), cell.right.spot.point()]
   CoarseCell { corners, error: estimated_error(cell), reason }
@@ -102,6 +161,16 @@ fn CoarseCell.of(cell: Cell, reason: Reason) -> CoarseCell {
 
 // The addresses in each cell. They stay with one that's split until its halves are reached.
 type Residents = Map<CellId, List<Address>>
+
+fn move_in(addresses: [Address], mesh: Mesh) -> Residents {
+  var residents = Residents()
+  for address in addresses {
+    leaf = mesh.leaf_at(address.point) else continue
+    residents.get_or_insert(leaf, []).push(address)
+  }
+
+  residents
+}
 
 fn move_into_halves(edit residents: Residents, parent: CellId, mesh: Mesh) {
   moving = residents.swap_remove(parent) else return
@@ -119,6 +188,10 @@ pub fn band_shown_at(point: Point, mesh: Mesh, levels: Levels) -> Size? {
   // A point on a gap's rim is in the cell that's drawn beside it too.
   side = try cell.sides().first_where(side => side_of(side.from.spot, side.to.spot, point) == 0)
   drawn_band(mesh.cells[try mesh.across(side)], point, levels)
+}
+
+fn Goal.needs_split(self, cell: Cell, here: [Address]) -> Bool {
+  cell.is_leaf() and (@wants_split(cell) or here.any(address => @wants_split_for(address, cell)))
 }
 
 fn Goal.wants_split_for(self, address: Address, cell: Cell) -> Bool {

@@ -27,6 +27,8 @@ pub fn Sampler.add(edit self, sample: Sample) -> Bool {
   first == sample.value or (first.is_nan() and sample.value.is_nan())
 }
 
+pub fn Sampler.has_limit(self) -> Bool { @limit is not none }
+
 // The limit has a call left, or this point needs none.
 pub fn Sampler.can_answer(self, point: Point) -> Bool {
   @limit is not some(most) or @calls < most or @samples.has(place_of(point))

@@ -1,7 +1,10 @@
 // Stops one airport's map at a limit, and carries on from there.
 
-import contours { CoarseCell, Grid, Point, Request }
-import ./helpers { airport, are_drawn_alike, areas, at, noise, refusal, sample, with_near_sea }
+import contours { CoarseCell, Contour, Grid, Point, Request }
+import ./helpers {
+  airport, are_drawn_alike, areas, at, noise, refusal, sample, with_cliff, with_far_sea,
+  with_near_sea,
+}
 
 test "a limit that's enough gives the same map as none" {
   limit: Int? = each(none, 865, 1_000_000, Int.max_value())
@@ -100,4 +103,48 @@ test "where an outline meets a gap in a larger cell, that cell is listed" {
       expect in_gap.any(cell => is_on_a_side(outline.points[end], cell))
     }
   }
+}
+
+// The ring for 85 is far smaller than a square.
+const three_rings = Request { ..airport, levels: [55.0, 65.0, 85.0] }
+
+fn expect_usable(lines: [Contour]) {
+  for contour in lines {
+    [outline] = contour.outlines else panic("each level has one outline")
+    expect outline.points.all(point => (noise(point) - contour.level).abs() < 0.3)
+  }
+}
+
+test "the worst lines are mended first" {
+  request = Request { ..three_rings, tolerance: 0.0, limit: each(700, 1500) }
+  expect_usable(contours.draw(request, noise).contours)
+}
+
+test "a gap's rim doesn't starve the lines" {
+  request = Request { ..three_rings, limit: each(1000, 3000) }
+  expect_usable(contours.draw(request, with_far_sea).contours)
+  expect_usable(contours.draw(request, with_near_sea).contours)
+}
+
+test "nor does a cliff, however high" {
+  request = Request { ..three_rings, limit: each(1000, 5000) }
+  beyond = each(0.0, -1e300, -F64.infinity())
+  expect_usable(contours.draw(request, point => with_cliff(point, 2700.0, beyond)).contours)
+}
+
+test "nor does a cliff that's itself a level's line" {
+  request = Request { ..three_rings, limit: 1000 }
+  beyond = each(0.0, -1e300, -F64.infinity())
+  expect_usable(contours.draw(request, point => with_cliff(point, 1200.0, beyond)).contours[1..])
+}
+
+test "lines that never get accurate enough don't starve an address" {
+  home = at(2600.0, 2400.0)
+  request = Request { ..airport, tolerance: 0.0, addresses: [home] }
+  (limit, misdrawn) = each((314, 1), (700, 0))
+  map = contours.draw(Request { ..request, limit }, point => {
+    max(noise(point), 60.0 - (point.x - home.x).hypot(point.y - home.y) / 4.0)
+  })
+
+  expect map.findings[0].verdict == :band(1) and map.misdrawn.size == misdrawn
 }
