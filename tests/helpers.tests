@@ -56,3 +56,9 @@ pub fn refusal(request: Request) -> Problem? {
 
   none
 }
+
+pub fn least_limit(request: Request) -> Int {
+  some(:limit_too_small(least)) =
+    refusal(Request { ..request, limit: -1 }) else panic("-1 never does")
+  least
+}

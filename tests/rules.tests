@@ -4,6 +4,7 @@
 import big { Integer }
 import contours { Grid, NoiseMap, Outline, Point, Region, Request, End }
 import random
+import ./helpers { least_limit }
 
 // A map's coordinates are multiples of 2^-26, so this product is exact.
 fn exact(coordinate: F64) -> i128 {
@@ -124,13 +125,16 @@ data Drawing {
   depth: Int,
   addresses: List<Point>,
   margin: F64,
+  limit: Int?,
   map: NoiseMap,
   asked: List<(Point, F64)>,
 }
 
-fn Drawing.of(request: Request, model: fn(Point) -> F64) -> Drawing {
+// `spare` is how far the limit, if any, is over the least that would do.
+fn Drawing.of(request: Request, spare: Int?, model: fn(Point) -> F64) -> Drawing {
   var asked = List<(Point, F64)>()
-  map = contours.draw(request, point => {
+  limit = spare.map(calls => least_limit(request) + calls)
+  map = contours.draw(Request { ..request, limit }, point => {
     value = model(point)
     asked.push((point, value))
     value
@@ -139,7 +143,7 @@ fn Drawing.of(request: Request, model: fn(Point) -> F64) -> Drawing {
   }
 
   Request { grid, levels, depth, addresses, margin, .. } = request
-  Drawing { grid, levels, depth, addresses, margin, map, asked }
+  Drawing { grid, levels, depth, addresses, margin, limit, map, asked }
 }
 
 // Small, lopsided and as far from the origin as a grid can be, where floats have no bits to spare.
@@ -196,7 +200,12 @@ fn random_search_depth(depth: Int, edit rng: random.Rng) -> Int? {
 }
 
 // Each answer is random.
-fn draw_noise(levels: [F64], most_depth: Size, edit rng: random.Rng) -> Drawing {
+fn draw_noise(
+  levels: [F64],
+  most_depth: Size,
+  edit rng: random.Rng,
+  spare: Int? = none,
+) -> Drawing {
   grid = grids[rng.below(grids.size)]
   oddness = 1 + rng.below(12)
   addresses = List.filled_by(rng.below(8), _ => random_address(grid, edit rng))
@@ -212,12 +221,12 @@ fn draw_noise(levels: [F64], most_depth: Size, edit rng: random.Rng) -> Drawing 
     search_depth: random_search_depth(depth, edit rng),
   }
 
-  Drawing.of(request, _ => random_value(levels, oddness, edit rng))
+  Drawing.of(request, spare, _ => random_value(levels, oddness, edit rng))
 }
 
 // Random answers all over a deep map would take billions of samples. So they're only in a patch a
 // few of the finest cells across, and a slope carries the lines out through cells of every size.
-fn draw_deep_patch(edit rng: random.Rng) -> Drawing {
+fn draw_deep_patch(edit rng: random.Rng, spare: Int? = none) -> Drawing {
   grid = grids[rng.below(grids.size)]
   depth = if rng.chance(0.5) { 16 } else { 3 + rng.below(13) }
   finest = F64(grid.spacing) / F64(1 << depth)
@@ -248,7 +257,7 @@ fn draw_deep_patch(edit rng: random.Rng) -> Drawing {
 
   (oddness, slope) = (1 + rng.below(12), 20.0 * rng.float() / F64(grid.spacing))
   middle = rng.choice(levels) else 55.0
-  Drawing.of(request, point => {
+  Drawing.of(request, spare, point => {
     (east, north) = (point.x - center.x, point.y - center.y)
     if max(east.abs(), north.abs()) <= 2.0 * finest {
       random_value(levels, oddness, edit rng)
@@ -263,7 +272,7 @@ data Lake { center: Point, radius: F64, value: F64 }
 
 // Lines run down a slope and into lakes. Under a small search depth, the rest of a lake's rim is in
 // far larger cells than those.
-fn draw_lakes(edit rng: random.Rng) -> Drawing {
+fn draw_lakes(edit rng: random.Rng, spare: Int? = none) -> Drawing {
   grid = grids[rng.below(grids.size)]
   levels = random_levels(4, edit rng)
   lakes = List.filled_by(1 + rng.below(3), _ => Lake {
@@ -286,7 +295,7 @@ fn draw_lakes(edit rng: random.Rng) -> Drawing {
 
   (origin, middle) = (random_address(grid, edit rng), rng.choice(levels) else 55.0)
   slope = 20.0 * rng.float() / F64(grid.spacing)
-  Drawing.of(request, point => {
+  Drawing.of(request, spare, point => {
     match lakes.first_where(
       lake => (point.x - lake.center.x).hypot(point.y - lake.center.y) < lake.radius
     ) {
@@ -302,6 +311,17 @@ fn Drawing.expect_no_repeats(self) {
   places = @asked.map(((point, _)) => ((point.x + 0.0).bits(), (point.y + 0.0).bits()))
   expect Set.of(places).size == @asked.size
   expect @map.samples == @asked.size
+}
+
+fn Drawing.left_for_limit(self) -> List<List<Exact>> {
+  @map.coarse_cells.filter(cell => cell.reason == :limit).map(cell => path_of(cell.corners))
+}
+
+// The limit is never passed, and is all spent unless the map is finished.
+fn Drawing.expect_limit_kept(self) {
+  expect @map.is_finished == @left_for_limit().is_empty()
+  expect @map.is_finished or @limit == @asked.size
+  if @limit is some(limit) { expect @asked.size <= limit }
 }
 
 fn Drawing.is_true_end(self, end: End, point: Point) -> Bool {
@@ -332,10 +352,12 @@ fn links_of(path: [Exact]) -> List<(Exact, Exact)> {
 
 fn reach(a: Exact, b: Exact) -> i128 { max((a.x - b.x).abs(), (a.y - b.y).abs()) }
 
-// An outline ends at a gap on a side of a finest cell, whose third corner has no value.
+// An outline ends at a gap on a side of a cell whose third corner has no value. That's a finest
+// cell, or else it's listed for the limit.
 fn Drawing.expect_fine_gap_ends(self) {
   finest = exact(F64(@grid.spacing)) / (1 << @depth)
   rim = shapes_of(@map.gaps).flat_map(gap => gap.rings()).flat_map(ring => links_of(ring))
+  listed = @left_for_limit()
   unanswered = path_of(
     @asked
       .filter(((point, value)) => value.is_nan() and is_on_a_tick(point))
@@ -347,6 +369,10 @@ fn Drawing.expect_fine_gap_ends(self) {
     for (end, p) in [(outline.start, path[0]), (outline.finish, path[path.size - 1])] {
       if end != :gap { continue }
       (a, b) = rim.first_where(((from, to)) => is_on(from, to, p)) else panic("it's on a rim")
+      if listed.any(cell => cell.has(a) and cell.has(b) and cell.any(c => unanswered.has(c))) {
+        continue
+      }
+
       expect reach(a, b) == finest
       expect unanswered.any(
         c => reach(a, c) == finest and reach(b, c) == finest and cross(a, b, c) == finest * finest
@@ -526,6 +552,7 @@ fn Drawing.expect_nesting(self) {
 fn Drawing.expect_rules(self) {
   expect @map.contours.map(contour => contour.level) == @levels
   @expect_no_repeats()
+  @expect_limit_kept()
   @expect_true_ends()
   @expect_fine_gap_ends()
   @expect_whole_outlines()
@@ -562,13 +589,22 @@ test "the rules hold where a search depth leaves rims coarse" (seed: u64) {
   draw_lakes(edit rng).expect_rules()
 }
 
+test "the rules hold however early a limit stops the map" (seed: u64) {
+  set_time_limit(120s)
+  var rng = random.new(seed)
+  spare = rng.below(1 << rng.below(9))
+  draw_noise(three_levels, 16, edit rng, spare).expect_rules()
+  draw_deep_patch(edit rng, spare).expect_rules()
+  draw_lakes(edit rng, spare).expect_rules()
+}
+
 test "the most levels stay apart in the smallest cell, where crossings are a tick from each other" {
   set_time_limit(120s)
   grid = Grid { west: 99_999_999, south: -100_000_000, spacing: 1, columns: 1, rows: 1 }
   peak = each(1000.0, 1e300, F64.infinity())
   corner = Point { x: 100_000_000.0, y: -100_000_000.0 }
   request = Request { grid, levels: List.filled_by(1000, i => F64(i + 1)), depth: 16 }
-  drawing = Drawing.of(request, point => if point == corner { peak } else { 0.0 })
+  drawing = Drawing.of(request, none, point => if point == corner { peak } else { 0.0 })
 
   expect drawing.map.contours.all(contour => contour.outlines.size == 1)
   drawing.expect_rules()
