@@ -1,8 +1,8 @@
 // Draws maps of random models, and checks where their samples are spent.
 
-import contours { Grid, NoiseMap, Point, Request }
+import contours { Grid, NoiseMap, Point, Request, Sample }
 import random
-import ./helpers { are_drawn_alike }
+import ./helpers { are_drawn_alike, bits_of, least_limit }
 
 const grid = Grid { west: -32, south: -32, spacing: 16, columns: 4, rows: 4 }
 
@@ -237,4 +237,109 @@ test "a search takes the samples of a map of that depth, and no more unless it f
   searched = coast.places(Request { ..shallow, depth, search_depth })
   expect searched.has_all(coast.places(shallow))
   expect is_crossed or searched.size == values.size
+}
+
+// A coast and a request for it, with the map that it gets with no limit and nothing known.
+data Job { coast: Coast, request: Request, whole: NoiseMap }
+
+// Some are on the cells' corners, some are repeats, and some are off the map.
+fn random_homes(edit rng: random.Rng) -> List<Point> {
+  List.filled_by(rng.below(8), _ => if rng.chance(0.5) {
+    random_point(edit rng)
+  } else {
+    Point { x: F64(8 * rng.below(11) - 40), y: F64(8 * rng.below(11) - 40) }
+  })
+}
+
+const job_levels = [48.3, 53.1, 57.7]
+
+fn Job.random(homes: [Point], edit rng: random.Rng) -> Job {
+  coast = Coast.random(edit rng)
+  base = random_request(job_levels[rng.below(3)..], edit rng)
+  request = Request { ..base, addresses: homes, address_depth: rng.below(base.depth + 1) }
+  Job { coast, request, whole: contours.draw(request, point => coast.noise_at(point)) }
+}
+
+// Any share of the whole map's samples, in any order, and one that it has no use for.
+fn Job.some_samples(self, edit rng: random.Rng) -> List<Sample> {
+  share = [0.0, rng.float(), 0.95][rng.below(3)]
+  var known = @whole.known.filter(_ => rng.chance(share))
+  known.push(Sample { point: random_point(edit rng), value: 99.0 })
+  rng.shuffle(edit known)
+  known
+}
+
+// Checks that the new samples which are handed back are the calls, so that a test can compare
+// those.
+fn Job.draw(self, known: [Sample], limit: Int?) -> NoiseMap {
+  var calls = List<Sample>()
+  map = contours.draw(Request { ..@request, known, limit }, point => {
+    calls.push(Sample { point, value: @coast.noise_at(point) })
+    @coast.noise_at(point)
+  })
+
+  expect bits_of(map.known) == bits_of(known + calls) and map.samples == calls.size
+  expect sampled_places(map).size == map.known.size
+  map
+}
+
+fn sampled_places(map: NoiseMap) -> Set<(u64, u64)> {
+  Set.of(bits_of(map.known).map(((x, y, _)) => (x, y)))
+}
+
+test "a limit of a and then of b makes the calls and draws the map of a + b" (seed: u64) {
+  set_time_limit(120s)
+  var rng = random.new(seed)
+  homes = random_homes(edit rng)
+  job = Job.random(homes, edit rng)
+  known = job.some_samples(edit rng)
+  a = least_limit(Request { ..job.request, known }) + rng.below(1 << rng.below(9))
+  b = rng.below(1 << rng.below(9))
+
+  first = job.draw(known, a)
+  (second, at_once) = (job.draw(first.known, b), job.draw(known, a + b))
+  expect bits_of(second.known) == bits_of(at_once.known) and are_drawn_alike(second, at_once)
+}
+
+test "a map is finished just when its limit covers what isn't known, and is then the whole map" (
+  seed: u64,
+) {
+  set_time_limit(120s)
+  var rng = random.new(seed)
+  homes = random_homes(edit rng)
+  job = Job.random(homes, edit rng)
+  known = job.some_samples(edit rng)
+  needed = job.whole.samples - (known.size - 1)
+
+  map = job.draw(known, if rng.chance(0.3) { none } else { needed + rng.below(2) })
+  expect map.is_finished and map.samples == needed and are_drawn_alike(map, job.whole)
+  if needed > least_limit(Request { ..job.request, known }) {
+    expect not job.draw(known, needed - 1).is_finished
+  }
+}
+
+test "the least limit is the calls that a map with no lines would make" (seed: u64) {
+  var rng = random.new(seed)
+  homes = random_homes(edit rng)
+  known = random_homes(edit rng).map(point => Sample { point, value: 0.0 })
+  request = Request { grid, levels: [], depth: rng.below(3), addresses: homes, known }
+  expect least_limit(request) == questions(request, _ => 0.0).size
+}
+
+test "a cell that's listed for the limit is split in the whole map, and one for depth isn't" (
+  seed: u64,
+) {
+  set_time_limit(120s)
+  var rng = random.new(seed)
+  homes = random_homes(edit rng)
+  job = Job.random(homes, edit rng)
+  places = sampled_places(job.whole)
+
+  for cell in job.draw([], least_limit(job.request) + rng.below(300)).coarse_cells {
+    [_, a, b] = cell.corners
+    match cell.reason {
+      :limit => expect places.has((((a.x + b.x) / 2.0).bits(), ((a.y + b.y) / 2.0).bits()))
+      :depth => expect job.whole.coarse_cells.has(cell)
+    }
+  }
 }
