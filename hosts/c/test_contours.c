@@ -87,6 +87,28 @@ static void test_bad_search_depth(void) {
   CHECK(result.failed.kind == contours_Problem_bad_search_depth);
 }
 
+static void test_bad_known_sample_and_limit(void) {
+  const contours_Sample known[] = {{{0, 5}, 70}, {{1, 1}, NAN}, {{1, 1}, -NAN}, {{-0.0, 5}, 71}};
+  contours_Request request = {
+      .grid = {-100000000, -100000000, 1, 200000000, 200000000},
+      .depth = 1,
+      .known = {known, COUNT(known)},
+      .limit = {.is_some = true, .value = 0},
+  };
+
+  int64_t calls = 0;
+  contours_NoiseMapOrProblem result = contours_draw(&request, ramp, &calls);
+  CHECK(result.kind == contours_NoiseMapOrProblem_failed);
+  CHECK(result.failed.kind == contours_Problem_bad_known_sample);
+  CHECK(result.failed.bad_known_sample == 3);
+
+  request.known.size = 0;
+  result = contours_draw(&request, ramp, &calls);
+  CHECK(result.kind == contours_NoiseMapOrProblem_failed && calls == 0);
+  CHECK(result.failed.kind == contours_Problem_limit_too_small);
+  CHECK(result.failed.limit_too_small == 80000000400000001);
+}
+
 // ---- Large maps ----
 
 // A model that keeps every point that it's asked about.
@@ -159,6 +181,42 @@ static void test_search_depth(void) {
   // So more depth costs nothing at the sea. Without a search depth, this would take 5 million.
   request.depth = contours_max_depth;
   CHECK(samples_for_airport(&request) == 549);
+}
+
+static void test_carrying_on(void) {
+  const double levels[] = {55, 65};
+  contours_Request request = {
+      .grid = {.west = -3000, .south = -3000, .spacing = 500, .columns = 12, .rows = 12},
+      .levels = {levels, COUNT(levels)},
+      .depth = 10,
+      .tolerance = 0.1,
+  };
+
+  // A field that's left zeroed gives no limit.
+  contours_NoiseMap whole = draw_recorded(&request, airport);
+  CHECK(whole.is_finished && whole.known.size == 61485);
+
+  request.limit = (contours_IntOrNone){.is_some = true, .value = 10000};
+  contours_NoiseMap map = draw_recorded(&request, airport);
+  for (int i = 0; i < 6; i++) {
+    CHECK(!map.is_finished && map.samples == 10000);
+    CHECK(map.coarse_cells.size > 0 && map.coarse_cells.data[0].reason == contours_Reason_limit);
+
+    request.known = (contours_SampleSlice){map.known.data, map.known.size};
+    contours_NoiseMap next = draw_recorded(&request, airport);
+    contours_drop_NoiseMap(&map);
+    map = next;
+  }
+
+  CHECK(map.is_finished && map.samples == 1485 && map.known.size == whole.known.size);
+  for (size_t i = 0; i < COUNT(levels); i++) {
+    contours_PointList a = map.contours.data[i].outlines.data[0].points;
+    contours_PointList b = whole.contours.data[i].outlines.data[0].points;
+    CHECK(a.size == b.size && memcmp(a.data, b.data, a.size * sizeof *a.data) == 0);
+  }
+
+  contours_drop_NoiseMap(&map);
+  contours_drop_NoiseMap(&whole);
 }
 
 static const contours_Grid city = {
@@ -279,7 +337,9 @@ int main(void) {
   test_slope();
   test_refusal();
   test_bad_search_depth();
+  test_bad_known_sample_and_limit();
   test_search_depth();
+  test_carrying_on();
   test_most_levels();
   test_whole_city();
   test_long_street();
