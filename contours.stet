@@ -7,7 +7,7 @@ import ./src/geometry
 import ./src/grid
 import ./src/levels { Levels }
 import ./src/mesh { Depth, Mesh }
-import ./src/refine { Address, Goal }
+import ./src/refine { Address, Goal, Refined }
 import ./src/regions
 import ./src/rings
 import ./src/rules
@@ -131,7 +131,9 @@ export fn describe(problem: Problem) -> Text { "{problem}" }
 // most once for each point, never for a known one or past the limit, and not at all if the request
 // is refused.
 export fn draw(request: Request, model: fn(Point) -> F64) -> NoiseMap fails Problem {
-  claim succeeds == is_acceptable(request)
+  // A request is refused exactly when it isn't acceptable, or its limit is under the least.
+  claim (succeeds or fails :limit_too_small(_)) == is_acceptable(request)
+  claim if fails :limit_too_small(least) { request.limit is some(limit) and limit < least }
 
   // Each address has a verdict that follows from its value.
   claim if succeeds {
@@ -144,10 +146,10 @@ export fn draw(request: Request, model: fn(Point) -> F64) -> NoiseMap fails Prob
     addresses.lists_close_calls(result.too_close, result.findings)
   }
 
-  // That value is the one that the model returned for the address itself.
+  // That value is the one that was known for the address itself, or that the model returned for it.
   claim if succeeds {
     every index, finding in result.findings {
-      sampler.was_answered(request.addresses[index], finding.value)
+      is_own_value(request.addresses[index], finding.value, request.known)
     }
   }
 
@@ -158,6 +160,21 @@ export fn draw(request: Request, model: fn(Point) -> F64) -> NoiseMap fails Prob
 
   claim if succeeds { result.samples == sampler.ask.calls.size } else { sampler.ask never called }
 
+  // Nor is it asked about a known place.
+  claim before sampler.ask(point, _) {
+    every sample in request.known { not sampler.is_same_place(sample.point, point) }
+  }
+
+  // The limit is never passed, and a map is only unfinished if it has spent the whole of one.
+  claim if succeeds and request.limit is some(limit) { result.samples <= limit }
+  claim if succeeds {
+    result.is_finished or (request.limit is some(limit) and result.samples == limit)
+  }
+
+  claim if succeeds {
+    result.is_finished == every cell in result.coarse_cells { cell.reason != :limit }
+  }
+
   // Every outline closes, or ends on the map's edge or on the rim of one of the map's gaps.
   claim if succeeds {
     every contour in result.contours {
@@ -167,10 +184,11 @@ export fn draw(request: Request, model: fn(Point) -> F64) -> NoiseMap fails Prob
     }
   }
 
-  // Whatever the search depth, a gap's cell that a line runs into is split to the full depth.
+  // Whatever the search depth, a gap's cell that a line runs into is split to the full depth, or is
+  // listed for the limit.
   claim if succeeds {
     every regions.contours(drawn_from, _) returned _ {
-      refine.meets_gaps_finely(drawn_from.cells, request.levels, request.depth)
+      refine.meets_gaps_finely(drawn_from.cells, request.levels, request.depth, result.coarse_cells)
     }
   }
 
@@ -201,7 +219,8 @@ export fn draw(request: Request, model: fn(Point) -> F64) -> NoiseMap fails Prob
   var samples = start_sampler(request)
   sampled = sample_addresses(request.addresses, edit samples, model)
   findings = sampled.map(address => addresses.classify(address.value, goal.levels, request.margin))
-  (cells, coarse_cells) = refine.build_mesh(request.grid, goal, sampled, edit samples, model)
+  Refined { mesh: cells, coarse: coarse_cells } =
+    refine.build_mesh(request.grid, goal, sampled, edit samples, model)
   contours = regions.contours(cells, goal.levels)
   gaps = regions.gaps(cells)
   proof {
@@ -237,6 +256,11 @@ spec fn is_acceptable(request: Request) -> Bool {
     and 0.0 <= request.tolerance < F64.infinity()
     and 0.0 <= request.margin < F64.infinity()
     and every point in request.addresses { point.x.is_finite() and point.y.is_finite() }
+    and sampler.are_consistent(request.known)
+}
+
+spec fn is_own_value(point: Point, value: F64, known: [Sample]) -> Bool {
+  sampler.was_given(point, value, known) or sampler.was_answered(point, value)
 }
 
 fn check(request: Request) -> Goal fails Problem {
@@ -265,8 +289,18 @@ fn check(request: Request) -> Goal fails Problem {
 fn is_amount(decibels: F64) -> Bool { decibels.is_finite() and decibels >= 0.0 }
 
 fn start_sampler(request: Request) -> Sampler fails Problem {
+  claim (succeeds or fails :limit_too_small(_)) == sampler.are_consistent(request.known)
+  claim if fails :limit_too_small(least) { request.limit is some(limit) and limit < least }
+  claim if succeeds { result.count() == 0 and result.limit == request.limit }
+  claim if succeeds and request.limit is some(limit) { limit >= 0 }
+  claim if succeeds { result.is_made_of(request.known) }
+
   var samples = Sampler.new(request.limit)
   for index, sample in request.known {
+    invariant samples.count() == 0 and samples.limit == request.limit
+    invariant sampler.are_consistent(request.known[..index])
+    invariant samples.is_made_of(request.known[..index])
+
     if not samples.add(sample) { fail :bad_known_sample(index) }
   }
 
@@ -290,20 +324,23 @@ fn sample_addresses(
   edit samples: Sampler,
   model: fn(Point) -> F64,
 ) -> List<Address> {
-  proved require samples.count() == 0
   proved require every point in points { point.is_finite() }
 
   claim before sampler.ask(point, _) { (old samples).is_new(point) }
   claim samples.follows(old samples)
   claim result.size == points.size and every index, address in result {
-    identical(address.point, points[index]) and sampler.was_answered(points[index], address.value)
+    identical(address.point, points[index])
+      and ((old samples).has(points[index], address.value)
+        or sampler.was_answered(points[index], address.value))
   }
 
   var sampled = List<Address>()
   for done, point in points {
-    invariant samples.follows(old samples) and samples.has_only_answers()
+    invariant samples.follows(old samples) and samples.has_only_answers_since(old samples)
     invariant sampled.size == done and every index, address in sampled {
-      identical(address.point, points[index]) and sampler.was_answered(points[index], address.value)
+      identical(address.point, points[index])
+        and ((old samples).has(points[index], address.value)
+          or sampler.was_answered(points[index], address.value))
     }
 
     sampled.push(Address { point, value: samples.value_at(point, model) })

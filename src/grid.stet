@@ -57,9 +57,12 @@ internal fn Grid.square_at(self, point: Point) -> (Int, Int)? {
   )
 }
 
+// The largest grid's count doesn't fit in a Size.
+pub type PlaceCount = Int where it >= 0
+
 // Counts the squares' corners, and perhaps their centers, apart from any that are among `except`,
 // which has no place twice. A grid can be far too large to go through.
-pub fn count_places(grid: Grid, has_centers: Bool, except: [Point]) -> Int {
+pub fn count_places(grid: Grid, has_centers: Bool, except: [Point]) -> PlaceCount {
   corners = (grid.columns + 1) * (grid.rows + 1) - except.count(point => grid.has_corner_at(point))
   if not has_centers { return corners }
   corners + grid.columns * grid.rows - except.count(point => grid.has_center_at(point))

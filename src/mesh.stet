@@ -167,9 +167,11 @@ pub fn Mesh.split(edit self, id: CellId, edit samples: Sampler, model: fn(Point)
   claim before sampler.ask(point, _) { (old samples).is_new(point) }
   claim samples.follows(old samples)
   claim result != @cells[id].is_leaf() and keeps_unsplit_leaves(old @cells, @cells)
+  claim if not result or (old samples).is_spent() { samples.is_spent() }
 
   while @cells[id].is_leaf() {
     invariant samples.follows(old samples) and keeps_unsplit_leaves(old @cells, @cells)
+    invariant if (old samples).is_spent() { samples.is_spent() }
 
     var largest = id
     while @larger_neighbor(largest) is some(neighbor) { largest = neighbor }

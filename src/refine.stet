@@ -35,12 +35,27 @@ pub data CoarseCell {
   reason: Reason,
 }
 
-// Each gap's leaf that a line runs into has been split as often as the depth allows.
-pub spec fn meets_gaps_finely(cells: [Cell], levels: [F64], depth: Int) -> Bool {
+// Each gap's leaf that a line runs into has been split as often as the depth allows, or else is
+// listed for the limit.
+pub spec fn meets_gaps_finely(
+  cells: [Cell],
+  levels: [F64],
+  depth: Int,
+  coarse: [CoarseCell],
+) -> Bool {
   every cell in cells {
     if cell.is_leaf() and cell.is_gap() and has_crossed_side(cell, levels) {
-      cell.generation >= 2 * depth
+      cell.generation >= 2 * depth or is_left_for_limit(cell, coarse)
     }
+  }
+}
+
+spec fn is_left_for_limit(cell: Cell, coarse: [CoarseCell]) -> Bool {
+  any listed in coarse {
+    listed.reason == :limit
+      and listed.corners[0].is_at(cell.apex.spot)
+      and listed.corners[1].is_at(cell.left.spot)
+      and listed.corners[2].is_at(cell.right.spot)
   }
 }
 
@@ -52,20 +67,23 @@ spec fn has_crossed_side(cell: Cell, levels: [F64]) -> Bool {
   }
 }
 
-// Returns the mesh, and those of its leaves that are left coarse.
+// A mesh, and those of its leaves that are left coarse.
+pub data Refined { mesh: Mesh, coarse: List<CoarseCell> }
+
 pub fn build_mesh(
   grid: Grid,
   goal: Goal,
   addresses: [Address],
   edit samples: Sampler,
   model: fn(Point) -> F64,
-) -> (Mesh, List<CoarseCell>) {
+) -> Refined {
   claim before sampler.ask(point, _) { (old samples).is_new(point) }
   claim samples.follows(old samples)
-  claim result.0.grid == grid
-  claim meets_gaps_finely(result.0.cells, goal.levels.values, goal.depth)
+  claim result.mesh.grid == grid
+  claim meets_gaps_finely(result.mesh.cells, goal.levels.values, goal.depth, result.coarse)
+  claim samples.is_spent() or every listed in result.coarse { listed.reason != :limit }
 
-  if samples.has_limit() {
+  if samples.limit is not none {
     sample_worst_first(grid, goal, addresses, edit samples, model)
   }
 
@@ -80,7 +98,8 @@ pub fn build_mesh(
   while id < mesh.cells.size {
     invariant samples.follows(old samples)
     invariant id <= mesh.cells.size
-      and meets_gaps_finely(mesh.cells[..id], goal.levels.values, goal.depth)
+      and meets_gaps_finely(mesh.cells[..id], goal.levels.values, goal.depth, coarse)
+    invariant samples.is_spent() or every listed in coarse { listed.reason != :limit }
 
     cell = mesh.cells[id]
     if cell.parent is some(parent) { move_into_halves(edit residents, parent, mesh) }
@@ -93,7 +112,7 @@ pub fn build_mesh(
     id += 1
   }
 
-  (mesh, coarse)
+  Refined { mesh, coarse }
 }
 
 // Takes the samples that the finished map needs, until the limit runs out. Their order mustn't

@@ -9,7 +9,8 @@ type Place = (u64, u64)
 // The model's value at a place. NaN and the infinities are values too.
 pub data Sample { point: Point, value: F64 }
 
-pub type Sampler { samples: Map<Place, Sample> = Map(), calls: Size = 0, limit: Int? }
+pub type Sampler { samples: Map<Place, Sample> = Map(), calls: Size = 0, pub readonly limit: Int? }
+  claim if @calls > 0 and @limit is some(most) { @calls <= most }
 
 pub fn Sampler.new(limit: Int? = none) -> Sampler { Sampler { limit } }
 
@@ -27,7 +28,7 @@ pub fn Sampler.add(edit self, sample: Sample) -> Bool {
   first == sample.value or (first.is_nan() and sample.value.is_nan())
 }
 
-pub fn Sampler.has_limit(self) -> Bool { @limit is not none }
+pub spec fn Sampler.is_spent(self) -> Bool { @limit is some(most) and @calls >= most }
 
 // The limit has a call left, or this point needs none.
 pub fn Sampler.can_answer(self, point: Point) -> Bool {
@@ -52,6 +53,7 @@ pub spec fn Sampler.is_new(self, point: Point) -> Bool {
 // These samples are the earlier ones, and one more for each answer that the model has given since.
 pub spec fn Sampler.follows(self, earlier: Sampler) -> Bool {
   @calls == earlier.calls + ask.calls.size
+    and @limit == earlier.limit
     and (every ask(point, _) returned _ { @samples.has(place_of(point)) })
     and every place: Place {
       if earlier.samples.has(place) { identical(@samples.get(place), earlier.samples.get(place)) }
@@ -63,13 +65,47 @@ pub spec fn was_answered(point: Point, value: F64) -> Bool {
   any ask(asked, _) returned answer { is_same_place(asked, point) and identical(answer, value) }
 }
 
-// Each value that's kept is an answer that the model gave for that place.
-pub spec fn Sampler.has_only_answers(self) -> Bool {
-  every place, sample in @samples {
-    any ask(asked, _) returned answer {
-      place_of(asked) == place and identical(answer, sample.value)
+// One of the samples has this value for this point.
+pub spec fn was_given(point: Point, value: F64, given: [Sample]) -> Bool {
+  any sample in given {
+    is_same_place(sample.point, point) and identical(sample.value, value)
+  }
+}
+
+pub spec fn Sampler.has(self, point: Point, value: F64) -> Bool {
+  @samples.get(place_of(point)) is some(kept) and identical(kept.value, value)
+}
+
+// Each value that's been kept since is an answer that the model gave for that place.
+pub spec fn Sampler.has_only_answers_since(self, earlier: Sampler) -> Bool {
+  every place, kept in @samples {
+    earlier.samples.has(place) or any ask(asked, _) returned answer {
+      place_of(asked) == place and identical(answer, kept.value)
     }
   }
+}
+
+// Each place is finite, and one that's given again has an equal value, or NaN again.
+pub spec fn are_consistent(given: [Sample]) -> Bool {
+  every i, later in given {
+    later.point.is_finite() and every j in 0..i {
+      if is_same_place(given[j].point, later.point) { agree(given[j].value, later.value) }
+    }
+  }
+}
+
+spec fn agree(a: F64, b: F64) -> Bool { a == b or (a.is_nan() and b.is_nan()) }
+
+// Each of the given places is kept with a value that was given for it, and nothing else is.
+pub spec fn Sampler.is_made_of(self, given: [Sample]) -> Bool {
+  (every sample in given {
+    @samples.get(place_of(sample.point)) is some(kept) and agree(kept.value, sample.value)
+  })
+    and every place, kept in @samples {
+      any sample in given {
+        place_of(sample.point) == place and identical(sample.value, kept.value)
+      }
+    }
 }
 
 // Returns the model's value at a point. All of the library's calls of the model go through here.
@@ -87,7 +123,7 @@ pub fn Sampler.value_at(edit self, point: Point, model: fn(Point) -> F64) -> F64
     identical(asked, point) and identical(answer, result)
   }
 
-  claim @samples.get(place) is some(kept) and identical(kept.value, result)
+  claim @has(point, result)
   claim every other: Place {
     other == place or identical(@samples.get(other), (old @samples).get(other))
   }
