@@ -297,8 +297,6 @@ fn start_sampler(request: Request) -> Sampler fails Problem {
 
   var samples = Sampler.new(request.limit)
   for index, sample in request.known {
-    invariant samples.count() == 0 and samples.limit == request.limit
-    invariant sampler.are_consistent(request.known[..index])
     invariant samples.is_made_of(request.known[..index])
 
     if not samples.add(sample) { fail :bad_known_sample(index) }

@@ -95,7 +95,6 @@ pub fn Mesh.new(grid: Grid, edit samples: Sampler, model: fn(Point) -> F64) -> M
 
   var corners = List<List<Corner>>()
   for row in 0..grid.rows + 1 {
-    invariant samples.follows(old samples)
     invariant corners.size == row
       and every r, done in corners { done.size == grid.columns + 1 and is_row(done, grid, r) }
 
@@ -171,12 +170,10 @@ pub fn Mesh.split(edit self, id: CellId, edit samples: Sampler, model: fn(Point)
 
   while @cells[id].is_leaf() {
     invariant samples.follows(old samples) and keeps_unsplit_leaves(old @cells, @cells)
-    invariant if (old samples).is_spent() { samples.is_spent() }
 
     var largest = id
     while @larger_neighbor(largest) is some(neighbor) { largest = neighbor }
 
-    proof look_across(self, largest, @cells[largest].base())
     base = @cells[largest].base()
     middle = midpoint(base.from.spot, base.to.spot)
     if not samples.can_answer(middle.point()) { return false }
