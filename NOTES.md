@@ -1,7 +1,11 @@
 # Notes
 
 ## Open questions
-None.
+- Does a cell on the rim of infinite ground have an estimated error? A sample there can match its
+  prediction and yet say nothing, so it's taken to have none. Every finest cell of a line along such
+  a rim is therefore listed for depth, with an infinite error.
+- Does a cell that has been split only once have one? It's listed with the estimate from its square's
+  center, though that alone is never trusted to stop the splitting.
 
 ## Rules that must always hold
 These hold at any search depth, and however early a limit stops the map.

@@ -55,8 +55,11 @@ The header, dist/c/contours.h, describes every field. A map has:
 | `gaps` | The regions where nothing is drawn, because the model returned NaN. |
 | `findings` | Each address's own value, and its verdict: a band, too close to call, or no value. |
 | `too_close` | The addresses that are within `margin` of a level. |
-| `misdrawn` | The addresses that even the finest cells draw in the wrong band. Trust their findings. |
+| `misdrawn` | The addresses that even the finest cells, or those that a limit left, draw in the wrong band. Trust their findings. |
 | `samples` | How many times the model was called. |
+| `known` | The samples to bring to the next request: this one's in their order, each place once, and then the new ones in the order of the calls. |
+| `coarse_cells` | Where the map falls short. Each has its three `corners`, its estimated `error` and a `reason`. |
+| `is_finished` | True exactly when no cell is listed for the limit. |
 
 - **Use flat coordinates,** such as UTM metres. The grid's corner and spacing are whole numbers,
   and it has to stay within 100,000,000 of the origin. There can be 1,000 levels, and `depth` can be
@@ -68,8 +71,50 @@ The header, dist/c/contours.h, describes every field. A map has:
 - **Give a search depth if your model has gaps, cliffs or infinite ground,** as `log10(0)` is.
   Without one their rims are split to the full depth, and each step of `depth` doubles those samples.
 - **The library itself takes about 5 µs and 1 KB for each sample.** Each level adds about 0.5 µs, so
-  1,000 levels take 100 times as long. The model is called on your thread, which should have 72 KB
-  of stack to spare, as well as what the model needs.
+  1,000 levels take 100 times as long. That goes for the known samples that a map uses too, and a
+  limit doubles the time. The model is called on your thread, which should have 72 KB of stack to
+  spare, as well as what the model needs.
+
+## Stopping and carrying on
+`limit` is the most calls of the model to make, and `known` brings samples that needn't be computed
+again. This draws the example's map in goes of 400 calls:
+
+```c
+request.limit = (contours_IntOrNone){.is_some = true, .value = 400};
+contours_NoiseMapOrProblem result = contours_draw(&request, noise_at, NULL);
+
+while (result.kind == contours_NoiseMapOrProblem_ok && !result.ok.is_finished) {
+  contours_NoiseMap so_far = result.ok;  // Show it, or save its `known` and stop for the day.
+  request.known = (contours_SampleSlice){so_far.known.data, so_far.known.size};
+  result = contours_draw(&request, noise_at, NULL);
+  request.known = (contours_SampleSlice){0};  // It pointed into the map that's now dropped.
+  contours_drop_NoiseMap(&so_far);
+}
+```
+
+- **Samples are only good while the model is unchanged.** The library can't tell if they're stale,
+  so throw them away when the routes, the fleet or anything else in the model changes. The request
+  may change freely: another level or address costs only the samples that are new.
+- **Stopping loses nothing.** A limit of a and then of b makes the same calls and draws the same map
+  as a limit of a + b. A finished map is drawn exactly as with no limit and nothing known.
+- **A limit has to cover the addresses, the grid's corners and, if `depth` is 1 or more, the squares'
+  centers.** Each place counts once, and known ones are free. A smaller limit is refused as
+  `limit_too_small`, which holds the least that would do. Leaving the limit out, or zeroed in C,
+  means no limit, which isn't the same as giving 0.
+- **The whole limit is spent, unless the map is finished sooner.** Three kinds of work take equal
+  turns: smooth lines, with the largest error first; lines at peaks, cliffs and gaps; and the rest,
+  such as rims and addresses. So a rim or a cliff can't starve the lines.
+- **A known sample stands in for the model at exactly its place.** NaN and the infinities are values.
+  A place that isn't finite, or is given again with another value, is refused as `bad_known_sample`,
+  which holds the first index at fault.
+
+A cell is in `coarse_cells` for one of two reasons. Its `error` is infinite if there's no estimate, as
+at depth 0, in a gap or on the rim of infinite ground.
+
+| `reason` | What it means | What helps |
+|-|-|-|
+| `limit` | It would have been split, and not just for a neighbor, but the limit ran out. | Carrying on. |
+| `depth` | It's of the finest size, isn't a gap and has a line, but its error isn't under `tolerance`. | More `depth`, unless it's on a cliff. |
 
 ## Choosing a search depth
 `search_depth` says how finely to look where no line has been found. It's counted as `depth` is, and
@@ -79,11 +124,11 @@ To give one from C, set `is_some` as well as `value`.
 
 Choose it so that `spacing / 2^search_depth` is about the smallest loud spot that you need to find,
 or the widest strip that you can lose beside a gap. 2 or 3 is a good start. Lowering it never adds
-a sample, but a small one has costs:
+a sample to a finished map, but a small one has costs:
 
 - **A gap is drawn wider, so a region beside it loses area.** The rim can be out by a whole cell of
   that size, and a line that lies within those cells can be hidden. Where an outline runs into the
-  gap, it's still followed to one of the finest cells.
+  gap, a finished map still follows it to one of the finest cells.
 - **A small loud spot is more easily missed,** and so is the narrow tip of a lobe, since a cell that's
   only near a level isn't split past it. An address in the spot still uncovers it.
 
@@ -101,18 +146,21 @@ Here's the example's model with no addresses, at depth 10, and with no answer ov
 These hold for every request and every model, whenever `draw` returns. The claims are at the top of
 `draw` in contours.stet, src/rules.stet defines those about outlines, and the steps are in src/proofs/.
 
-- **No place is computed twice in one map,** `samples` is the number of calls, and a refused request
-  makes none. The proof counts the calls of one function, `ask`, which is proved to call the model
-  once and return its answer. That no other code calls the model is only tested.
-- **An address's value is what the model returned for that address,** and its verdict follows from
-  that value. It's too close to call exactly when it's within the margin of a level, and then the
-  nearest level is named. `too_close` lists just those addresses, each once and in order. A distance
-  from a level is what subtracting two doubles gives.
+- **The model is never called more often than the limit, twice for one place, or for a known place.**
+  `samples` is the number of calls, and a refused request makes none. The proof counts the calls of
+  one function, `ask`, which is proved to call the model once and return its answer. That no other
+  code calls the model is only tested. For the addresses and corners, the limit rests on a check below.
+- **A map is finished exactly when no cell is listed for the limit,** and one that isn't finished has
+  spent the whole of its limit.
+- **An address's value is the one that's known for it, or else what the model returned for it,** and
+  its verdict follows from that value. It's too close to call exactly when it's within the margin of
+  a level, and then the nearest level is named. `too_close` lists just those addresses, each once
+  and in order. A distance from a level is what subtracting two doubles gives.
 - **Every outline closes, or ends where it says:** on the map's edge, or on the boundary of one of
   the map's `gaps`.
-- **A gap's cell that a line runs into is split as often as `depth` allows,** whatever the search
-  depth. That's any with a side whose ends are on both sides of a level. That an outline's end is on
-  such a cell, and that the cell is then of the finest size, is only tested.
+- **A gap's cell that a line runs into is split as often as `depth` allows, or is listed for the
+  limit,** whatever the search depth. That's any with a side whose ends are on both sides of a level.
+  That an outline's end is on such a cell, and that those splits give the finest size, is only tested.
 - **Outlines for different levels never cross or touch.** That an outline never meets itself, or
   another for the same level, is only tested.
 - **No outline goes missing.** If a cell isn't a gap and has corners on both sides of a level, its
@@ -120,8 +168,10 @@ These hold for every request and every model, whenever `draw` returns. The claim
   never overlap, and each side of one is on the map's edge or is a whole side of another.
 - **A region that isn't marked `is_cut_off` has an outline all the way around it,** and around each
   of its holes. That one which is marked really touches a gap or the edge is only tested.
-- **A request is refused exactly when** it breaks one of the limits, has levels out of order, or has
-  a number that's not finite or is out of its range.
+- **Apart from too small a `limit`, a request is refused exactly when** it has levels out of order, a
+  number that's out of its range or (unless it's a known value) isn't finite, or two known values
+  for one place. A `limit` is only refused if it's under the least that's reported. That this really
+  is the least that would do is only tested.
 
 The proofs about outlines stop in two places. They're about positions in whole steps of 2^-26 of a
 unit, and it's only tested that the doubles you get are exactly those. And they say that the lines
@@ -130,21 +180,26 @@ their corners and are split where they should be is only tested.
 
 ## What's checked on every call
 A region's boundary closes, and has one outer ring. A cell is split at exactly the middle of its
-side, and a side that's crossed has room for every level. If not, the library stops the process, as
-it does if memory runs out or its own arithmetic overflows. `contours_TRY`, in contours_rt.h, turns
-those into a status. It isn't proved that this never happens, or that `draw` always finishes.
+side, and a side that's crossed has room for every level. A limit that was accepted has a call left
+for each address, corner and center. If not, the library stops the process, as it does if memory
+runs out or its own arithmetic overflows. `contours_TRY`, in contours_rt.h, turns those into a
+status. It isn't proved that this never happens, or that `draw` always finishes.
 
 ## What's only tested
 Besides what's named above: which ground each region and gap covers, holes, parents, areas,
-`misdrawn`, accuracy, the number of samples and what a search depth saves.
+`misdrawn`, accuracy, the number of samples and what a search depth saves. So are the samples that
+are handed back, that stopping loses nothing, where a limit is spent, the rest of `coarse_cells`,
+and which problem and index a refusal names.
 
-tests/rules.tests draws random models that have ties, infinities and gaps, at random search depths,
-and checks rules 1 to 9 in NOTES.md with exact geometry of its own. Its maps go to depth 16 around a
-patch of random values, or have up to 40 levels, and their addresses can be any doubles. One more
-has 1,000 levels in the smallest cell. Accuracy and the number of samples are tested on models with
-known answers, and tests/search_depth.tests has those for seas and cliffs.
+tests/rules.tests draws random models that have ties, infinities and gaps, at random search depths
+and limits, and checks rules 1 to 9 and 13 in NOTES.md with exact geometry of its own. Its maps go to
+depth 16 around a patch of random values, or have up to 40 levels, and their addresses can be any
+doubles. One more has 1,000 levels in the smallest cell. Accuracy and the number of samples are
+tested on models with known answers. tests/search_depth.tests has those for seas and cliffs, and
+limit.tests, known.tests and coarse.tests beside it have those for stopping and carrying on.
 tests/sampling.tests draws random hills, ridges and coasts, and checks that lines and addresses get
 the cells that they're promised, and that mirroring, ties and the addresses' order don't change
-them. It also checks rule 10, that a lower search depth samples no new place.
+them. It also checks rule 10, that a lower search depth samples no new place, and rules 11 and 12,
+that stopping loses nothing, with random samples known.
 hosts/c/test_contours.c tests the C interface, with up to 200,000 addresses and 1,000 levels, and
 times a long street that's listed from each end.
