@@ -1,14 +1,12 @@
 # Notes
 
 ## Open questions
-- Does a cell on the rim of infinite ground have an estimated error? A sample there can match its
-  prediction and yet say nothing, so it's taken to have none. Every finest cell of a line along such
-  a rim is therefore listed for depth, with an infinite error.
-- Does a cell that has been split only once have one? It's listed with the estimate from its square's
-  center, though that alone is never trusted to stop the splitting.
+- Thinning drops points "until no other can go". May one go if outlines would then meet, or a region
+  would spread over a gap? It's taken that it may not, since the rules below come first. So a point
+  can stay though it's within the distance and no address needs it.
 
 ## Rules that must always hold
-These hold at any search depth, and however early a limit stops the map.
+These hold at any search depth and thinning distance, and however early a limit stops the map.
 
 1. The model is never called more often than the limit, twice for one place, or for a known place.
 2. An address is classified from its own value, known or computed, whatever the map shows there.
@@ -30,10 +28,17 @@ These hold at any search depth, and however early a limit stops the map.
     points, if the known values are the model's.
 13. A map is finished exactly when no cell is listed for the limit. If it isn't, the whole limit was
     spent.
+14. Every point of an unthinned outline is within the thinning distance of the thinned one, which
+    keeps some of those points in their order, with the first and the last.
+15. Thinning never changes the band that an address is drawn in.
+16. Thinning changes none of the model's calls, the findings, the samples handed back or the cells
+    left coarse.
+17. Thinning loses no outline, region or hole, and keeps their order. It leaves the gaps alone, and
+    a region's stretches along them and along the map's edge.
 
 ## Other rules
 - A search depth runs from 0 to `depth`. Any other is refused as `bad_search_depth`, but only if the
-  request has no other problem, apart from its known samples and its limit.
+  request has no other problem, apart from its thinning distance, its known samples and its limit.
 - A cell *has a line* if, among its corners that have values, one reaches some level and another is
   under that level. An infinite value is a value, and a gap's cell can have a line.
 - A cell that has a line may be split up to `depth`. Any other is split only while it's coarser than
@@ -54,13 +59,14 @@ These hold at any search depth, and however early a limit stops the map.
 - A gap is where the model returns NaN. It takes in each cell that has a corner with no value.
 - A gap's own `is_cut_off` is always true.
 - With a depth of 1 or more, the center of every square is sampled, whatever the search depth.
-- A bad known sample is reported after every older problem, and too small a limit after that. A
-  negative limit is too small even if everything is known.
+- The last problems to be reported are a bad thinning distance, then a bad known sample, and then
+  too small a limit. A negative limit is too small even if everything is known.
 - 0 and -0 are one place, and equal values. Of a place that's given twice, the first is handed back.
 - Once the limit is spent, splits that need no call still happen. That includes a neighbor's split
   for a cell that then can't be split itself.
 - A cell has no estimate, so that its error is infinite, before its square's center is sampled, in a
   gap, on the rim of infinite ground, or if either of its last two splits couldn't be predicted.
+  One that's been split only once has the estimate from its square's center.
 - Flat ground that's exactly at a level has no line, and isn't split for that level.
 - Apart from those for addresses, the samples that a finished map takes don't depend on which way
   the model faces: mirroring it on the grid mirrors them.
@@ -68,3 +74,10 @@ These hold at any search depth, and however early a limit stops the map.
 - A region's rings never cross, but may touch each other at a point where two gaps do, or where a
   gap meets the map's edge.
 - To keep lines apart, a crossing is moved along its side by about 2^-26 of a unit for each level.
+- Thinning drops one point at a time, and stops when no single point can go. A point stays if its
+  outline would otherwise touch or pass over an outline or a gap, lie along the map's edge, or close
+  with fewer than three corners.
+- Every address on the map keeps its drawn band, even one that's too close to call, has no value or
+  is misdrawn. Other samples may end up on the wrong side of a thinned line.
+- If the point that a region's ring starts at is dropped, the ring starts at the next that's kept.
+- A thinning distance of -0 is the same as 0.
