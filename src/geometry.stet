@@ -71,3 +71,24 @@ fn take_whole_part(edit ticks: F64) -> Int {
   ticks -= whole
   whole.to_int() else panic("the point is on the map")
 }
+
+// How far the spot is from the nearest point of the straight piece from a to b, in units. Only the
+// last few operations round, so it's as good far from the origin as near it.
+pub fn Spot.distance_to(self, a: Spot, b: Spot) -> F64 {
+  ticks = if dot(a, b, self) <= 0 {
+    length(a, self)
+  } else if dot(b, a, self) <= 0 {
+    length(b, self)
+  } else {
+    F64(turn(a, b, self).abs()) / length(a, b)
+  }
+
+  ticks / F64(ticks_per_unit)
+}
+
+// The dot product of the steps from a to b and from a to c.
+fn dot(a: Spot, b: Spot, c: Spot) -> i128 {
+  i128(b.x - a.x) * (c.x - a.x) + i128(b.y - a.y) * (c.y - a.y)
+}
+
+fn length(a: Spot, b: Spot) -> F64 { F64(dot(a, b, b)).sqrt() }

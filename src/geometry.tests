@@ -1,3 +1,5 @@
+import big { Integer }
+
 test "the smallest step off a line puts a point on that side, however long the line is" {
   reach = each(1, max_ticks)
   (a, b) = (Spot { x: -reach, y: -reach }, Spot { x: reach, y: reach })
@@ -9,4 +11,32 @@ test "the smallest step off a line puts a point on that side, however long the l
 
 test "a point on whole ticks is on the side that its turn says" (a: Spot, b: Spot, c: Spot) {
   expect side_of(a, b, c.point()) == turn(a, b, c).sign()
+}
+
+fn at(x: Int, y: Int) -> Spot { Spot { x: x * ticks_per_unit, y: y * ticks_per_unit } }
+
+test "a distance is to the piece itself, and not to the line beyond its ends" {
+  (spot, expected) = each((at(4, -3), 3.0), (at(-3, 4), 5.0), (at(12, 0), 2.0), (at(7, 0), 0.0))
+  expect spot.distance_to(at(0, 0), at(10, 0)) == expected
+  expect spot.distance_to(at(10, 0), at(0, 0)) == expected
+}
+
+fn squared(a: Spot, b: Spot) -> Integer {
+  (east, north) = (Integer.from_int(a.x - b.x), Integer.from_int(a.y - b.y))
+  east.mul(east).add(north.mul(north))
+}
+
+fn float(number: Integer) -> F64 { number.to_float() else panic("it has under 256 bits") }
+
+test "a distance is what Heron's formula gives with exact numbers" (a: Spot, b: Spot, p: Spot) {
+  (base, to_a, to_b) = (squared(a, b), squared(p, a), squared(p, b))
+  (beyond_a, beyond_b) = (to_b.sub(base).sub(to_a), to_a.sub(base).sub(to_b))
+  square = if beyond_a.sign() >= 0 or beyond_b.sign() >= 0 {
+    min(float(to_a), float(to_b))
+  } else {
+    float(base.mul(to_a).shl(2).sub(beyond_a.mul(beyond_a))) / float(base.shl(2))
+  }
+
+  expected = square.sqrt() / 67_108_864.0
+  expect (p.distance_to(a, b) - expected).abs() <= expected * 1e-15
 }
