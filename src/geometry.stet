@@ -23,6 +23,12 @@ pub fn Spot.point(self) -> Point {
   Point { x: F64(@x) / F64(ticks_per_unit), y: F64(@y) / F64(ticks_per_unit) }
 }
 
+// Takes a point of the map.
+pub fn nearest_spot(point: Point) -> Spot {
+  var x = point.x * F64(ticks_per_unit), y = point.y * F64(ticks_per_unit)
+  Spot { x: take_whole_part(edit x), y: take_whole_part(edit y) }
+}
+
 spec fn is_exactly(units: F64, ticks: Ticks) -> Bool {
   scaled = units * F64(ticks_per_unit)
   scaled == scaled.floor() and scaled.to_int() == ticks
