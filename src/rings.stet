@@ -13,6 +13,8 @@ pub data Edge { from: Spot, to: Spot, border: Border }
 // Edges that each begin where the one before ends, all the way around.
 pub type Ring { pub readonly edges: List<Edge> } where is_closed(edges)
 
+pub fn Ring.of(take edges: List<Edge>) -> Ring { Ring { edges } }
+
 fn is_closed(edges: [Edge]) -> Bool {
   edges.size > 0
     and edges[edges.size - 1].to == edges[0].from
