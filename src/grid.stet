@@ -49,6 +49,11 @@ internal spec fn Grid.is_along_edge(self, a: Spot, b: Spot) -> Bool {
       or (a.y == b.y and (a.y == @y_at(0) or a.y == @y_at(@rows))))
 }
 
+// Takes two spots of the map, and says whether one of its four edges has them both.
+internal fn Grid.has_edge_through(self, a: Spot, b: Spot) -> Bool {
+  [@corner(0, 0), @corner(@columns, @rows)].any(far => a.x == b.x == far.x or a.y == b.y == far.y)
+}
+
 // Returns the column and row of a square that has the point, or none if it's off the map.
 internal fn Grid.square_at(self, point: Point) -> (Int, Int)? {
   (

@@ -30,6 +30,10 @@ pub fn ThinRing.new(take whole: Ring, distance: F64) -> ThinRing {
 
 pub fn ThinRing.spot(self, corner: Size) -> Spot { @whole.edges[corner].from }
 
+pub fn ThinRing.spots(self, bend: Bend) -> (Spot, Spot, Spot) {
+  (@spot(bend.before), @spot(bend.corner), @spot(bend.after))
+}
+
 // The bend is up to date, isn't at an outline's end, leaves a ring, and is within the distance.
 pub fn ThinRing.can_drop(self, bend: Bend) -> Bool {
   @bends[bend.corner] == bend
