@@ -12,6 +12,7 @@ import ./src/regions
 import ./src/rings
 import ./src/rules
 import ./src/sampler { Sampler }
+import ./src/thinning { Thinning }
 
 pub type Border = rings.Border
 
@@ -62,6 +63,10 @@ pub data Request {
   // `depth` is 1 or more, the squares' centers, apart from those that are known. Leaving it out
   // means no limit, which isn't the same as giving 0.
   limit: Int? = none,
+  // Outlines lose each point that they can while staying within this of all their points, in the
+  // grid's unit. Regions and areas follow them, and no address is drawn in another band. With 0,
+  // every point is kept.
+  thinning_distance: F64 = 0.0,
 }
 
 pub data NoiseMap {
@@ -103,6 +108,7 @@ pub type Problem =
   | bad_known_sample(Size)
   // This holds the least limit that would do.
   | limit_too_small(Int)
+  | bad_thinning_distance
 
 Problem is Shown {
   fn text(self) -> Text {
@@ -120,6 +126,7 @@ Problem is Shown {
       :bad_known_sample(index) => "known sample {index} must have finite coordinates, and the same "
         + "value as any earlier one at its place"
       :limit_too_small(least) => "limit must be at least {least}"
+      :bad_thinning_distance => "thinning_distance must be finite and not negative"
     }
   }
 }
@@ -187,7 +194,7 @@ export fn draw(request: Request, model: fn(Point) -> F64) -> NoiseMap fails Prob
   // Whatever the search depth, a gap's cell that a line runs into is split to the full depth, or is
   // listed for the limit.
   claim if succeeds {
-    every regions.contours(drawn_from, _) returned _ {
+    every regions.contours(drawn_from, _, _) returned _ {
       refine.meets_gaps_finely(drawn_from.cells, request.levels, request.depth, result.coarse_cells)
     }
   }
@@ -211,7 +218,7 @@ export fn draw(request: Request, model: fn(Point) -> F64) -> NoiseMap fails Prob
 
   // The contours are handed on whole, and `regions.contours` claims that they leave out no line.
   claim if succeeds {
-    any regions.contours(_, _) returned drawn { identical(drawn, result.contours) }
+    any regions.contours(_, _, _) returned drawn { identical(drawn, result.contours) }
   }
 
   goal = check(request)
@@ -221,8 +228,14 @@ export fn draw(request: Request, model: fn(Point) -> F64) -> NoiseMap fails Prob
   findings = sampled.map(address => addresses.classify(address.value, goal.levels, request.margin))
   Refined { mesh: cells, coarse: coarse_cells } =
     refine.build_mesh(request.grid, goal, sampled, edit samples, model)
-  contours = regions.contours(cells, goal.levels)
   gaps = regions.gaps(cells)
+  contours = regions.contours(cells, goal.levels, Thinning {
+    distance: request.thinning_distance,
+    grid: request.grid,
+    addresses: request.addresses,
+    gap_corners: regions.corners_of(gaps),
+  })
+
   proof {
     regions.outlines_close_or_stop(cells, goal.levels, contours, gaps)
     regions.contours_stay_apart(cells, goal.levels, contours)
@@ -255,6 +268,7 @@ spec fn is_acceptable(request: Request) -> Bool {
     and (request.search_depth is not some(given) or 0 <= given <= request.depth)
     and 0.0 <= request.tolerance < F64.infinity()
     and 0.0 <= request.margin < F64.infinity()
+    and 0.0 <= request.thinning_distance < F64.infinity()
     and every point in request.addresses { point.x.is_finite() and point.y.is_finite() }
     and sampler.are_consistent(request.known)
 }
@@ -276,6 +290,7 @@ fn check(request: Request) -> Goal fails Problem {
 
   search_depth = request.search_depth else depth
   if not 0 <= search_depth <= depth { fail :bad_search_depth }
+  if not is_amount(request.thinning_distance) { fail :bad_thinning_distance }
 
   Goal {
     levels: scale,
@@ -286,7 +301,7 @@ fn check(request: Request) -> Goal fails Problem {
   }
 }
 
-fn is_amount(decibels: F64) -> Bool { decibels.is_finite() and decibels >= 0.0 }
+fn is_amount(number: F64) -> Bool { number.is_finite() and number >= 0.0 }
 
 fn start_sampler(request: Request) -> Sampler fails Problem {
   claim (succeeds or fails :limit_too_small(_)) == sampler.are_consistent(request.known)

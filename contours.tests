@@ -376,13 +376,14 @@ test "a saddle that's flat along both of a square's diagonals is still found" {
 }
 
 test describe {
-  :bad_grid             => "grid must have a positive spacing, columns and rows, and stay within 100000000 of the origin"
-  :bad_levels           => "levels must be finite and strictly ascending, and at most 1000 in number"
-  :bad_depth            => "depth must be from 0 to 16"
-  :bad_address_depth    => "address_depth must be from 0 to depth"
-  :bad_tolerance        => "tolerance must be finite and not negative"
-  :bad_address(3)       => "address 3 must have finite coordinates"
-  :bad_search_depth     => "search_depth must be from 0 to depth"
-  :bad_known_sample(3)  => "known sample 3 must have finite coordinates, and the same value as any earlier one at its place"
-  :limit_too_small(313) => "limit must be at least 313"
+  :bad_grid              => "grid must have a positive spacing, columns and rows, and stay within 100000000 of the origin"
+  :bad_levels            => "levels must be finite and strictly ascending, and at most 1000 in number"
+  :bad_depth             => "depth must be from 0 to 16"
+  :bad_address_depth     => "address_depth must be from 0 to depth"
+  :bad_tolerance         => "tolerance must be finite and not negative"
+  :bad_address(3)        => "address 3 must have finite coordinates"
+  :bad_search_depth      => "search_depth must be from 0 to depth"
+  :bad_known_sample(3)   => "known sample 3 must have finite coordinates, and the same value as any earlier one at its place"
+  :limit_too_small(313)  => "limit must be at least 313"
+  :bad_thinning_distance => "thinning_distance must be finite and not negative"
 }

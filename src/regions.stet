@@ -9,6 +9,7 @@ import ./mesh { Cell, CellId, Mesh, Side, look_across, look_back }
 import ./plane { is_between, is_on, is_straight, never_meet }
 import ./rings { Border, Edge, End, Outline, Ring, have_edge, is_path_along, square_units }
 import ./rules
+import ./thinning { Thinning }
 
 // A connected piece of ground. The last point of each of its rings repeats the first.
 pub data Region {
@@ -23,6 +24,10 @@ pub data Region {
   // The index of the region that this one lies in, among those of the level below. The lowest
   // level's regions and the gaps have none.
   parent: Size?,
+}
+
+pub fn corners_of(regions: [Region]) -> List<Point> {
+  regions.flat_map(region => region.outer + region.holes.join([]))
 }
 
 // One of the region's rings runs straight from one spot to the other.
@@ -61,27 +66,58 @@ spec fn Contour.runs_along(self, path: [Point]) -> Bool {
   }
 }
 
-pub fn contours(mesh: Mesh, levels: Levels) -> List<Contour> {
+pub fn contours(mesh: Mesh, levels: Levels, thinning: Thinning) -> List<Contour> {
   claim are_contours_of(result, mesh, levels)
 
-  var found = List<Contour>(), below = no_owners(mesh)
-  for rank in 0..levels.values.size {
-    var owners = no_owners(mesh)
-    level = levels.at(rank)
-    patches = find_patches(mesh, :at_least(level), edit owners)
-    contour = Contour.of(patches, level, below)
-    proof patches_make_a_contour(mesh, level, patches, contour)
-    found.push(contour)
-    below = owners
-  }
+  var layers = find_layers(mesh, levels), found = List<Contour>()
+  if thinning.distance > 0.0 { thin(edit layers, thinning) }
+  for rank, layer in take layers { found.push(Contour.of(layer, levels.at(rank))) }
 
   found
 }
 
-fn Contour.of(patches: [Patch], level: Level, below: Owners) -> Contour {
-  claim result.is_made_of(patches) and identical(result.level, level.value)
+// One level's patches, and for each, the index of the one that it lies in at the level below.
+type Layer { patches: List<Patch>, parents: List<Size?> }
 
-  regions = patches.map(patch => patch.region(below[patch.seed]))
+fn find_layers(mesh: Mesh, levels: Levels) -> List<Layer> {
+  var layers = List<Layer>(), below = no_owners(mesh)
+  for rank in 0..levels.values.size {
+    var owners = no_owners(mesh)
+    patches = find_patches(mesh, :at_least(levels.at(rank)), edit owners)
+    layers.push(Layer { parents: patches.map(patch => below[patch.seed]), patches })
+    below = owners
+  }
+
+  layers
+}
+
+// Where a ring is among the layers.
+data RingId { rank: Size, patch: Size, ring: Size }
+
+fn ring_ids(layers: [Layer]) -> List<RingId> {
+  var ids = List<RingId>()
+  for rank, layer in layers {
+    for patch in 0..layer.patches.size {
+      for ring in 0..layer.patches[patch].rings.size { ids.push(RingId { rank, patch, ring }) }
+    }
+  }
+
+  ids
+}
+
+fn thin(edit layers: List<Layer>, thinning: Thinning) {
+  ids = ring_ids(layers)
+  thinned = thinning.apply(ids.map(id => layers[id.rank].patches[id.patch].rings[id.ring]))
+  for i, id in ids {
+    layers[id.rank].patches[id.patch].rings[id.ring] = thinned[i]
+  }
+}
+
+fn Contour.of(layer: Layer, level: Level) -> Contour {
+  claim result.is_made_of(layer.patches) and identical(result.level, level.value)
+
+  Layer { patches, parents } = layer
+  regions = List.filled_by(patches.size, i => patches[i].region(parents[i]))
   var outlines = List<Outline>()
   for done, patch in patches {
     invariant are_outlines_of(outlines, patches[..done])

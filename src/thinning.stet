@@ -20,8 +20,6 @@ data Candidate { ring: Size, bend: Bend }
 
 // Takes the rings of every level's regions, and returns them in the same order.
 pub fn Thinning.apply(self, take rings: List<Ring>) -> List<Ring> {
-  if @distance == 0.0 { return rings }
-
   var thin = List<ThinRing>()
   for ring in take rings { thin.push(ThinRing.new(ring, @distance)) }
 

@@ -12,10 +12,9 @@ fn with_roof(height: Int) -> Ring {
   ring_around([(0, 0), (40, 0), (40, 40), (20, 40 + height), (0, 40)])
 }
 
-test "a corner goes if nothing is in its way, unless the distance is 0" {
+test "a corner goes if nothing is in its way" {
   house = with_roof(each(-4, 0, 4))
   expect by_five.apply([house]) == [square()]
-  expect Thinning { ..by_five, distance: 0.0 }.apply([house]) == [house]
 }
 
 fn does_roof_stay(height: Int, x: F64, y: F64) -> Bool {

@@ -34,6 +34,20 @@ pub fn areas(map: NoiseMap) -> List<Text> {
   map.contours.map(contour => (contour.area / 1e6).to_fixed(3))
 }
 
+// Counts the edges that a ray to the east crosses.
+pub fn covers(regions: [contours.Region], point: Point) -> Bool {
+  var is_in = false
+  for ring in regions.flat_map(region => [region.outer] + region.holes) {
+    for i in 1..ring.size {
+      (a, b) = (ring[i - 1], ring[i])
+      if (a.y > point.y) == (b.y > point.y) { continue }
+      if point.x < a.x + (b.x - a.x) * (point.y - a.y) / (b.y - a.y) { is_in = not is_in }
+    }
+  }
+
+  is_in
+}
+
 // A value may be NaN, so samples can't be compared with ==.
 pub fn bits_of(samples: [Sample]) -> List<(u64, u64, u64)> {
   samples.map(one => (one.point.x.bits(), one.point.y.bits(), one.value.bits()))

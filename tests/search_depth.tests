@@ -2,7 +2,7 @@
 // what it costs.
 
 import contours { NoiseMap, Point, Request }
-import ./helpers { airport, distance, with_cliff, with_far_sea, with_near_sea }
+import ./helpers { airport, covers, distance, with_cliff, with_far_sea, with_near_sea }
 
 // The areas are in millions of square units, to three figures.
 fn expect_areas(map: NoiseMap, lower: Str, upper: Str) {
@@ -51,20 +51,6 @@ test "a line is followed all the way to a gap, though the region beside the gap 
     expect outline.start == :gap and outline.finish == :gap
     expect [0, outline.points.size - 1].all(end => 299.0 < outline.points[end].x < 300.0)
   }
-}
-
-// Counts the edges that a ray to the east crosses.
-fn covers(regions: [contours.Region], point: Point) -> Bool {
-  var is_in = false
-  for ring in regions.flat_map(region => [region.outer] + region.holes) {
-    for i in 1..ring.size {
-      (a, b) = (ring[i - 1], ring[i])
-      if (a.y > point.y) == (b.y > point.y) { continue }
-      if point.x < a.x + (b.x - a.x) * (point.y - a.y) / (b.y - a.y) { is_in = not is_in }
-    }
-  }
-
-  is_in
 }
 
 test "an address that a wide gap would take in gets the cells that show it" {

@@ -1,0 +1,110 @@
+// Thins maps whose answers are known. tests/rules.tests thins random ones.
+
+import contours { NoiseMap, Point, Request }
+import ./helpers { airport, areas, at, covers, noise, refusal, sample, with_far_sea }
+
+fn sizes(map: NoiseMap) -> List<Size> {
+  map.contours.flat_map(contour => contour.outlines.map(outline => outline.points.size))
+}
+
+// In thousands of square units.
+fn rounded_areas(map: NoiseMap) -> List<F64> {
+  map.contours.map(contour => (contour.area / 1000.0).round())
+}
+
+fn is_about(points: [Point], expected: [Point]) -> Bool {
+  points.size == expected.size and every i, point in points {
+    (point.x - expected[i].x).hypot(point.y - expected[i].y) < 1e-3
+  }
+}
+
+test "a distance of 0 keeps every point, as no distance does" {
+  map = contours.draw(Request { ..airport, thinning_distance: each(0.0, -0.0) }, noise)
+  expect map.samples == 865 and sizes(map) == [113, 121] and areas(map) == ["9.918", "0.994"]
+  expect map.contours == contours.draw(airport, noise).contours
+}
+
+test "circles lose points and a little area, and their regions follow them" {
+  fine = contours.draw(Request { ..airport, thinning_distance: 5.0 }, noise)
+  expect fine.samples == 865 and sizes(fine) is [50, 29..=40]
+  expect 9913.0 <= rounded_areas(fine)[0] <= 9918.0 and 986.0 <= rounded_areas(fine)[1] <= 992.0
+
+  rough = contours.draw(Request { ..airport, thinning_distance: 50.0 }, noise)
+  expect rough.samples == 865 and sizes(rough) is [16..=24, 9..=15]
+  expect 9613.0 <= rounded_areas(rough)[0] <= 9817.0 and 889.0 <= rounded_areas(rough)[1] <= 963.0
+
+  for contour in fine.contours + rough.contours {
+    expect contour.regions.map(region => region.outer) == [contour.outlines[0].points]
+  }
+}
+
+fn slope(point: Point) -> F64 { 60.0 + (point.x - 30.0) / 100.0 }
+
+test "a straight line keeps just its ends, and its region keeps each point of the map's edge" {
+  whole = contours.draw(airport, slope)
+  map = contours.draw(Request { ..airport, thinning_distance: 0.01 }, slope)
+  expect sizes(whole) == [49, 49] and sizes(map) == [2, 2] and areas(map) == ["20.820", "14.820"]
+  expect is_about(map.contours[0].outlines[0].points, [at(-470.0, 3000.0), at(-470.0, -3000.0)])
+
+  for rank, contour in map.contours {
+    [region] = contour.regions else panic("each level has one region")
+    on_edge =
+      whole.contours[rank].regions[0].outer[1..].filter(p => max(p.x.abs(), p.y.abs()) == 3000.0)
+    expect region.is_cut_off and region.outer.size == on_edge.size + 1
+    expect on_edge.all(point => region.outer.has(point))
+  }
+}
+
+fn wedge(point: Point) -> F64 { 60.0 + (point.x - 30.0 - point.y.abs() / 2.0) / 100.0 }
+
+test "a bent line keeps its bend" {
+  map = contours.draw(Request { ..airport, thinning_distance: 1.0 }, wedge)
+  expect sizes(contours.draw(airport, wedge)) == [61, 61]
+  expect sizes(map) == [3, 3] and areas(map) == ["16.320", "10.320"]
+  expect is_about(map.contours[0].outlines[0].points, [
+    at(1030.0, 3000.0),
+    at(-470.0, 0.0),
+    at(1030.0, -3000.0),
+  ])
+}
+
+test "addresses just inside a line stay inside it" {
+  addresses = List.filled_by(36, i => {
+    angle = F64(10 * i).to_radians()
+    at(1770.0 * angle.cos(), 1770.0 * angle.sin())
+  })
+
+  map = contours.draw(Request { ..airport, addresses, thinning_distance: 50.0 }, noise)
+  expect map.samples == 901 and map.misdrawn.is_empty() and sizes(map)[0] < 113
+  expect map.findings.all(finding => finding.verdict == :band(1))
+  expect addresses.all(address => covers(map.contours[0].regions, address))
+}
+
+test "a gap isn't thinned" {
+  request = Request { ..airport, search_depth: 2 }
+  map = contours.draw(Request { ..request, thinning_distance: 50.0 }, with_far_sea)
+  expect map.samples == 732 and sizes(map) is [_, 9..=15]
+  expect map.gaps.map(gap => (gap.outer.size, gap.area)) == [(67, 3e6)]
+  expect map.gaps == contours.draw(request, with_far_sea).gaps
+}
+
+test "65,000 points come down to a few hundred" {
+  set_time_limit(120s)
+  request = Request { ..airport, tolerance: 0.0 }
+  expect sizes(contours.draw(request, noise)) == [49_737, 15_729]
+
+  map = contours.draw(Request { ..request, thinning_distance: 1.0 }, noise)
+  expect map.samples == 147_357 and sizes(map) is [4..=200, 4..=120]
+}
+
+test "a distance is refused if it's negative or isn't finite" {
+  thinning_distance = each(-1.0, -5e-324, F64.nan(), F64.infinity(), -F64.infinity())
+  expect refusal(Request { ..airport, thinning_distance }) == :bad_thinning_distance
+}
+
+test "a bad distance comes after a bad search depth, and before a bad known sample or limit" {
+  bad = Request { ..airport, thinning_distance: -1.0 }
+  expect refusal(Request { ..bad, search_depth: 11 }) == :bad_search_depth
+  expect refusal(Request { ..bad, known: [sample(F64.nan(), 0.0, 60.0)] }) == :bad_thinning_distance
+  expect refusal(Request { ..bad, limit: 0 }) == :bad_thinning_distance
+}
