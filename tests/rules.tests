@@ -2,9 +2,9 @@
 // slow and exact, and shares nothing with the library's.
 
 import big { Integer }
-import contours { Grid, NoiseMap, Outline, Point, Region, Request, End }
+import contours { Contour, Grid, NoiseMap, Outline, Point, Region, Request, End }
 import random
-import ./helpers { least_limit }
+import ./helpers { are_drawn_alike, bits_of, least_limit }
 
 // A map's coordinates are multiples of 2^-26, so this product is exact.
 fn exact(coordinate: F64) -> i128 {
@@ -123,8 +123,11 @@ data Drawing {
   grid: Grid,
   levels: List<F64>,
   depth: Int,
+  tolerance: F64,
   addresses: List<Point>,
+  address_depth: Int,
   margin: F64,
+  search_depth: Int?,
   limit: Int?,
   map: NoiseMap,
   asked: List<(Point, F64)>,
@@ -142,8 +145,21 @@ fn Drawing.of(request: Request, spare: Int?, model: fn(Point) -> F64) -> Drawing
     panic("{problem}")
   }
 
-  Request { grid, levels, depth, addresses, margin, .. } = request
-  Drawing { grid, levels, depth, addresses, margin, limit, map, asked }
+  Request { grid, levels, depth, tolerance, addresses, address_depth, margin, search_depth, .. } =
+    request
+  Drawing {
+    grid,
+    levels,
+    depth,
+    tolerance,
+    addresses,
+    address_depth,
+    margin,
+    search_depth,
+    limit,
+    map,
+    asked,
+  }
 }
 
 // Small, lopsided and as far from the origin as a grid can be, where floats have no bits to spare.
@@ -550,6 +566,11 @@ fn Drawing.expect_nesting(self) {
 }
 
 fn Drawing.expect_rules(self) {
+  @expect_rules_that_survive_thinning()
+  @expect_samples_covered()
+}
+
+fn Drawing.expect_rules_that_survive_thinning(self) {
   expect @map.contours.map(contour => contour.level) == @levels
   @expect_no_repeats()
   @expect_limit_kept()
@@ -558,7 +579,6 @@ fn Drawing.expect_rules(self) {
   @expect_whole_outlines()
   @expect_cut_offs_marked()
   @expect_outlines_apart()
-  @expect_samples_covered()
   @expect_real_gaps()
   @expect_right_findings()
   @expect_misdrawn_listed()
@@ -625,4 +645,195 @@ test "the loud ground, the quiet ground and the gaps add up to the map" (seed: u
 
   total = maps.sum(map => map.contours[0].area) + maps[0].gaps.sum(gap => gap.area)
   expect (total - 256.0).abs() < 1e-4
+}
+
+// ---- Thinning ----
+
+// Draws the map again, and expects the model to be asked the same questions in the same order.
+fn Drawing.thinned(self, thinning_distance: F64) -> Drawing {
+  request = Request {
+    grid: @grid,
+    levels: @levels,
+    depth: @depth,
+    tolerance: @tolerance,
+    addresses: @addresses,
+    address_depth: @address_depth,
+    margin: @margin,
+    search_depth: @search_depth,
+    limit: @limit,
+    thinning_distance,
+  }
+
+  var asked = List<Point>()
+  map = contours.draw(request, point => {
+    asked.push(point)
+    @asked[asked.size - 1].1
+  })
+
+  expect asked == @asked.map(((point, _)) => point)
+  Drawing { ..self, map }
+}
+
+fn distance_to_link(p: Exact, a: Exact, b: Exact) -> F64 {
+  (east, north) = (b.x - a.x, b.y - a.y)
+  if 0 < east * (p.x - a.x) + north * (p.y - a.y) < east * east + north * north {
+    return F64(cross(a, b, p)).abs() / F64(east).hypot(F64(north))
+  }
+
+  min(F64(p.x - a.x).hypot(F64(p.y - a.y)), F64(p.x - b.x).hypot(F64(p.y - b.y)))
+}
+
+// How far the path strays from the straight piece between its ends, in units.
+fn straying(path: [Exact]) -> F64 {
+  distances = path.map(p => distance_to_link(p, path[0], path[path.size - 1]) / 67_108_864.0)
+  distances.max() else panic("it has ends")
+}
+
+// Returns where each kept point is in the whole path. They have to be in order, with both ends.
+fn positions_in(whole: [Exact], kept: [Exact]) -> List<Size> {
+  var positions: List<Size> = [0], at = 0
+  for p in kept[1..] {
+    at += 1 + (whole[at + 1..].find(p) else panic("a point was moved, added or put out of order"))
+    positions.push(at)
+  }
+
+  expect kept[0] == whole[0] and at == whole.size - 1
+  positions
+}
+
+fn Drawing.outlines(self) -> List<Outline> { @map.contours.flat_map(contour => contour.outlines) }
+
+// The pieces of the regions' rings that aren't part of an outline, for each ring.
+fn borders_of(contour: Contour) -> List<Set<(Exact, Exact)>> {
+  lines = Set.of(contour.outlines.flat_map(outline => links_of(path_of(outline.points))))
+  shapes_of(contour.regions)
+    .flat_map(shape => shape.rings())
+    .map(ring => Set.of(links_of(ring).filter(link => not lines.has(link))))
+}
+
+// Nothing has changed but that points have gone, and each is close to the piece that replaces it.
+fn Drawing.expect_thinning_of(self, whole: Drawing, distance: F64) {
+  expect are_drawn_alike(NoiseMap { ..@map, contours: whole.map.contours }, whole.map)
+  expect bits_of(@map.known) == bits_of(whole.map.known)
+
+  for rank, contour in @map.contours {
+    before = whole.map.contours[rank]
+    expect contour.outlines.map(outline => (outline.start, outline.finish))
+      == before.outlines.map(outline => (outline.start, outline.finish))
+    for i, outline in contour.outlines {
+      path = path_of(before.outlines[i].points)
+      kept = positions_in(path, path_of(outline.points))
+      for k in 1..kept.size {
+        expect straying(path[kept[k - 1]..kept[k] + 1]) <= distance * (1.0 + 1e-14)
+      }
+    }
+
+    expect borders_of(contour) == borders_of(before)
+    expect contour.area == contour.regions.sum(region => region.area)
+    expect contour.regions.map(region => (region.holes.size, region.is_cut_off, region.parent))
+      == before.regions.map(region => (region.holes.size, region.is_cut_off, region.parent))
+
+    whole_rings = shapes_of(before.regions).flat_map(shape => shape.rings())
+    for i, ring in shapes_of(contour.regions).flat_map(shape => shape.rings()) {
+      corners = whole_rings[i][..whole_rings[i].size - 1]
+      expect ring[..ring.size - 1] == corners.filter(p => ring.has(p))
+    }
+
+    for address in @addresses {
+      expect is_loud(address, contour.regions) == is_loud(address, before.regions)
+    }
+  }
+}
+
+fn is_loud(address: Point, regions: [Region]) -> Bool { placing(address, regions) != :outside }
+
+fn without(point: Point, regions: [Region]) -> List<Region> {
+  regions.map(region => {
+    rings = ([region.outer] + region.holes).map(ring => {
+      corners = ring[1..].filter(corner => corner != point)
+      corners + [corners[0]]
+    })
+
+    Region { ..region, outer: rings[0], holes: rings[1..] }
+  })
+}
+
+// The pieces meet anywhere but at an end of the first.
+fn do_clash(a: Exact, c: Exact, from: Exact, to: Exact) -> Bool {
+  if is_on(from, to, a) == is_on(from, to, c) { return do_meet(a, c, from, to) }
+  [from, to].any(p => p != a and p != c and is_on(a, c, p))
+}
+
+// Takes three points in a row of an outline, and says whether a rule would be broken without the
+// middle one.
+fn Drawing.needs(self, bend: [Point], regions: [Region], links: [(Exact, Exact)]) -> Bool {
+  [a, b, c] = path_of(bend) else panic("a bend has three points")
+  others = links.filter(link => link != (a, b) and link != (b, c))
+  others.any(((from, to)) => do_clash(a, c, from, to))
+    or others.any(((p, _)) => p != a and p != c and is_in_ring([a, b, c, a], p))
+    or @addresses.any(home => is_loud(home, regions) != is_loud(home, without(bend[1], regions)))
+}
+
+fn Drawing.expect_no_point_to_spare(self, whole: Drawing, distance: F64) {
+  links = @limits() + @outlines().flat_map(outline => links_of(path_of(outline.points)))
+  for rank, contour in @map.contours {
+    for i, outline in contour.outlines {
+      path = path_of(whole.map.contours[rank].outlines[i].points)
+      kept = positions_in(path, path_of(outline.points))
+      for k in 1..kept.size - 1 {
+        expect straying(path[kept[k - 1]..kept[k + 1] + 1]) > distance * (1.0 - 1e-14)
+          or @needs(outline.points[k - 1..k + 2], contour.regions, links)
+      }
+    }
+  }
+}
+
+// The distance runs from far under the finest cell to more than the whole map.
+fn Drawing.expect_rules_once_thinned(self, edit rng: random.Rng) {
+  distance = F64(@grid.spacing) * 2.0.pow(3.0 - F64(@depth + 9) * rng.float())
+  thinned = @thinned(distance)
+  thinned.expect_rules_that_survive_thinning()
+  thinned.expect_thinning_of(self, distance)
+  thinned.expect_no_point_to_spare(self, distance)
+}
+
+test "thinning keeps the rules where every answer is random" (seed: u64) {
+  set_time_limit(120s)
+  var rng = random.new(seed)
+  draw_noise(three_levels, 2, edit rng).expect_rules_once_thinned(edit rng)
+  draw_noise(random_levels(12, edit rng), 1, edit rng).expect_rules_once_thinned(edit rng)
+}
+
+test "thinning keeps the rules among the finest cells, finished or not" (seed: u64, spare: u8?) {
+  set_time_limit(120s)
+  var rng = random.new(seed)
+  draw_deep_patch(edit rng, spare.map(calls => Int(calls))).expect_rules_once_thinned(edit rng)
+}
+
+test "thinning keeps the rules beside gaps and cliffs, finished or not" (seed: u64, spare: u8?) {
+  set_time_limit(120s)
+  var rng = random.new(seed)
+  draw_lakes(edit rng, spare.map(calls => Int(calls))).expect_rules_once_thinned(edit rng)
+}
+
+test "thinning keeps the band of an address on a line, or on one that it might draw" (seed: u64) {
+  set_time_limit(120s)
+  var rng = random.new(seed)
+
+  // At depth 0, the addresses don't move the lines.
+  grid = Grid { west: -2, south: -2, spacing: 1, columns: 4, rows: 3 }
+  request = Request { grid, levels: [55.0, 65.0], margin: 2.0 }
+  first = Drawing.of(request, none, _ => random_value(request.levels, 12, edit rng))
+  addresses = first.outlines().map(outline => {
+    at = rng.below(outline.points.size)
+    (a, b) = (outline.points[at], outline.points[(at + rng.below(3)) % outline.points.size])
+    Point { x: nudge((a.x + b.x) / 2.0, 0.1, edit rng), y: (a.y + b.y) / 2.0 }
+  })
+
+  Drawing
+    .of(Request { ..request, addresses }, none, point => {
+      first.asked.first_where(question => question.0 == point)?.1
+        else random_value(request.levels, 4, edit rng)
+    })
+    .expect_rules_once_thinned(edit rng)
 }
