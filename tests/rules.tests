@@ -837,3 +837,16 @@ test "thinning keeps the band of an address on a line, or on one that it might d
     })
     .expect_rules_once_thinned(edit rng)
 }
+
+test "thinning doesn't spread a region over a gap in the quiet ground beside it" (seed: u64) {
+  set_time_limit(120s)
+  var rng = random.new(seed)
+
+  // The rim of a quiet bowl closes in as it's thinned.
+  grid = Grid { west: -8, south: -8, spacing: 1, columns: 16, rows: 16 }
+  Drawing
+    .of(Request { grid, levels: [7.5] }, none, point => {
+      if rng.chance(0.02) { F64.nan() } else { point.x.hypot(point.y) }
+    })
+    .expect_rules_once_thinned(edit rng)
+}

@@ -87,6 +87,15 @@ static void test_bad_search_depth(void) {
   CHECK(result.failed.kind == contours_Problem_bad_search_depth);
 }
 
+static void test_bad_thinning_distance(void) {
+  contours_Request request = {.grid = hundred, .thinning_distance = NAN};
+
+  int64_t calls = 0;
+  contours_NoiseMapOrProblem result = contours_draw(&request, ramp, &calls);
+  CHECK(result.kind == contours_NoiseMapOrProblem_failed && calls == 0);
+  CHECK(result.failed.kind == contours_Problem_bad_thinning_distance);
+}
+
 static void test_bad_known_sample_and_limit(void) {
   const contours_Sample known[] = {{{0, 5}, 70}, {{1, 1}, NAN}, {{1, 1}, -NAN}, {{-0.0, 5}, 71}};
   contours_Request request = {
@@ -332,16 +341,65 @@ static void test_long_street(void) {
   CHECK(from_east < 10 * from_west && from_west < 10 * from_east);
 }
 
+// Returns how many points are left, and checks that thinning doesn't take far longer than drawing.
+static size_t points_once_thinned(contours_Request request, double distance,
+                                  double (*noise)(contours_Point)) {
+  clock_t start = clock();
+  contours_NoiseMap whole = draw_recorded(&request, noise);
+  clock_t middle = clock();
+  request.thinning_distance = distance;
+  contours_NoiseMap map = draw_recorded(&request, noise);
+  CHECK(clock() - middle < 15 * (middle - start) && map.samples == whole.samples);
+
+  size_t points = 0;
+  for (size_t i = 0; i < map.contours.size; i++) {
+    CHECK(map.contours.data[i].outlines.size == 1);
+    points += map.contours.data[i].outlines.data[0].points.size;
+  }
+
+  contours_drop_NoiseMap(&map);
+  contours_drop_NoiseMap(&whole);
+  return points;
+}
+
+static double source(contours_Point point) { return 120 - 20 * log10(hypot(point.x, point.y)); }
+
+// Every level's line follows the same staircase, a tick from the next.
+static double wall(contours_Point point) { return point.x + 0.618 * point.y > 3 ? INFINITY : 0; }
+
+static void test_thinning(void) {
+  static double levels[contours_max_levels];
+  for (size_t i = 0; i < COUNT(levels); i++) levels[i] = 55 + 10 * i;
+  contours_Request request = {
+      .grid = {.west = -3000, .south = -3000, .spacing = 500, .columns = 12, .rows = 12},
+      .levels = {levels, 2},
+      .depth = 10,
+  };
+
+  CHECK(points_once_thinned(request, 1, source) <= 320);
+
+  // One straight piece takes the place of 128,000 points.
+  request.levels.size = 1;
+  request.depth = 12;
+  CHECK(points_once_thinned(request, 1, wall) == 2);
+
+  request.levels.size = COUNT(levels);
+  request.depth = 4;
+  CHECK(points_once_thinned(request, 100, wall) == 2 * COUNT(levels));
+}
+
 int main(void) {
   test_addresses();
   test_slope();
   test_refusal();
   test_bad_search_depth();
+  test_bad_thinning_distance();
   test_bad_known_sample_and_limit();
   test_search_depth();
   test_carrying_on();
   test_most_levels();
   test_whole_city();
   test_long_street();
+  test_thinning();
   puts("C tests passed");
 }
