@@ -764,6 +764,22 @@ fn do_clash(a: Exact, c: Exact, from: Exact, to: Exact) -> Bool {
   [from, to].any(p => p != a and p != c and is_on(a, c, p))
 }
 
+// No line crosses a rim, and no region has spread over a gap or let go of one.
+fn Drawing.expect_clear_of_gaps(self, whole: Drawing) {
+  rim = shapes_of(@map.gaps).flat_map(gap => gap.rings()).flat_map(ring => links_of(ring))
+  for (a, c) in @outlines().flat_map(outline => links_of(path_of(outline.points))) {
+    expect not rim.any(((from, to)) => do_clash(a, c, from, to))
+  }
+
+  for rank, contour in @map.contours {
+    (after, before) = (shapes_of(contour.regions), shapes_of(whole.map.contours[rank].regions))
+    for (p, _) in rim {
+      expect after.find_where(shape => shape.covers(p))
+        == before.find_where(shape => shape.covers(p))
+    }
+  }
+}
+
 // Takes three points in a row of an outline, and says whether a rule would be broken without the
 // middle one.
 fn Drawing.needs(self, bend: [Point], regions: [Region], links: [(Exact, Exact)]) -> Bool {
@@ -794,6 +810,7 @@ fn Drawing.expect_rules_once_thinned(self, edit rng: random.Rng) {
   thinned = @thinned(distance)
   thinned.expect_rules_that_survive_thinning()
   thinned.expect_thinning_of(self, distance)
+  thinned.expect_clear_of_gaps(self)
   thinned.expect_no_point_to_spare(self, distance)
 }
 
