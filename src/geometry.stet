@@ -92,6 +92,11 @@ pub fn Spot.distance_to(self, a: Spot, b: Spot) -> F64 {
   ticks / F64(ticks_per_unit)
 }
 
+pub spec fn Spot.is_near(self, a: Spot, b: Spot, distance: F64) -> Bool {
+  opaque
+  self == a or self == b or @distance_to(a, b) <= distance
+}
+
 // The dot product of the steps from a to b and from a to c.
 fn dot(a: Spot, b: Spot, c: Spot) -> i128 {
   i128(b.x - a.x) * (c.x - a.x) + i128(b.y - a.y) * (c.y - a.y)

@@ -79,7 +79,7 @@ pub proof fn between_stays_left(from: Spot, to: Spot, a: Spot, p: Spot, b: Spot)
   area_averages(from, to, a, b, p, p, Weights { a: far, b: near, c: far, d: near })
 }
 
-proof fn area_averages(from: Spot, to: Spot, a: Spot, b: Spot, c: Spot, d: Spot, w: Weights) {
+pub proof fn area_averages(from: Spot, to: Spot, a: Spot, b: Spot, c: Spot, d: Spot, w: Weights) {
   require meet_at(a, b, c, d, w)
 
   claim w.a * twice_area(from, to, a) + w.b * twice_area(from, to, b)

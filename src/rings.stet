@@ -3,6 +3,7 @@
 part proofs/rings
 
 import ./geometry { Point, Spot, has_link, ticks_per_unit, turn }
+import ./plane { never_meet }
 
 // What a region's boundary runs along.
 pub type Border = line | map_edge | gap
@@ -70,6 +71,18 @@ pub fn join(edges: [Edge]) -> List<Ring> {
 
 pub spec fn have_edge(rings: [Ring], edge: Edge) -> Bool {
   any ring in rings { ring.edges.has(edge) }
+}
+
+// No piece of this ring's line crosses or touches a piece of the other's.
+pub spec fn Ring.is_apart_from(self, other: Ring) -> Bool {
+  opaque
+  every a in @edges {
+    every b in other.edges { are_apart(a, b) }
+  }
+}
+
+pub spec fn are_apart(a: Edge, b: Edge) -> Bool {
+  a.border != :line or b.border != :line or never_meet(a.from, a.to, b.from, b.to)
 }
 
 // Twice the area in square ticks. It's negative for a hole, which runs clockwise.

@@ -1,12 +1,16 @@
 // Finds what lies in a triangle, among far too many things to try them all.
 
 import ./geometry { Spot, Ticks, turn }
+import ./plane { twice_area }
+import ./sweep { is_in_triangle, triangle_is_within_its_corners }
 
 // The corners run counterclockwise.
 pub data Triangle { a: Spot, b: Spot, c: Spot }
 
 // The spot is inside, or on a side.
 pub fn Triangle.has(self, spot: Spot) -> Bool {
+  claim if is_in_triangle(@a, @b, @c, spot) { result }
+
   turn(@a, @b, spot) >= 0 and turn(@b, @c, spot) >= 0 and turn(@c, @a, spot) >= 0
 }
 
@@ -14,6 +18,10 @@ pub data Bounds { west: Ticks, south: Ticks, east: Ticks, north: Ticks }
 
 fn Bounds.at(spot: Spot) -> Bounds {
   Bounds { west: spot.x, south: spot.y, east: spot.x, north: spot.y }
+}
+
+spec fn Bounds.has(self, spot: Spot) -> Bool {
+  @west <= spot.x <= @east and @south <= spot.y <= @north
 }
 
 fn Bounds.take_in(edit self, spot: Spot) {
@@ -31,6 +39,12 @@ fn Bounds.is_in_low_half(self, spot: Spot) -> Bool {
 }
 
 fn Bounds.is_clear_of(self, triangle: Triangle) -> Bool {
+  claim every spot: Spot {
+    if @has(spot) and is_in_triangle(triangle.a, triangle.b, triangle.c, spot) { not result }
+  } by {
+    triangle_is_within_its_corners(triangle.a, triangle.b, triangle.c, spot)
+  }
+
   Triangle { a, b, c } = triangle
   @east < min(a.x, min(b.x, c.x))
     or @west > max(a.x, max(b.x, c.x))
@@ -43,6 +57,10 @@ fn Bounds.is_clear_of(self, triangle: Triangle) -> Bool {
 
 // There's a tick to spare, for things that lie between ticks.
 fn Bounds.is_right_of(self, from: Spot, to: Spot) -> Bool {
+  claim every spot: Spot {
+    if result and @has(spot) { twice_area(from, to, spot) < 0 }
+  }
+
   leftmost = Spot {
     x: if to.y > from.y { @west } else { @east },
     y: if to.x > from.x { @north } else { @south },
@@ -61,10 +79,21 @@ pub type SpotTree<Item: Plain> =
   // This holds the low half and then the high one.
   | fork(Bounds, SpotTree<Item>, SpotTree<Item>)
 
+pub spec fn SpotTree.has(self, entry: Entry<Item>) -> Bool {
+  match self {
+    :empty => false
+    :leaf(bounds, entries) => bounds.has(entry.spot)
+      and any other in entries { identical(other, entry) }
+    :fork(bounds, low, high) => bounds.has(entry.spot) and (low.has(entry) or high.has(entry))
+  }
+}
+
 const leaf_size = 8
 
 // allow(may-not-terminate): each fork halves a side of under 2^54 ticks, so it's at most 108 deep
 pub fn SpotTree.of(take entries: List<Entry<Item>>) -> SpotTree<Item> {
+  claim every entry in entries { result.has(entry) }
+
   if entries.is_empty() { return :empty }
 
   one_spot = Bounds.at(entries[0].spot)
@@ -78,6 +107,10 @@ pub fn SpotTree.of(take entries: List<Entry<Item>>) -> SpotTree<Item> {
 }
 
 pub fn SpotTree.remove<Item: Plain + Equal>(edit self, entry: Entry<Item>) {
+  claim every other: Entry<Item> {
+    if other != entry and (old self).has(other) { @has(other) }
+  }
+
   is_emptied = match edit self {
     :empty => false
     :leaf(_, entries) => {
@@ -101,6 +134,14 @@ pub fn SpotTree.find(
   near: Spot,
   is_wanted: pure fn(Entry<Item>) -> Bool,
 ) -> Entry<Item>? {
+  claim every entry: Entry<Item> {
+    if @has(entry)
+        and is_in_triangle(triangle.a, triangle.b, triangle.c, entry.spot)
+        and is_wanted(entry) {
+      result is not none
+    }
+  }
+
   match self {
     :empty => none
     :leaf(bounds, _) | :fork(bounds, _, _) if bounds.is_clear_of(triangle) => none

@@ -4,11 +4,15 @@
 // that reaches into that triangle has a corner there. So if the triangle has no other corner and no
 // address, then nothing meets the line, or ends up on its other side.
 
+part proofs/thinning
+
 import ./geometry { Point, Spot, nearest_spot, side_of, turn }
 import ./grid { Grid }
-import ./rings { Ring }
+import ./plane { order_is_ignored }
+import ./rings { Edge, Ring, are_apart }
 import ./spot_tree { Entry, SpotTree, Triangle }
-import ./thin_ring { Bend, ThinRing }
+import ./sweep { cut_never_meets, is_in_triangle, is_swept }
+import ./thin_ring { Bend, ThinRing, is_thinning_of }
 
 // How far lines may move, and what they mustn't pass, apart from each other.
 pub data Thinning { distance: F64, grid: Grid, addresses: [Point] = [], gap_corners: [Point] = [] }
@@ -19,15 +23,30 @@ data CornerId { ring: Size, corner: Size }
 data Candidate { ring: Size, bend: Bend }
 
 // Takes the rings of every level's regions, and returns them in the same order.
-pub fn Thinning.apply(self, take rings: List<Ring>) -> List<Ring> {
-  var thin = List<ThinRing>()
-  for ring in take rings { thin.push(ThinRing.new(ring, @distance)) }
+pub fn Thinning.apply(self, rings: [Ring]) -> List<Ring> {
+  claim result.size == rings.size
+    and every i, ring in result { is_thinning_of(ring, rings[i], @distance) }
 
+  // Lines that were apart are still apart.
+  claim every i in 0..rings.size {
+    every j in 0..rings.size {
+      if i != j and rings[i].is_apart_from(rings[j]) { result[i].is_apart_from(result[j]) }
+    }
+  }
+
+  var thin = rings.map(ring => ThinRing.new(ring, @distance))
+  proof whole_rings_are_kept_apart(thin)
   drop_corners(edit thin, Landmarks.of(self))
-  thin.map(ring => ring.ring())
+  thinned = thin.map(ring => ring.ring())
+  proof kept_edges_are_apart(thin, thinned)
+  thinned
 }
 
 fn drop_corners(edit rings: List<ThinRing>, landmarks: Landmarks) {
+  proved require are_kept_apart(rings)
+
+  claim have_same_wholes(rings, old rings) and are_kept_apart(rings)
+
   var kept = SpotTree.of(corners_of(rings)), waiting_for = Map<CornerId, List<Candidate>>()
   var candidates = Deque<Candidate>()
   for ring, thin in rings {
@@ -35,6 +54,10 @@ fn drop_corners(edit rings: List<ThinRing>, landmarks: Landmarks) {
   }
 
   while candidates.pop_front() is some(candidate) {
+    invariant have_same_wholes(rings, old rings)
+    invariant has_kept_corners(kept, rings)
+    invariant are_kept_apart(rings)
+
     Candidate { ring, bend } = candidate
     if not rings[ring].can_drop(bend) { continue }
 
@@ -46,7 +69,10 @@ fn drop_corners(edit rings: List<ThinRing>, landmarks: Landmarks) {
     }
 
     dropped = CornerId { ring, corner: bend.corner }
+    spec earlier = rings
+    prove sweeps_no_other_ring(rings, ring, a, b, c)
     rings[ring].drop_corner(bend)
+    proof dropping_keeps_rings_apart(earlier, rings, ring, bend, a, b, c)
     kept.remove(Entry { spot: b, item: dropped })
 
     // The neighbors' old candidates are now out of date, so they go to the back. That halves a long
@@ -58,6 +84,12 @@ fn drop_corners(edit rings: List<ThinRing>, landmarks: Landmarks) {
 }
 
 fn corners_of(rings: [ThinRing]) -> List<Entry<CornerId>> {
+  claim every ring, thin in rings {
+    every corner, edge in thin.whole.edges {
+      result.has(Entry { spot: edge.from, item: CornerId { ring, corner } })
+    }
+  }
+
   var entries = List<Entry<CornerId>>()
   for ring, thin in rings {
     for corner, edge in thin.whole.edges {
@@ -74,6 +106,12 @@ fn Candidate.at(rings: [ThinRing], ring: Size, corner: Size) -> Candidate {
 
 // Returns the ground that a line from a through b to c passes over if b is dropped.
 fn swept(a: Spot, b: Spot, c: Spot) -> Triangle? {
+  claim every spot: Spot {
+    if is_swept(a, b, c, spot) {
+      result is some(ground) and is_in_triangle(ground.a, ground.b, ground.c, spot)
+    }
+  }
+
   if turn(a, b, c) == 0 { return none }
   if turn(a, b, c) > 0 { Triangle { a, b, c } } else { Triangle { a: c, b, c: a } }
 }
@@ -87,6 +125,12 @@ fn corner_in_the_way(
   b: Spot,
   c: Spot,
 ) -> CornerId? {
+  claim every entry: Entry<CornerId> {
+    if kept.has(entry) and entry.item.ring != candidate.ring and is_swept(a, b, c, entry.spot) {
+      result is not none
+    }
+  }
+
   triangle = try swept(a, b, c)
   kept.find(triangle, b, entry => not candidate.has(entry.item) and triangle.has(entry.spot))?.item
 }
