@@ -216,9 +216,12 @@ export fn draw(request: Request, model: fn(Point) -> F64) -> NoiseMap fails Prob
     }
   }
 
-  // The contours are handed on whole, and `regions.contours` claims that they leave out no line.
+  // The contours are handed on whole, and `regions.contours` claims that they leave out no line,
+  // or if they're thinned, that they pass within the request's distance of each.
   claim if succeeds {
-    any regions.contours(_, _, _) returned drawn { identical(drawn, result.contours) }
+    any regions.contours(_, _, thinned_by) returned drawn {
+      identical(drawn, result.contours) and thinned_by.distance == request.thinning_distance
+    }
   }
 
   goal = check(request)
@@ -237,9 +240,8 @@ export fn draw(request: Request, model: fn(Point) -> F64) -> NoiseMap fails Prob
   })
 
   proof {
-    regions.outlines_close_or_stop(cells, goal.levels, contours, gaps)
-    regions.contours_stay_apart(cells, goal.levels, contours)
-    regions.contours_enclose_uncut_regions(cells, goal.levels, contours)
+    regions.outlines_close_or_stop(cells, goal.levels, contours, gaps, request.thinning_distance)
+    regions.contours_enclose_uncut_regions(cells, goal.levels, contours, request.thinning_distance)
   }
 
   NoiseMap {

@@ -1,14 +1,17 @@
 // Gathers the mesh's leaves into connected regions: the loud ground for each level, and the gaps.
 
-part proofs/regions
+part proofs/layers, proofs/regions
 
 import ./crossings { Segment, is_line_of, line_through, lines_never_meet, loud_part }
 import ./geometry { Point, Spot, has_link }
 import ./levels { Level, Levels }
 import ./mesh { Cell, CellId, Mesh, Side, look_across, look_back }
 import ./plane { is_between, is_on, is_straight, never_meet }
-import ./rings { Border, Edge, End, Outline, Ring, have_edge, is_path_along, square_units }
+import ./rings {
+  Border, Edge, End, Outline, Ring, are_apart, have_edge, is_path_along, square_units,
+}
 import ./rules
+import ./thin_ring { is_thinning_of, stands_for }
 import ./thinning { Thinning }
 
 // A connected piece of ground. The last point of each of its rings repeats the first.
@@ -67,12 +70,36 @@ spec fn Contour.runs_along(self, path: [Point]) -> Bool {
 }
 
 pub fn contours(mesh: Mesh, levels: Levels, thinning: Thinning) -> List<Contour> {
-  claim are_contours_of(result, mesh, levels)
+  claim are_contours_of(result, mesh, levels, thinning.distance)
+  claim every high in 0..result.size {
+    every low in 0..high { rules.stay_apart(result[low], result[high]) }
+  }
 
   var layers = find_layers(mesh, levels), found = List<Contour>()
+  spec whole = layers
   if thinning.distance > 0.0 { thin(edit layers, thinning) }
-  for rank, layer in take layers { found.push(Contour.of(layer, levels.at(rank))) }
 
+  spec thinned = layers
+  proof layers_follow_the_mesh(mesh, levels, whole, thinned, thinning.distance)
+  for rank, layer in take layers {
+    invariant found.size == rank and every done, contour in found {
+      contour.is_made_of(thinned[done].patches)
+        and contour.is_drawn_from(mesh, levels.at(done), thinning.distance)
+    }
+
+    contour = Contour.of(layer, levels.at(rank))
+    proof patches_make_a_contour(
+      mesh,
+      levels.at(rank),
+      whole[rank].patches,
+      layer.patches,
+      thinning.distance,
+      contour,
+    )
+    found.push(contour)
+  }
+
+  proof contours_stay_apart(thinned, found)
   found
 }
 
@@ -80,6 +107,8 @@ pub fn contours(mesh: Mesh, levels: Levels, thinning: Thinning) -> List<Contour>
 type Layer { patches: List<Patch>, parents: List<Size?> }
 
 fn find_layers(mesh: Mesh, levels: Levels) -> List<Layer> {
+  claim are_layers_of(result, mesh, levels)
+
   var layers = List<Layer>(), below = no_owners(mesh)
   for rank in 0..levels.values.size {
     var owners = no_owners(mesh)
@@ -95,10 +124,20 @@ fn find_layers(mesh: Mesh, levels: Levels) -> List<Layer> {
 data RingId { rank: Size, patch: Size, ring: Size }
 
 fn ring_ids(layers: [Layer]) -> List<RingId> {
+  claim every id: RingId { result.has(id) == (ring_at(layers, id) is not none) }
+
   var ids = List<RingId>()
   for rank, layer in layers {
+    invariant lists_rings_before(ids, layers, rank, 0, 0)
+
     for patch in 0..layer.patches.size {
-      for ring in 0..layer.patches[patch].rings.size { ids.push(RingId { rank, patch, ring }) }
+      invariant lists_rings_before(ids, layers, rank, patch, 0)
+
+      for ring in 0..layer.patches[patch].rings.size {
+        invariant lists_rings_before(ids, layers, rank, patch, ring)
+
+        ids.push(RingId { rank, patch, ring })
+      }
     }
   }
 
@@ -106,9 +145,22 @@ fn ring_ids(layers: [Layer]) -> List<RingId> {
 }
 
 fn thin(edit layers: List<Layer>, thinning: Thinning) {
+  claim are_thinned(layers, old layers, thinning.distance)
+
   ids = ring_ids(layers)
   thinned = thinning.apply(ids.map(id => layers[id.rank].patches[id.patch].rings[id.ring]))
   for i, id in ids {
+    invariant layers.size == old layers.size
+    invariant every other: RingId {
+      (ring_at(layers, other) is none) == (ring_at(old layers, other) is none)
+    }
+
+    invariant every other in ids[..i] {
+      any k in 0..i {
+        ids[k] == other and identical(ring_at(layers, other), some(thinned[k]))
+      }
+    }
+
     layers[id.rank].patches[id.patch].rings[id.ring] = thinned[i]
   }
 }
