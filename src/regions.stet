@@ -128,11 +128,7 @@ fn ring_ids(layers: [Layer]) -> List<RingId> {
 
   var ids = List<RingId>()
   for rank, layer in layers {
-    invariant lists_rings_before(ids, layers, rank, 0, 0)
-
     for patch in 0..layer.patches.size {
-      invariant lists_rings_before(ids, layers, rank, patch, 0)
-
       for ring in 0..layer.patches[patch].rings.size {
         invariant lists_rings_before(ids, layers, rank, patch, ring)
 
@@ -150,7 +146,6 @@ fn thin(edit layers: List<Layer>, thinning: Thinning) {
   ids = ring_ids(layers)
   thinned = thinning.apply(ids.map(id => layers[id.rank].patches[id.patch].rings[id.ring]))
   for i, id in ids {
-    invariant layers.size == old layers.size
     invariant every other: RingId {
       (ring_at(layers, other) is none) == (ring_at(old layers, other) is none)
     }

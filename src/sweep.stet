@@ -31,6 +31,7 @@ pub proof fn cut_never_meets(a: Spot, b: Spot, c: Spot, p: Spot, q: Spot) {
   } else if twice_area(a, b, c) > 0 {
     left_cut_never_meets(a, b, c, p, q)
   } else {
+    // A right turn is a left turn that's walked backward.
     direction_is_ignored(a, b, p, q)
     direction_is_ignored(b, c, p, q)
     left_cut_never_meets(c, b, a, p, q)
@@ -95,11 +96,9 @@ proof fn share_is_covered(
 
   short_of_b = part * (w.a + w.b) - whole * w.b
   if short_of_b >= 0 {
-    prove part > 0
     they_meet(a, b, p, q, Weights { a: short_of_b, b: whole * w.b, c: part * w.c, d: part * w.d })
   } else {
     rest = whole - part
-    prove rest > 0
     they_meet(b, c, p, q, Weights { a: whole * w.a, b: -short_of_b, c: rest * w.c, d: rest * w.d })
   }
 }
@@ -145,12 +144,8 @@ proof fn meeting_is_on_the_cut(a: Spot, b: Spot, c: Spot, p: Spot, q: Spot, w: W
   claim is_on_first_side(c, a, b, p, q, w.c, w.d)
   claim twice_area(c, a, p) >= 0 or twice_area(c, a, q) >= 0
 
-  area_ignores_start(a, b, c)
-  area_ignores_start(b, c, a)
-  area_ignores_start(c, a, b)
   area_averages(a, b, a, c, p, q, w)
   area_averages(b, c, a, c, p, q, w)
-  area_averages(c, a, a, c, p, q, w)
 }
 
 // A line that crosses the cut and goes on to p, outside the triangle, crosses one of the other two

@@ -54,8 +54,9 @@ fn drop_corners(edit rings: List<ThinRing>, landmarks: Landmarks) {
   }
 
   while candidates.pop_front() is some(candidate) {
-    invariant have_same_wholes(rings, old rings)
     invariant has_kept_corners(kept, rings)
+
+    // Lines are apart after each drop, and not just at the end.
     invariant are_kept_apart(rings)
 
     Candidate { ring, bend } = candidate

@@ -106,8 +106,6 @@ proof fn layers_follow_the_mesh(
   claim every rank, layer in layers { follow(layer.patches, whole[rank].patches, distance) }
   claim are_layers_apart(layers)
 
-  keeping_all_is_a_thinning(whole, distance)
-  prove are_thinned(layers, whole, distance) and layers.size == whole.size
   prove every rank, layer in layers { follow(layer.patches, whole[rank].patches, distance) } by {
     layer_follows(whole, layers, rank, distance)
   }
@@ -124,12 +122,6 @@ proof fn layers_follow_the_mesh(
     )
     layers_stay_apart(whole, layers, low, high, distance)
   }
-}
-
-proof fn keeping_all_is_a_thinning(layers: [Layer], distance: F64) {
-  claim are_thinned(layers, layers, distance)
-
-  prove every edge: Edge { edge.border != :line or stands_for(edge, edge, distance) }
 }
 
 proof fn layer_follows(whole: [Layer], layers: [Layer], rank: Size, distance: F64) {
@@ -217,6 +209,8 @@ proof fn layers_stay_apart(whole: [Layer], layers: [Layer], low: Size, high: Siz
   } by {
     one = RingId { rank: low, patch: p, ring: r }
     other = RingId { rank: high, patch: q, ring: s }
+
+    // Both were thinned from rings that were apart.
     ring_follows(whole, layers, one, distance)
     ring_follows(whole, layers, other, distance)
     prove are_rings_apart(whole, one, other)

@@ -24,12 +24,6 @@ proof fn kept_edges_are_a_thinning(thin: ThinRing, ring: Ring) {
     if thin.edge_at(corner) is some(cut) {
       any edge in thin.whole.edges { edge.border == cut.border and edge.to == cut.to }
     }
-  } by {
-    if thin.bends[corner] is some(bend) {
-      last = if bend.after == 0 { thin.bends.size - 1 } else { bend.after - 1 }
-      prove last == corner or (comes_between(corner, last, bend.after) and thin.bends[last] is none)
-      prove thin.whole.edges[last].to == thin.whole.edges[bend.after].from
-    }
   }
 }
 
@@ -45,5 +39,4 @@ proof fn edge_is_stood_for(thin: ThinRing, corner: Int, passed: Int) {
 
   next = if passed + 1 == thin.bends.size { 0 } else { passed + 1 }
   prove edge.to == thin.whole.edges[next].from
-  prove thin.bends[corner]?.after == next or thin.bends[next] is none
 }

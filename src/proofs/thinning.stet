@@ -94,6 +94,7 @@ proof fn dropping_keeps_two_apart(
     if other.edge_at(j) is some(edge) { are_apart(Edge { from: a, to: c, border: :line }, edge) }
   } by {
     if other.edge_at(j) is some(line) and line.border == :line and other.bends[j] is some(start) {
+      // The line's far end is a kept corner too, so neither end is swept.
       prove other.edge_at(start.after)?.from == line.to
       cut_never_meets(a, b, c, line.from, line.to)
     }
@@ -125,7 +126,6 @@ proof fn dropping_keeps_rings_apart(
   } by {
     if are_still_apart(other, earlier[ring]) { either_ring_may_be_first(other, earlier[ring]) }
     dropping_keeps_two_apart(earlier[ring], rings[ring], other, bend, a, b, c)
-    either_ring_may_be_first(rings[ring], other)
   }
 }
 
@@ -146,7 +146,4 @@ proof fn two_rings_are_apart(one: ThinRing, other: ThinRing, first: Ring, second
   require one.has_edges_of(first), other.has_edges_of(second), are_still_apart(one, other)
 
   claim first.is_apart_from(second)
-
-  prove every a in first.edges { first.edges.has(a) }
-  prove every b in second.edges { second.edges.has(b) }
 }
