@@ -78,6 +78,9 @@ test "addresses just inside a line stay inside it" {
   expect map.samples == 901 and map.misdrawn.is_empty() and sizes(map)[0] < 113
   expect map.findings.all(finding => finding.verdict == :band(1))
   expect addresses.all(address => covers(map.contours[0].regions, address))
+
+  backward = Request { ..airport, addresses: addresses.reversed(), thinning_distance: 50.0 }
+  expect contours.draw(backward, noise).contours == map.contours
 }
 
 test "a gap isn't thinned" {
@@ -95,6 +98,19 @@ test "65,000 points come down to a few hundred" {
 
   map = contours.draw(Request { ..request, thinning_distance: 1.0 }, noise)
   expect map.samples == 147_357 and sizes(map) is [4..=200, 4..=120]
+}
+
+test "a stopped map's samples thin to the same map, and another distance needs no calls" {
+  request = Request { ..airport, thinning_distance: 50.0 }
+  stopped = contours.draw(Request { ..request, limit: 400 }, noise)
+  expect not stopped.is_finished
+  expect sizes(stopped)[0] < sizes(contours.draw(Request { ..airport, limit: 400 }, noise))[0]
+
+  map = contours.draw(Request { ..request, known: stopped.known }, noise)
+  expect map.samples == 465 and map.contours == contours.draw(request, noise).contours
+
+  finer = contours.draw(Request { ..airport, known: map.known, thinning_distance: 5.0 }, noise)
+  expect finer.samples == 0 and sizes(finer)[0] == 50
 }
 
 test "a distance is refused if it's negative or isn't finite" {
