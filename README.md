@@ -72,8 +72,8 @@ The header, dist/c/contours.h, describes every field. A map has:
   Without one their rims are split to the full depth, and each step of `depth` doubles those samples.
 - **The library itself takes about 5 µs and 1 KB for each sample.** Each level adds about 0.5 µs, so
   1,000 levels take 100 times as long. That goes for the known samples that a map uses too, and a
-  limit doubles the time. The model is called on your thread, which should have 72 KB of stack to
-  spare, as well as what the model needs.
+  limit doubles the time. The model is called on your thread, which should have 76 KB of stack to
+  spare, or 128 KB with a thinning distance, as well as what the model needs.
 
 ## Stopping and carrying on
 `limit` is the most calls of the model to make, and `known` brings samples that needn't be computed
@@ -142,6 +142,35 @@ Here's the example's model with no addresses, at depth 10, and with no answer ov
 | 6 | 4,420 | 4,978 | 6.01 |
 | none | 61,485 | 69,837 | 6.02 |
 
+## Choosing a thinning distance
+`thinning_distance` drops points from the outlines, so that a map is small enough to publish. It's
+in the grid's unit, and each dropped point is within it of the straight piece that replaces it.
+Leaving it out, or 0, keeps every point. One that's negative or isn't finite is refused as
+`bad_thinning_distance`.
+
+Choose the most that a line can be out without anyone noticing, such as the ground that one pixel
+covers at your closest zoom. A few metres suits a street map. To try another distance, pass the
+map's `known` back in: a finished map then costs no calls. Here's the example's model with no
+addresses or search depth, at depth 10 and a tolerance of 0:
+
+| `thinning_distance` | Points | km² at 55 dB | km² at 65 dB |
+|-|-:|-:|-:|
+| 0 | 65,466 | 9.935 | 0.993 |
+| 1 | 174 | 9.928 | 0.992 |
+| 5 | 82 | 9.907 | 0.987 |
+| 50 | 34 | 9.820 | 0.892 |
+
+- **It changes the areas a little,** since regions follow the thinned outlines. A rounded region
+  shrinks, by up to about the distance times its outline's length. Quote areas from an unthinned map.
+- **No point is moved or added, and no outline, region or hole is lost.** An outline keeps its first
+  and last points. The gaps aren't thinned, and nor are a region's stretches along them or the edge.
+- **Every address is drawn in the same band as before.** The model's calls, `findings`, `misdrawn`,
+  `known` and `coarse_cells` don't change either. An unfinished map is thinned too.
+- **Points are dropped until no other can go.** One stays if an address needs it, or if its outline
+  would otherwise collapse, lie along the map's edge, or touch or pass over an outline or a gap. So
+  lines that are closer together than the distance keep more points.
+- **It takes about 1 to 4 µs and 300 bytes for each unthinned point.**
+
 ## What's proved
 These hold for every request and every model, whenever `draw` returns. The claims are at the top of
 `draw` in contours.stet, src/rules.stet defines those about outlines, and the steps are in src/proofs/.
@@ -161,11 +190,14 @@ These hold for every request and every model, whenever `draw` returns. The claim
 - **A gap's cell that a line runs into is split as often as `depth` allows, or is listed for the
   limit,** whatever the search depth. That's any with a side whose ends are on both sides of a level.
   That an outline's end is on such a cell, and that those splits give the finest size, is only tested.
-- **Outlines for different levels never cross or touch.** That an outline never meets itself, or
-  another for the same level, is only tested.
+- **Outlines for different levels never cross or touch,** thinned or not. That an outline never
+  meets itself, or another for the same level, is only tested.
 - **No outline goes missing.** If a cell isn't a gap and has corners on both sides of a level, its
-  line is in one of that level's outlines, and the outlines have nothing but such lines. The cells
+  line is in one of that level's unthinned outlines, and those have nothing but such lines. The cells
   never overlap, and each side of one is on the map's edge or is a whole side of another.
+- **Every unthinned point is within the thinning distance of one of its level's thinned outlines,**
+  and no point is moved or added. That it's the point's own outline is only tested, and so is the
+  function that measures a distance, `Spot.distance_to`.
 - **A region that isn't marked `is_cut_off` has an outline all the way around it,** and around each
   of its holes. That one which is marked really touches a gap or the edge is only tested.
 - **Apart from too small a `limit`, a request is refused exactly when** it has levels out of order, a
@@ -191,6 +223,10 @@ Besides what's named above: which ground each region and gap covers, holes, pare
 are handed back, that stopping loses nothing, where a limit is spent, the rest of `coarse_cells`,
 and which problem and index a refusal names.
 
+Of thinning, it's only tested that addresses keep their drawn bands, that lines stay clear of gaps,
+that no other point can go, that outlines keep their ends and their order, that no region or hole is
+lost, and that the calls and the rest of the map are the same as without it.
+
 tests/rules.tests draws random models that have ties, infinities and gaps, at random search depths
 and limits, and checks rules 1 to 9 and 13 in NOTES.md with exact geometry of its own. Its maps go to
 depth 16 around a patch of random values, or have up to 40 levels, and their addresses can be any
@@ -201,5 +237,8 @@ tests/sampling.tests draws random hills, ridges and coasts, and checks that line
 the cells that they're promised, and that mirroring, ties and the addresses' order don't change
 them. It also checks rule 10, that a lower search depth samples no new place, and rules 11 and 12,
 that stopping loses nothing, with random samples known.
+tests/rules.tests thins its random maps too, by anything from a sliver of the finest cell to more
+than the map. It checks rules 14 to 17 and the earlier ones, and tries dropping each point that's
+left. tests/thinning.tests thins models with known answers.
 hosts/c/test_contours.c tests the C interface, with up to 200,000 addresses and 1,000 levels, and
-times a long street that's listed from each end.
+times a long street that's listed from each end, and the thinning of long and crowded lines.
