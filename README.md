@@ -174,36 +174,42 @@ addresses or search depth, at depth 10 and a tolerance of 0:
 ## What's proved
 These hold for every request and every model, whenever `draw` returns. The claims are at the top of
 `draw` in contours.stet, src/rules.stet defines those about outlines, and the steps are in src/proofs/.
+A *cell* is one of the triangles that the map is cut into, with a sample at each corner.
 
 - **The model is never called more often than the limit, twice for one place, or for a known place.**
-  `samples` is the number of calls, and a refused request makes none. The proof counts the calls of
-  one function, `ask`, which is proved to call the model once and return its answer. That no other
-  code calls the model is only tested. For the addresses and corners, the limit rests on a check below.
+  `samples` is the number of calls, and a refused request makes none. The proof counts the calls that
+  go through one function, `ask`. That no other code calls the model is only tested. For the
+  addresses and the grid's corners, the limit is checked on every call, as described below.
 - **A map is finished exactly when no cell is listed for the limit,** and one that isn't finished has
-  spent the whole of its limit.
+  spent the whole of its limit. That every cell which the limit stopped is listed, so that a
+  finished map really has nothing left to do, is only tested.
 - **An address's value is the one that's known for it, or else what the model returned for it,** and
   its verdict follows from that value. It's too close to call exactly when it's within the margin of
   a level, and then the nearest level is named. `too_close` lists just those addresses, each once
-  and in order. A distance from a level is what subtracting two doubles gives.
+  and in order. The distance from a level is rounded, as when you subtract two doubles.
 - **Every outline closes, or ends where it says:** on the map's edge, or on the boundary of one of
   the map's `gaps`.
 - **A gap's cell that a line runs into is split as often as `depth` allows, or is listed for the
-  limit,** whatever the search depth. That's any with a side whose ends are on both sides of a level.
-  That an outline's end is on such a cell, and that those splits give the finest size, is only tested.
+  limit,** whatever the search depth. A line runs into a cell if one corner reaches its level and
+  another is under it. That an outline ends on such a cell, and that those splits give the finest
+  size, is only tested.
 - **Outlines for different levels never cross or touch,** thinned or not. That an outline never
   meets itself, or another for the same level, is only tested.
-- **No outline goes missing.** If a cell isn't a gap and has corners on both sides of a level, its
-  line is in one of that level's unthinned outlines, and those have nothing but such lines. The cells
-  never overlap, and each side of one is on the map's edge or is a whole side of another.
+- **Every line that the cells show is drawn.** If a cell isn't a gap and has corners on both sides of
+  a level, that level's unthinned outlines pass through it, and they pass through no other cells.
+  A loud spot between the samples can still be missed.
+- **The cells fit together.** They never overlap, and each side of one is on the map's edge or is a
+  whole side of another.
 - **Every unthinned point is within the thinning distance of one of its level's thinned outlines,**
-  and no point is moved or added. That it's the point's own outline is only tested, and so is the
-  function that measures a distance, `Spot.distance_to`.
+  and those are made only of unthinned points. That it's near its own outline, so that no outline is
+  lost, is only tested. So is the function that measures a distance, `Spot.distance_to`.
 - **A region that isn't marked `is_cut_off` has an outline all the way around it,** and around each
-  of its holes. That one which is marked really touches a gap or the edge is only tested.
-- **Apart from too small a `limit`, a request is refused exactly when** it has levels out of order, a
-  number that's out of its range or (unless it's a known value) isn't finite, or two known values
-  for one place. A `limit` is only refused if it's under the least that's reported. That this really
-  is the least that would do is only tested.
+  of its holes. For a region that is marked, it's only tested that it follows its outlines, and that
+  it really touches a gap or the edge.
+- **A request is refused if it's bad, and otherwise only for its `limit`.** It's bad if its levels
+  are out of order, one place has two different known values, or a number other than a known value
+  is out of its range or isn't finite. A refused `limit` is under the least that's reported. That
+  this really is the least that would do is only tested.
 
 The proofs about outlines stop in two places. They're about positions in whole steps of 2^-26 of a
 unit, and it's only tested that the doubles you get are exactly those. And they say that the lines
