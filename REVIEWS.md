@@ -43,3 +43,55 @@ is 10, tolerance is 0.1, and the model is 120 - 20 log10(r).
 6. **Leaving out the search depth can be very costly.** If the model is NaN where y < -2600, depth 16
    takes 5.3 million calls and 5.3 GB, against 732 calls with a search depth of 2. Running out of
    memory stops the caller's process, and loses that request's samples. That last wasn't tried.
+
+## 2027-01-07, of 71ef240
+**No bug found.** This review looked where the one above didn't, also from throwaway callers of the
+C release.
+
+### What was tried
+- 4,000 runs of five requests, where the grid, levels, depths and addresses changed each time, and
+  the earlier samples came back shuffled, repeated and partly lost. Checked: the least limit, that no
+  call was wasted, `is_finished`, the coarse cells' sizes, and that the finished map was exactly a
+  fresh one. Moving each grid to near the coordinate limit changed no area or count of calls.
+- Known areas: 9,000 lobes and runways at many angles, and a source at 2,500 places in a square. No
+  lobe of 200 or more across, or circle of 350 or more, was out by over 0.3%. Also models that are
+  rounded, capped or jittery, or that return -999 or the largest double for "no answer".
+- Whether a wall, ripples or jitter on one half of a map starve the other half's lines of a limit.
+- Running out of memory inside `contours_TRY`, at 991 different caps. Each gave its status, and the
+  next map was right. Also a host with floating-point traps, flush-to-zero or timer signals; a model
+  that forks, throws or jumps out; and addresses at every scale, thinned on a 136 KB stack.
+- Times at spacings from 1 to 10,000,000, and for thinning lines that hug each other, a gap or the
+  edge, or up to 1,000 levels on one cliff. The longest was 72 s, for 10 million points. Thinning
+  took up to 6 µs a point at such sizes, where README.md says about 1 to 4.
+- 248,832 grids made of extreme integers, each refused for the right reason.
+- The demo under valgrind, with bad paths and on a full disk. It reports a picture that it can't
+  save, but with `> /dev/full` it loses its printed report and exits with 0. That isn't counted as a
+  bug, since it only prints a fixed example.
+
+### For the owner to decide
+These follow from gaps that README.md names, so none is counted as a bug. The request and the model
+are those of the review above, unless a line says otherwise. Every map here says that it's finished.
+
+1. **A search depth doesn't find the spots that its advice suggests.** README.md says to make
+   `spacing / 2^search_depth` the smallest spot that you need. Move the source to (0, 240), with one
+   level of 80. Its circle is 200 across, yet the map is empty at search depths of 2, 3 and 10, and
+   with a tolerance of 0. So is the map of a lobe that's 4,000 by 100
+   (55 - 20 log10(hypot((x - 100) / 50, (y - 200) / 2000) + 0.001), level 55). Only the other advice,
+   on spacing, is safe. Should the section on search depth say so?
+2. **A small search depth can draw a gap narrower,** where README.md only says wider. Let the model
+   be NaN on a river, where |y - 1000 - 0.3 x| < 20. With a search depth of 4, it's one gap that cuts
+   the region for 55 in two. With the suggested 2 or 3, the gaps cover just 13% or 29% of it, and the
+   region is drawn across the rest.
+3. **One NaN can hide a whole level.** Let the model be NaN only at (0, 0), as 0 / 0 at a source
+   would be, and add a level of 85. Its area is 9,917 with no search depth. With 2 or 3 it's 0, and
+   there's no region to be marked as cut off. Only the gap hints at it.
+4. **Known samples can contradict the map.** In 1, an address at (10, 240) uncovers the circle. Pass
+   that map's `known` back without the address, and the map is empty again, though 103 of those
+   samples reach the level. Rule 12 in NOTES.md requires that. Should such samples be listed?
+5. **A value that's just the margin from a level can go either way.** With a margin of 0.1, values of
+   64.9 and 65.1 are too close to call, but 54.9 and 55.1 aren't, because of how doubles round. A
+   model that reports tenths will meet this. A margin of 0.15 would avoid it.
+6. **A model that's rougher than the tolerance is costly, or fools the estimate.** Rounded to whole
+   decibels, the model takes 585,153 calls in place of 865, and still 156,457 with a search depth of
+   3. With round(60 + x / 125), the line for 55 is at x = -625 and not -687.5, even at a tolerance of
+   1e-9, and no cell is listed as coarse. Should README.md ask for unrounded values?
