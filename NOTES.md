@@ -1,9 +1,7 @@
 # Notes
 
 ## Open questions
-- Thinning drops points "until no other can go". May one go if outlines would then meet, or a region
-  would spread over a gap? It's taken that it may not, since the rules below come first. So a point
-  can stay though it's within the distance and no address needs it.
+None.
 
 ## Rules that must always hold
 These hold at any search depth and thinning distance, and however early a limit stops the map.
