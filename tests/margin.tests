@@ -1,0 +1,32 @@
+// Checks which addresses are too close to call, at the very edge of the margin.
+
+import contours { Request, Verdict }
+import ./helpers { airport, at }
+
+fn verdict(value: F64, margin: F64, levels: [F64] = airport.levels) -> Verdict {
+  request = Request { ..airport, levels, depth: 0, addresses: [at(900.0, 200.0)], margin }
+  map = contours.draw(request, _ => value)
+  expect map.too_close.has(0) == (map.findings[0].verdict is :too_close(_))
+  map.findings[0].verdict
+}
+
+test "a value in tenths that's just the margin from a level is too close to call" {
+  expect [54.9, 55.1, 64.9, 65.1].map(value => verdict(value, 0.1))
+    == [:too_close(0), :too_close(0), :too_close(1), :too_close(1)]
+  expect [54.8, 55.2, 64.8, 65.2].map(value => verdict(value, 0.2))
+    == [:too_close(0), :too_close(0), :too_close(1), :too_close(1)]
+}
+
+test "one that's any farther has a band" {
+  expect [54.8, 55.2, 55.1000001].map(value => verdict(value, 0.1))
+    == [:band(0), :band(1), :band(1)]
+}
+
+test "a margin of 0 takes in only the level itself" {
+  expect verdict(55.0, 0.0) == :too_close(0) and verdict(55.00000000000001, 0.0) == :band(1)
+}
+
+test "no margin takes in an infinite value" {
+  expect verdict(F64.infinity(), F64.max_value()) == :band(2)
+  expect verdict(-F64.infinity(), F64.max_value()) == :band(0)
+}
