@@ -46,12 +46,17 @@ pub spec fn is_right(finding: Finding, levels: [F64], margin: F64) -> Bool {
   match finding.verdict {
     :no_value => value.is_nan()
     :too_close(rank) => rank < levels.size
-      and (value - levels[rank]).abs() <= margin
+      and is_within(margin, value, levels[rank])
       and is_nearest(rank, value, levels)
     :band(band) => not value.is_nan() and band <= levels.size and every rank, level in levels {
-      (rank < band) == (value >= level) and not (value - level).abs() <= margin
+      (rank < band) == (value >= level) and not is_within(margin, value, level)
     }
   }
+}
+
+// The distance is over the margin by no more than a billionth of the margin.
+spec fn is_within(margin: F64, value: F64, level: F64) -> Bool {
+  value.is_finite() and (value - level).abs() - margin <= margin / 1e9
 }
 
 // No level is nearer, none lies between this one and the value, and a tie goes to the one below.

@@ -1,6 +1,7 @@
 // Checks which addresses are too close to call, at the very edge of the margin.
 
 import contours { Request, Verdict }
+import random
 import ./helpers { airport, at }
 
 fn verdict(value: F64, margin: F64, levels: [F64] = airport.levels) -> Verdict {
@@ -29,4 +30,33 @@ test "a margin of 0 takes in only the level itself" {
 test "no margin takes in an infinite value" {
   expect verdict(F64.infinity(), F64.max_value()) == :band(2)
   expect verdict(-F64.infinity(), F64.max_value()) == :band(0)
+}
+
+test "the margin can be passed by a billionth of itself, and no more" {
+  (margin, sign) = (each(1e-300, 0.1, 3.0, 1e300), each(1.0, -1.0))
+  expect verdict(sign * margin * (1.0 + 0.999e-9), margin, [0.0]) == :too_close(0)
+  expect verdict(sign * margin * (1.0 + 1.001e-9), margin, [0.0]) is :band(_)
+  expect verdict(sign * 1_000_000_001.0, 1e9, [0.0]) == :too_close(0)
+}
+
+// The right answer is worked out in whole steps of the last decimal place, where nothing rounds.
+test "decimal values get the verdicts that they would on paper" (seed: u64) {
+  var rng = random.new(seed)
+  per_decibel = 10.pow(rng.below(5))
+  level = rng.below(400 * per_decibel) - 200 * per_decibel
+  margin = rng.below(if rng.chance(0.5) { 4 } else { 10 * per_decibel })
+
+  scale = F64(per_decibel)
+  for offset in [-margin - 1, -margin, margin, margin + 1] {
+    expected: Verdict = if offset.abs() <= margin {
+      :too_close(0)
+    } else if offset < 0 {
+      :band(0)
+    } else {
+      :band(1)
+    }
+
+    expect verdict(F64(level + offset) / scale, F64(margin) / scale, [F64(level) / scale])
+      == expected
+  }
 }
