@@ -8,7 +8,8 @@ These hold at any search depth and thinning distance, and however early a limit 
 
 1. The model is never called more often than the limit, twice for one place, or for a known place.
 2. An address is classified from its own value, known or computed, whatever the map shows there.
-3. An address within the margin of a level is listed as too close to call, and no other is.
+3. An address within the margin of a level is listed as too close to call, and no other is. It's
+   within the margin if its distance is over the margin by no more than a billionth of the margin.
 4. Every outline closes, or ends at the map's edge or at a marked gap.
 5. Outlines never cross or touch, whether they're for the same level or for different ones.
 6. A level's regions cover the ground that's drawn as at least that loud, and an area leaves out
@@ -48,6 +49,7 @@ These hold at any search depth and thinning distance, and however early a limit 
   a tiny ring, with almost no area.
 - An address that's within the margin of two levels is reported against the nearer, or the lower in
   a tie. With a margin of 0, only a value that equals a level is too close.
+- A value whose distance from a level is infinite, or overflows a double, isn't too close to it.
 - An address off the map is computed and classified like any other, but no cells are split for it.
 - An address that's off the map or in a gap is never listed as misdrawn. One that's exactly on a
   line counts as drawn on its louder side, and one on a gap's rim as on the ground beside the gap.

@@ -67,6 +67,9 @@ The header, dist/c/contours.h, describes every field. A map has:
 - **Choose a spacing that's no larger than the smallest feature you care about.** A loud spot or a
   gap that lies between samples can be missed unless it has an address in it. For the same reason,
   `tolerance` is an estimate and not a bound.
+- **A value that's just the margin from a level is too close to call.** Its distance can be over
+  `margin` by a billionth of `margin`, so 55.1 is within 0.1 of 55, though as doubles it's a hair
+  farther. A margin of 0 takes in only the level itself, and an infinite value is never too close.
 - **A tolerance of 0 splits every cell on a line to the full depth,** which can take many samples.
 - **Give a search depth if your model has gaps, cliffs or infinite ground,** as `log10(0)` is.
   Without one their rims are split to the full depth, and each step of `depth` doubles those samples.
@@ -185,8 +188,9 @@ A *cell* is one of the triangles that the map is cut into, with a sample at each
   finished map really has nothing left to do, is only tested.
 - **An address's value is the one that's known for it, or else what the model returned for it,** and
   its verdict follows from that value. It's too close to call exactly when it's within the margin of
-  a level, and then the nearest level is named. `too_close` lists just those addresses, each once
-  and in order. The distance from a level is rounded, as when you subtract two doubles.
+  a level, allowing a billionth of the margin, and then the nearest level is named. `too_close`
+  lists just those addresses, each once and in order. The distance and the allowance are rounded, as
+  doubles are. That the allowance is enough for numbers of up to four decimal places is only tested.
 - **Every outline closes, or ends where it says:** on the map's edge, or on the boundary of one of
   the map's `gaps`.
 - **A gap's cell that a line runs into is split as often as `depth` allows, or is listed for the

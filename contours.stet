@@ -50,7 +50,8 @@ pub data Request {
   // How many times the square around each address is halved, up to `depth`. Where the map
   // disagrees with an address's own value, it's split further whatever this says.
   address_depth: Int = 0,
-  // An address is too close to call if its value is within this of a level.
+  // An address is too close to call if its value is within this of a level. It can be farther by a
+  // billionth of this, so that 55.1 is within 0.1 of 55, however those are rounded.
   margin: F64 = 0.0,
   // How finely to look where no line has been found, from 0 to `depth`. Past this, a cell is split
   // only if it has corners on both sides of a level, or a neighbor or an address needs it. Even 0

@@ -23,12 +23,16 @@ pub fn classify(value: F64, levels: Levels, margin: F64) -> Finding {
 
   band = levels.band_of(value) else return Finding { value, verdict: :no_value }
   if nearest_level(value, band, levels.values) is some(nearest)
-      and (value - levels.values[nearest]).abs() <= margin {
+      and covers(margin, (value - levels.values[nearest]).abs()) {
     return Finding { value, verdict: :too_close(nearest) }
   }
 
   Finding { value, verdict: :band(band) }
 }
+
+// The allowance is for decimals, since as doubles 55.1 - 55 is a hair more than 0.1. Adding it to
+// the largest margin would overflow, and so take in an infinite distance.
+fn covers(margin: F64, distance: F64) -> Bool { distance - margin <= margin / 1e9 }
 
 // Only the levels on each side are compared, since a farther one's distance can round to the same.
 fn nearest_level(value: F64, band: Size, levels: [F64]) -> Size? {

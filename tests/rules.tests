@@ -491,6 +491,12 @@ fn Drawing.expect_real_gaps(self) {
   }
 }
 
+fn is_within(margin: F64, value: F64, level: F64) -> Bool {
+  if not value.is_finite() { return false }
+  excess = whole(value).sub(whole(level)).abs().sub(whole(margin))
+  excess.mul_int(1_000_000_000).compare(whole(margin)) <= 0
+}
+
 // An address is classified from the model's answer there.
 fn Drawing.expect_right_findings(self) {
   for index, address in @addresses {
@@ -498,7 +504,7 @@ fn Drawing.expect_right_findings(self) {
       @asked.first_where(question => question.0 == address) else panic("the model wasn't asked")
 
     finding = @map.findings[index]
-    is_close = @levels.any(level => (value - level).abs() <= @margin)
+    is_close = @levels.any(level => is_within(@margin, value, level))
     expect finding.value.bits() == value.bits() and @map.too_close.has(index) == is_close
     match finding.verdict {
       :no_value => expect value.is_nan()

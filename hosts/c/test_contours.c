@@ -282,7 +282,7 @@ static void test_whole_city(void) {
     double value = ripples(homes[i]);
     contours_Finding finding = map.findings.data[i];
     CHECK(finding.value == value);
-    if (fabs(value - 55) <= 0.5 || fabs(value - 65) <= 0.5) {
+    if (fmin(fabs(value - 55), fabs(value - 65)) - 0.5 <= 0.5 / 1e9) {
       CHECK(close < map.too_close.size && map.too_close.data[close++] == (int64_t)i);
     } else {
       CHECK(finding.verdict.kind == contours_Verdict_band);
