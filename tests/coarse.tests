@@ -1,6 +1,6 @@
 // Checks which cells a map lists as left coarse, and what it says of them.
 
-import contours { Grid, Request }
+import contours { CoarseCell, Grid, Point, Request }
 import ./helpers { airport, at, noise, with_cliff, with_near_sea }
 
 test "the finest cells are listed if they have a line that isn't true to the tolerance" {
@@ -41,4 +41,33 @@ test "each cell of a line along infinite ground is listed, with no estimate" {
 
   expect map.coarse_cells.size == map.contours[0].outlines[0].points.size - 1
   expect map.coarse_cells.all(cell => cell.error == F64.infinity())
+}
+
+fn area_of(cells: [CoarseCell]) -> F64 {
+  cells.sum(cell => {
+    [a, b, c] = cell.corners
+    ((b.x - a.x) * (c.y - a.y) - (b.y - a.y) * (c.x - a.x)) / 2.0
+  })
+}
+
+const three_rings = Request { ..airport, levels: [55.0, 65.0, 85.0] }
+
+fn with_no_value_at_source(point: Point) -> F64 {
+  if point == at(0.0, 0.0) { F64.nan() } else { noise(point) }
+}
+
+test "a gap that's coarse enough to hide a level has its cells listed" {
+  (search_depth, samples, area) = each((2, 597, 62_500.0), (3, 641, 15_625.0))
+  map = contours.draw(Request { ..three_rings, search_depth }, with_no_value_at_source)
+
+  expect map.samples == samples and map.contours[2].area == 0.0 and map.is_finished
+  expect map.coarse_cells.size == 8 and area_of(map.coarse_cells) == area
+  expect map.coarse_cells.all(cell => cell.error == F64.infinity())
+}
+
+test "a full search uncovers that level, and lists nothing" {
+  search_depth: Int? = each(10, none)
+  map = contours.draw(Request { ..three_rings, search_depth }, with_no_value_at_source)
+  expect map.samples == 1053 and map.contours[2].area.round() == 9917.0
+  expect map.coarse_cells.is_empty()
 }
