@@ -200,6 +200,13 @@ export fn draw(request: Request, model: fn(Point) -> F64) -> NoiseMap fails Prob
     }
   }
 
+  // A gap's cell that has a corner with a value is split to the full depth, or is listed.
+  claim if succeeds {
+    every regions.contours(drawn_from, _, _) returned _ {
+      refine.lists_coarse_rims(drawn_from.cells, request.depth, result.coarse_cells)
+    }
+  }
+
   // Outlines for different levels never cross or touch.
   claim if succeeds {
     every high in 0..result.contours.size {

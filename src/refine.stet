@@ -51,12 +51,29 @@ pub spec fn meets_gaps_finely(
 }
 
 spec fn is_left_for_limit(cell: Cell, coarse: [CoarseCell]) -> Bool {
-  any listed in coarse {
-    listed.reason == :limit
-      and listed.corners[0].is_at(cell.apex.spot)
-      and listed.corners[1].is_at(cell.left.spot)
-      and listed.corners[2].is_at(cell.right.spot)
+  any listed in coarse { listed.reason == :limit and listed.is_at(cell) }
+}
+
+spec fn CoarseCell.is_at(self, cell: Cell) -> Bool {
+  @corners[0].is_at(cell.apex.spot)
+    and @corners[1].is_at(cell.left.spot)
+    and @corners[2].is_at(cell.right.spot)
+}
+
+// Each leaf that has corners with and without a value has been split as often as the depth allows,
+// or else is listed.
+pub spec fn lists_coarse_rims(cells: [Cell], depth: Int, coarse: [CoarseCell]) -> Bool {
+  every cell in cells {
+    if is_coarse_rim(cell, depth) {
+      any listed in coarse { listed.is_at(cell) }
+    }
   }
+}
+
+spec fn is_coarse_rim(cell: Cell, depth: Int) -> Bool {
+  cell.is_leaf()
+    and cell.generation < 2 * depth
+    and any side in cell.sides() { side.from.value.is_nan() != side.to.value.is_nan() }
 }
 
 spec fn has_crossed_side(cell: Cell, levels: [F64]) -> Bool {
@@ -81,6 +98,7 @@ pub fn build_mesh(
   claim samples.follows(old samples)
   claim result.mesh.grid == grid
   claim meets_gaps_finely(result.mesh.cells, goal.levels.values, goal.depth, result.coarse)
+  claim lists_coarse_rims(result.mesh.cells, goal.depth, result.coarse)
   claim samples.is_spent() or every listed in result.coarse { listed.reason != :limit }
 
   if samples.limit is not none {

@@ -1,7 +1,8 @@
 // Checks which cells a map lists as left coarse, and what it says of them.
 
-import contours { CoarseCell, Grid, Point, Request }
-import ./helpers { airport, at, noise, with_cliff, with_near_sea }
+import contours { CoarseCell, Grid, NoiseMap, Point, Request }
+import random
+import ./helpers { airport, at, least_limit, noise, with_cliff, with_near_sea }
 
 test "the finest cells are listed if they have a line that isn't true to the tolerance" {
   (depth, listed) = each((0, 64), (1, 48), (2, 64), (3, 0))
@@ -70,4 +71,88 @@ test "a full search uncovers that level, and lists nothing" {
   map = contours.draw(Request { ..three_rings, search_depth }, with_no_value_at_source)
   expect map.samples == 1053 and map.contours[2].area.round() == 9917.0
   expect map.coarse_cells.is_empty()
+}
+
+type Triangle = [Point; 3]
+
+fn place_of(point: Point) -> (u64, u64) { (point.x.bits(), point.y.bits()) }
+
+// Works out the cells from the samples alone: one was split if the middle of its base was sampled.
+fn cells_of(grid: Grid, values: Map<(u64, u64), F64>) -> List<Triangle> {
+  var pending = List<Triangle>(), cells = List<Triangle>()
+  for column in 0..grid.columns {
+    for row in 0..grid.rows {
+      (west, south) = (F64(grid.west + column * grid.spacing), F64(grid.south + row * grid.spacing))
+      (east, north) = (west + F64(grid.spacing), south + F64(grid.spacing))
+      pending.push([at(east, south), at(east, north), at(west, south)])
+      pending.push([at(west, north), at(west, south), at(east, north)])
+    }
+  }
+
+  while pending.pop() is some([apex, left, right]) {
+    middle = at((left.x + right.x) / 2.0, (left.y + right.y) / 2.0)
+    if values.has(place_of(middle)) {
+      pending.extend([[middle, apex, left], [middle, right, apex]])
+    } else {
+      cells.push([apex, left, right])
+    }
+  }
+
+  cells
+}
+
+const field = Grid { west: 0, south: 0, spacing: 16, columns: 3, rows: 3 }
+
+fn random_point(edit rng: random.Rng) -> Point { at(48.0 * rng.float(), 48.0 * rng.float()) }
+
+// Lines run down a slope, past a lake and specks of odd values. Those lines and the addresses split
+// some of the gaps' cells as neighbors, long after the search depth has left them.
+fn draw_field(depth: Int, spare: Int?, edit rng: random.Rng) -> NoiseMap {
+  levels = List.filled_by(rng.below(3), i => 30.0 * (F64(i) + rng.float()))
+  addresses = List.filled_by(rng.below(4), _ => random_point(edit rng))
+  request = Request {
+    grid: field,
+    levels,
+    depth,
+    tolerance: F64(rng.below(2)),
+    addresses,
+    address_depth: rng.below(depth + 1),
+    search_depth: rng.below(depth + 1),
+  }
+
+  (lake, radius) = (random_point(edit rng), 20.0 * rng.float())
+  limit = spare.map(calls => least_limit(request) + calls)
+  contours.draw(Request { ..request, limit }, point => {
+    if (point.x - lake.x).hypot(point.y - lake.y) < radius { return F64.nan() }
+    if rng.chance(0.04) {
+      return [F64.nan(), F64.infinity(), -F64.infinity()][rng.below(3)]
+    }
+
+    point.x + point.y / 3.0
+  })
+}
+
+test "a gap's cell is listed, once, just if it has a value and isn't of the finest size" (
+  seed: u64,
+  spare: u8?,
+) {
+  var rng = random.new(seed)
+  depth = rng.below(6)
+  map = draw_field(depth, spare.map(calls => Int(calls)), edit rng)
+  values = Map.of(map.known, sample => (place_of(sample.point), sample.value))
+  cells = cells_of(field, values)
+  expect map.coarse_cells.all(listed => cells.has(listed.corners))
+
+  for cell in cells {
+    unanswered = cell.count(corner => values[place_of(corner)].is_nan())
+    if unanswered == 0 { continue }
+
+    side = (cell[1].x - cell[0].x).hypot(cell[1].y - cell[0].y)
+    is_coarse = unanswered < 3 and side > F64(field.spacing) / F64(1 << depth)
+    listings = map.coarse_cells.filter(listed => listed.corners == cell)
+    expect listings.size == if is_coarse { 1 } else { 0 }
+    expect listings.all(listed => listed.error == F64.infinity() and listed.reason != :depth)
+  }
+
+  expect map.is_finished or spare is not none
 }
