@@ -34,6 +34,8 @@ These hold at any search depth and thinning distance, and however early a limit 
     left coarse.
 17. Thinning loses no outline, region or hole, and keeps their order. It leaves the gaps alone, and
     a region's stretches along them and along the map's edge.
+18. A gap's cell that has a corner with a value is of the finest size, or is listed as left coarse:
+    for the limit if that stopped its split, and otherwise for the search depth.
 
 ## Other rules
 - A search depth runs from 0 to `depth`. Any other is refused as `bad_search_depth`, but only if the
@@ -43,6 +45,7 @@ These hold at any search depth and thinning distance, and however early a limit 
 - A cell that has a line may be split up to `depth`. Any other is split only while it's coarser than
   the search depth, whether it's on a gap's rim, the rim of infinite ground or a cliff, or is just
   near a level. The search depth doesn't limit a split that a neighbor or an address needs.
+- The cells that are listed for the search depth come after all the others.
 - "Too close to call" is a margin in decibels, not a distance. An address whose value is clear, but
   that the outlines put on the wrong side, keeps its band and is listed separately as `misdrawn`.
 - A value that equals a level counts as reaching it. So a lone sample that just equals a level gets

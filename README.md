@@ -111,13 +111,14 @@ while (result.kind == contours_NoiseMapOrProblem_ok && !result.ok.is_finished) {
   A place that isn't finite, or is given again with another value, is refused as `bad_known_sample`,
   which holds the first index at fault.
 
-A cell is in `coarse_cells` for one of two reasons. Its `error` is infinite if there's no estimate, as
-at depth 0, in a gap or on the rim of infinite ground.
+A cell is in `coarse_cells` for one of three reasons. Its `error` is infinite if there's no estimate,
+as at depth 0, in a gap or on the rim of infinite ground.
 
 | `reason` | What it means | What helps |
 |-|-|-|
 | `limit` | It would have been split, and not just for a neighbor, but the limit ran out. | Carrying on. |
 | `depth` | It's of the finest size, isn't a gap and has a line, but its error isn't under `tolerance`. | More `depth`, unless it's on a cliff. |
+| `search_depth` | It's a gap's cell that has a corner with a value, isn't of the finest size, and isn't listed for the limit. It may hide a line or a whole region, but doesn't make the map unfinished. | A larger `search_depth`, or none. Pass `known` back in, so that you pay only for the new samples. |
 
 ## Choosing a search depth
 `search_depth` says how finely to look where no line has been found. It's counted as `depth` is, and
@@ -132,6 +133,13 @@ a sample to a finished map, but a small one has costs:
 - **A gap is drawn wider, so a region beside it loses area.** The rim can be out by a whole cell of
   that size, and a line that lies within those cells can be hidden. Where an outline runs into the
   gap, a finished map still follows it to one of the finest cells.
+- **A gap can hide a whole region.** If the example's model has no answer at the source alone, a
+  search depth of 2 or 3 draws nothing at 85 dB, where there should be about 9,900 m². The map is
+  still finished, so look in `coarse_cells` for the reason `search_depth` before you quote an area.
+  A larger search depth, or none, shows what those cells hide.
+- **Most of a narrow gap can be missed.** On the example's grid, a search depth of 2 finds a river
+  that's 40 m wide in just three places, and regions are drawn across the rest. Only the parts that
+  were found have cells listed. A larger search depth follows it from there.
 - **A small loud spot is more easily missed,** and so is the narrow tip of a lobe, since a cell that's
   only near a level isn't split past it. An address in the spot still uncovers it.
 

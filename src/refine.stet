@@ -25,6 +25,9 @@ pub type Reason =
   | depth
   // It would have been split, and not just for a neighbor, but the limit ran out.
   | limit
+  // It's a gap's cell that has a corner with a value, isn't of the finest size, and isn't listed
+  // for the limit. It may hide a line, or a whole region.
+  | search_depth
 
 // A place where the map falls short of the request.
 pub data CoarseCell {
@@ -108,7 +111,7 @@ pub fn build_mesh(
   // The cells are made in one order, however the samples were come by, so that the same samples
   // always draw the same map.
   var mesh = Mesh.new(grid, edit samples, model), residents = move_in(addresses, mesh)
-  var coarse = List<CoarseCell>(), id = 0
+  var coarse = List<CoarseCell>(), unsearched = List<CellId>(), id = 0
 
   // New cells go at the end, so this reaches the halves of a neighbor that had to be split too.
   // That's how a narrow lobe is followed into cells whose own corners gave no sign of it, and how
@@ -118,6 +121,11 @@ pub fn build_mesh(
     invariant id <= mesh.cells.size
       and meets_gaps_finely(mesh.cells[..id], goal.levels.values, goal.depth, coarse)
     invariant samples.is_spent() or every listed in coarse { listed.reason != :limit }
+    invariant every i in 0..id {
+      if is_coarse_rim(mesh.cells[i], goal.depth) {
+        unsearched.has(i) or is_left_for_limit(mesh.cells[i], coarse)
+      }
+    }
 
     cell = mesh.cells[id]
     if cell.parent is some(parent) { move_into_halves(edit residents, parent, mesh) }
@@ -125,9 +133,23 @@ pub fn build_mesh(
       if not mesh.split(id, edit samples, model) { coarse.push(CoarseCell.of(cell, :limit)) }
     } else if goal.is_short_of_depth(cell) {
       coarse.push(CoarseCell.of(cell, :depth))
+    } else if cell.is_coarser_than(goal.depth) and is_on_gap_rim(cell) {
+      unsearched.push(id)
     }
 
     id += 1
+  }
+
+  // These wait until now, since a cell that the search passed over may yet be split for a neighbor.
+  for done, passed in unsearched {
+    invariant every i, cell in mesh.cells {
+      if is_coarse_rim(cell, goal.depth) {
+        unsearched[done..].has(i) or any listed in coarse { listed.is_at(cell) }
+      }
+    }
+
+    cell = mesh.cells[passed]
+    if cell.is_leaf() { coarse.push(CoarseCell.of(cell, :search_depth)) }
   }
 
   Refined { mesh, coarse }
@@ -245,7 +267,7 @@ fn Goal.wants_split(self, cell: Cell) -> Bool {
   if not cell.is_coarser_than(@search_depth) and not has_line(cell, @levels) { return false }
 
   // A gap's rim is traced whatever the tolerance, since a large gap cell could hide a line.
-  if cell.is_gap() { return not cell.values().all(value => value.is_nan()) }
+  if cell.is_gap() { return is_on_gap_rim(cell) }
 
   // A saddle can be flat along both of a square's diagonals, so one miss isn't trusted.
   is_accurate = cell.generation >= 2 and estimated_error(cell) < @tolerance
@@ -258,6 +280,10 @@ fn Goal.is_short_of_depth(self, cell: Cell) -> Bool {
     and not cell.is_gap()
     and estimated_error(cell) >= @tolerance
     and has_line(cell, @levels)
+}
+
+fn is_on_gap_rim(cell: Cell) -> Bool {
+  cell.is_gap() and not cell.values().all(value => value.is_nan())
 }
 
 // A gap's cell can have a line too. Its NaN corners are neither at a level nor under it.

@@ -1,6 +1,6 @@
 // Checks which cells a map lists as left coarse, and what it says of them.
 
-import contours { CoarseCell, Grid, NoiseMap, Point, Request }
+import contours { CoarseCell, Grid, NoiseMap, Point, Reason, Request }
 import random
 import ./helpers { airport, at, least_limit, noise, with_cliff, with_near_sea }
 
@@ -63,7 +63,7 @@ test "a gap that's coarse enough to hide a level has its cells listed" {
 
   expect map.samples == samples and map.contours[2].area == 0.0 and map.is_finished
   expect map.coarse_cells.size == 8 and area_of(map.coarse_cells) == area
-  expect map.coarse_cells.all(cell => cell.error == F64.infinity())
+  expect map.coarse_cells.all(cell => cell.reason == :search_depth and cell.error == F64.infinity())
 }
 
 test "a full search uncovers that level, and lists nothing" {
@@ -71,6 +71,29 @@ test "a full search uncovers that level, and lists nothing" {
   map = contours.draw(Request { ..three_rings, search_depth }, with_no_value_at_source)
   expect map.samples == 1053 and map.contours[2].area.round() == 9917.0
   expect map.coarse_cells.is_empty()
+}
+
+test "a gap's cell that the limit stopped is listed for that, and not for the search depth" {
+  (search_depth, for_limit, for_search) = each((0, 96, 8), (2, 136, 0))
+  map = contours.draw(Request { ..three_rings, search_depth, limit: 313 }, with_no_value_at_source)
+
+  expect not map.is_finished
+  expect map.coarse_cells.map(cell => cell.reason)
+    == List.filled(for_limit, Reason.limit) + List.filled(for_search, Reason.search_depth)
+}
+
+test "a search depth lists no cell until there's a gap, such as a narrow river" {
+  request = Request { ..airport, search_depth: 2 }
+  dry = contours.draw(request, noise)
+  expect dry.samples == 597 and dry.coarse_cells.is_empty()
+
+  map = contours.draw(request, point => {
+    if (point.y - 1000.0 - 0.3 * point.x).abs() < 20.0 { F64.nan() } else { noise(point) }
+  })
+
+  expect map.samples == 637 and map.gaps.size == 3 and map.is_finished
+  expect map.coarse_cells.size == 24 and area_of(map.coarse_cells) == 187_500.0
+  expect map.coarse_cells.all(cell => cell.reason == :search_depth)
 }
 
 type Triangle = [Point; 3]
@@ -132,7 +155,7 @@ fn draw_field(depth: Int, spare: Int?, edit rng: random.Rng) -> NoiseMap {
   })
 }
 
-test "a gap's cell is listed, once, just if it has a value and isn't of the finest size" (
+test "a cell on a gap's rim is listed, once, just if it isn't of the finest size" (
   seed: u64,
   spare: u8?,
 ) {
@@ -144,14 +167,14 @@ test "a gap's cell is listed, once, just if it has a value and isn't of the fine
   expect map.coarse_cells.all(listed => cells.has(listed.corners))
 
   for cell in cells {
-    unanswered = cell.count(corner => values[place_of(corner)].is_nan())
-    if unanswered == 0 { continue }
-
-    side = (cell[1].x - cell[0].x).hypot(cell[1].y - cell[0].y)
-    is_coarse = unanswered < 3 and side > F64(field.spacing) / F64(1 << depth)
     listings = map.coarse_cells.filter(listed => listed.corners == cell)
-    expect listings.size == if is_coarse { 1 } else { 0 }
-    expect listings.all(listed => listed.error == F64.infinity() and listed.reason != :depth)
+    if 0 < cell.count(corner => values[place_of(corner)].is_nan()) < 3 {
+      side = (cell[1].x - cell[0].x).hypot(cell[1].y - cell[0].y)
+      expect listings.size == if side > F64(field.spacing) / F64(1 << depth) { 1 } else { 0 }
+      expect listings.all(listed => listed.error == F64.infinity() and listed.reason != :depth)
+    } else {
+      expect listings.all(listed => listed.reason != :search_depth)
+    }
   }
 
   expect map.is_finished or spare is not none

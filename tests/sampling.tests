@@ -337,9 +337,12 @@ test "a cell that's listed for the limit is split in the whole map, and one for 
 
   for cell in job.draw([], least_limit(job.request) + rng.below(300)).coarse_cells {
     [_, a, b] = cell.corners
+    is_split = places.has((((a.x + b.x) / 2.0).bits(), ((a.y + b.y) / 2.0).bits()))
     match cell.reason {
-      :limit => expect places.has((((a.x + b.x) / 2.0).bits(), ((a.y + b.y) / 2.0).bits()))
+      :limit => expect is_split
       :depth => expect job.whole.coarse_cells.has(cell)
+      // Carrying on may split it for a neighbor.
+      :search_depth => expect is_split or job.whole.coarse_cells.has(cell)
     }
   }
 }

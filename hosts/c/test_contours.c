@@ -192,6 +192,24 @@ static void test_search_depth(void) {
   CHECK(samples_for_airport(&request) == 549);
 }
 
+static void test_coarse_gap(void) {
+  contours_Request request = {
+      .grid = {.west = -3000, .south = -3000, .spacing = 500, .columns = 12, .rows = 12},
+      .depth = 10,
+      .search_depth = {.is_some = true, .value = 0},
+  };
+
+  // Each square along the sea is cut into four cells, and three have a corner in it.
+  contours_NoiseMap map = draw_recorded(&request, airport);
+  CHECK(map.is_finished && map.coarse_cells.size == 12 * 3);
+  for (size_t i = 0; i < map.coarse_cells.size; i++) {
+    CHECK(map.coarse_cells.data[i].reason == contours_Reason_search_depth);
+    CHECK(map.coarse_cells.data[i].error == INFINITY);
+  }
+
+  contours_drop_NoiseMap(&map);
+}
+
 static void test_carrying_on(void) {
   const double levels[] = {55, 65};
   contours_Request request = {
@@ -396,6 +414,7 @@ int main(void) {
   test_bad_thinning_distance();
   test_bad_known_sample_and_limit();
   test_search_depth();
+  test_coarse_gap();
   test_carrying_on();
   test_most_levels();
   test_whole_city();
