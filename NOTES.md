@@ -36,6 +36,7 @@ These hold at any search depth and thinning distance, and however early a limit 
     a region's stretches along them and along the map's edge.
 18. A gap's cell that has a corner with a value is of the finest size, or is listed as left coarse:
     for the limit if that stopped its split, and otherwise for the search depth.
+19. A level's unthinned area is exactly the area that the same request gives with no thinning.
 
 ## Other rules
 - A search depth runs from 0 to `depth`. Any other is refused as `bad_search_depth`, but only if the

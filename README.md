@@ -39,7 +39,7 @@ int main(void) {
   contours_NoiseMapOrProblem result = contours_draw(&request, noise_at, NULL);
   if (result.kind != contours_NoiseMapOrProblem_ok) return 1;  // contours_describe says why.
 
-  printf("%.2f km2 reaches 65 dB\n", result.ok.contours.data[1].area / 1e6);
+  printf("%.2f km2 reaches 65 dB\n", result.ok.contours.data[1].unthinned_area / 1e6);
   for (size_t i = 0; i < result.ok.too_close.size; i++) {
     printf("address %d is too close to call\n", (int)result.ok.too_close.data[i]);
   }
@@ -51,7 +51,7 @@ The header, dist/c/contours.h, describes every field. A map has:
 
 | Field | What it holds |
 |-|-|
-| `contours` | For each level, its `outlines` (the lines), its `regions` (the ground that's at least that loud) and their total `area`. A region has an outer ring, holes, an area, and the region of the level below that it lies in. |
+| `contours` | For each level, its `outlines` (the lines), its `regions` (the ground that's at least that loud), their total `area`, and the `unthinned_area`, which is the one to quote. A region has an outer ring, holes, an area, and the region of the level below that it lies in. |
 | `gaps` | The regions where nothing is drawn, because the model returned NaN. |
 | `findings` | Each address's own value, and its verdict: a band, too close to call, or no value. |
 | `too_close` | The addresses that are within `margin` of a level. |
@@ -171,8 +171,11 @@ addresses or search depth, at depth 10 and a tolerance of 0:
 | 5 | 82 | 9.907 | 0.987 |
 | 50 | 34 | 9.820 | 0.892 |
 
-- **It changes the areas a little,** since regions follow the thinned outlines. A rounded region
-  shrinks, by up to about the distance times its outline's length. Quote areas from an unthinned map.
+- **Quote a level's `unthinned_area`.** It's exactly the `area` that the same request gives with no
+  thinning. A level's `area`, and each region's, follow the thinned outlines, as in the table.
+- **A small or narrow region can lose most of its area.** A rounded one shrinks by up to about the
+  distance times its outline's length. At a tolerance of 0.1, that model's circle for 95 dB is 36 m
+  across, and a distance of 20 takes it from 994 m² to 283.
 - **No point is moved or added, and no outline, region or hole is lost.** An outline keeps its first
   and last points. The gaps aren't thinned, and nor are a region's stretches along them or the edge.
 - **Every address is drawn in the same band as before.** The model's calls, `findings`, `misdrawn`,

@@ -45,8 +45,10 @@ pub data Contour {
   outlines: List<Outline>,
   // The ground where the noise is at least the level.
   regions: List<Region>,
-  // The total of the regions' areas.
+  // The total of the regions' areas, as they're drawn.
   area: F64,
+  // What `area` is with no thinning. This is the one to quote.
+  unthinned_area: F64,
 }
 
 // One of the outlines runs straight from one spot to the other.
@@ -104,7 +106,7 @@ pub fn contours(mesh: Mesh, levels: Levels, thinning: Thinning) -> List<Contour>
 }
 
 // One level's patches, and for each, the index of the one that it lies in at the level below.
-type Layer { patches: List<Patch>, parents: List<Size?> }
+type Layer { patches: List<Patch>, parents: List<Size?>, unthinned_area: F64 }
 
 fn find_layers(mesh: Mesh, levels: Levels) -> List<Layer> {
   claim are_layers_of(result, mesh, levels)
@@ -113,7 +115,12 @@ fn find_layers(mesh: Mesh, levels: Levels) -> List<Layer> {
   for rank in 0..levels.values.size {
     var owners = no_owners(mesh)
     patches = find_patches(mesh, :at_least(levels.at(rank)), edit owners)
-    layers.push(Layer { parents: patches.map(patch => below[patch.seed]), patches })
+    layers.push(Layer {
+      parents: patches.map(patch => below[patch.seed]),
+      unthinned_area: patches.sum(patch => patch.area()),
+      patches,
+    })
+
     below = owners
   }
 
@@ -163,7 +170,7 @@ fn thin(edit layers: List<Layer>, thinning: Thinning) {
 fn Contour.of(layer: Layer, level: Level) -> Contour {
   claim result.is_made_of(layer.patches) and identical(result.level, level.value)
 
-  Layer { patches, parents } = layer
+  Layer { patches, parents, unthinned_area } = layer
   regions = List.filled_by(patches.size, i => patches[i].region(parents[i]))
   var outlines = List<Outline>()
   for done, patch in patches {
@@ -172,7 +179,8 @@ fn Contour.of(layer: Layer, level: Level) -> Contour {
     outlines.append(patch.outlines())
   }
 
-  Contour { level: level.value, outlines, area: regions.sum(region => region.area), regions }
+  area = regions.sum(region => region.area)
+  Contour { level: level.value, outlines, regions, area, unthinned_area }
 }
 
 pub fn gaps(mesh: Mesh) -> List<Region> {
@@ -331,6 +339,8 @@ fn Patch.outlines(self) -> List<Outline> {
   outlines
 }
 
+fn Patch.area(self) -> F64 { square_units(@rings.sum(ring => ring.double_area())) }
+
 fn Patch.region(self, parent: Size?) -> Region {
   claim result.is_made_of(self)
 
@@ -351,7 +361,7 @@ fn Patch.region(self, parent: Size?) -> Region {
   Region {
     outer: outer.points(),
     holes,
-    area: square_units(@rings.sum(ring => ring.double_area())),
+    area: @area(),
     is_cut_off: @rings.any(ring => ring.edges.any(edge => edge.border != :line)),
     parent,
   }

@@ -736,6 +736,8 @@ fn Drawing.expect_thinning_of(self, whole: Drawing, distance: F64) {
 
     expect borders_of(contour) == borders_of(before)
     expect contour.area == contour.regions.sum(region => region.area)
+    expect contour.unthinned_area.bits() == before.area.bits()
+    expect before.unthinned_area.bits() == before.area.bits()
     expect contour.regions.map(region => (region.holes.size, region.is_cut_off, region.parent))
       == before.regions.map(region => (region.holes.size, region.is_cut_off, region.parent))
 

@@ -38,6 +38,22 @@ test "circles lose points and a little area, and their regions follow them" {
   }
 }
 
+test "a small region can lose most of its area, but its level's unthinned area stays" {
+  request = Request { ..airport, levels: [55.0, 65.0, 95.0] }
+  maps = [0.0, 20.0, 50.0].map(
+    thinning_distance => contours.draw(Request { ..request, thinning_distance }, noise)
+  )
+
+  whole = [9_917_582.0, 994_077.0, 994.0]
+  for map in maps {
+    expect map.samples == 1025
+    expect map.contours.map(contour => contour.unthinned_area.round()) == whole
+  }
+
+  expect maps[0].contours.map(contour => contour.area.round()) == whole
+  expect maps[1].contours.map(contour => contour.area.round()) == [9_863_418.0, 966_328.0, 283.0]
+}
+
 fn slope(point: Point) -> F64 { 60.0 + (point.x - 30.0) / 100.0 }
 
 test "a straight line keeps just its ends, and its region keeps each point of the map's edge" {

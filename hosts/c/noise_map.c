@@ -97,7 +97,8 @@ static void print_report(const contours_NoiseMap *map) {
       is_cut_off |= contour->regions.data[j].is_cut_off;
     }
 
-    printf("%g dB: %.1f km2%s\n", contour->level, contour->area / 1e6, is_cut_off ? " or more" : "");
+    printf("%g dB: %.1f km2%s\n", contour->level, contour->unthinned_area / 1e6,
+           is_cut_off ? " or more" : "");
   }
 
   for (size_t i = 0; i < map->findings.size; i++) print_finding(names[i], map->findings.data[i]);

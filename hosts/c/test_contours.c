@@ -372,6 +372,7 @@ static size_t points_once_thinned(contours_Request request, double distance,
   size_t points = 0;
   for (size_t i = 0; i < map.contours.size; i++) {
     CHECK(map.contours.data[i].outlines.size == 1);
+    CHECK(map.contours.data[i].unthinned_area == whole.contours.data[i].area);
     points += map.contours.data[i].outlines.data[0].points.size;
   }
 
