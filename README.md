@@ -126,9 +126,13 @@ runs from 0 to `depth`. A cell with corners on both sides of a level is still sp
 and so are those that addresses need. Leaving it out, or zeroed in C, is the same as giving `depth`.
 To give one from C, set `is_some` as well as `value`.
 
-Choose it so that `spacing / 2^search_depth` is about the smallest loud spot that you need to find,
-or the widest strip that you can lose beside a gap. 2 or 3 is a good start. Lowering it never adds
-a sample to a finished map, but a small one has costs:
+**A search depth only follows up what the grid's samples hint at.** It takes a smaller spacing or an
+address to find the rest. On the example's grid, a circle that's 200 m across can lie between the
+samples and be missed at every search depth, with no cell listed. A spacing of 200 finds it.
+
+Choose it so that `spacing / 2^search_depth` is about the smallest detail that you need from those
+hints, or the widest strip that you can lose beside a gap. 2 or 3 is a good start. Lowering it never
+adds a sample to a finished map, but a small one has costs:
 
 - **A gap is drawn wider, so a region beside it loses area.** The rim can be out by a whole cell of
   that size, and a line that lies within those cells can be hidden. Where an outline runs into the

@@ -1,8 +1,8 @@
 // Draws one airport with gaps and cliffs in its model, and checks what a search depth saves and
 // what it costs.
 
-import contours { NoiseMap, Point, Request }
-import ./helpers { airport, covers, distance, with_cliff, with_far_sea, with_near_sea }
+import contours { Grid, NoiseMap, Point, Request }
+import ./helpers { airport, at, covers, distance, noise, with_cliff, with_far_sea, with_near_sea }
 
 // The areas are in millions of square units, to three figures.
 fn expect_areas(map: NoiseMap, lower: Str, upper: Str) {
@@ -79,4 +79,20 @@ test "the rim of infinite ground is traced to the full depth where it's a level'
 test "a search depth of 0 still samples each square's center" {
   map = contours.draw(Request { ..airport, levels: [], search_depth: 0 }, with_far_sea)
   expect map.samples == 169 + 144
+}
+
+fn off_the_grid(point: Point) -> F64 { noise(at(point.x, point.y - 240.0)) }
+
+test "no search depth finds a spot that no sample hints at, but a smaller spacing or an address does" {
+  request = Request { ..airport, levels: [80.0], search_depth: 2 }
+  missed = contours.draw(Request { ..request, search_depth: each(2, 10) }, off_the_grid)
+  expect missed.samples == 313 and missed.contours[0].regions.is_empty()
+  expect missed.is_finished and missed.coarse_cells.is_empty()
+
+  grid = Grid { ..airport.grid, spacing: 200, columns: 30, rows: 30 }
+  finer = contours.draw(Request { ..request, grid }, off_the_grid)
+  expect finer.samples == 2057 and finer.contours[0].area.round() == 31_388.0
+
+  lived_in = contours.draw(Request { ..request, addresses: [at(10.0, 240.0)] }, off_the_grid)
+  expect lived_in.contours[0].regions.size == 1
 }
