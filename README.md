@@ -71,6 +71,10 @@ The header, dist/c/contours.h, describes every field. A map has:
   `margin` by a billionth of `margin`, so 55.1 is within 0.1 of 55, though as doubles it's a hair
   farther. A margin of 0 takes in only the level itself, and an infinite value is never too close.
 - **A tolerance of 0 splits every cell on a line to the full depth,** which can take many samples.
+- **Return unrounded values, or else keep `tolerance` above the rounding step.** Lines are then only
+  good to about that step. The library can't tell rounding from real steps, so a smaller tolerance
+  traces their edges to the full depth. Rounded to whole decibels, at depth 10 with no addresses or
+  search depth, the example's model takes 585,153 calls at a tolerance of 0.1, and 693 at 1.5.
 - **Give a search depth if your model has gaps, cliffs or infinite ground,** as `log10(0)` is.
   Without one their rims are split to the full depth, and each step of `depth` doubles those samples.
 - **The library itself takes about 5 µs and 1 KB for each sample.** Each level adds about 0.5 µs, so
