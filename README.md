@@ -216,6 +216,9 @@ A *cell* is one of the triangles that the map is cut into, with a sample at each
   limit,** whatever the search depth. A line runs into a cell if one corner reaches its level and
   another is under it. That an outline ends on such a cell, and that those splits give the finest
   size, is only tested.
+- **A gap's cell that has a corner with a value is split as often as `depth` allows, or is in
+  `coarse_cells`.** That it's listed once, with the right reason and an infinite error, and that no
+  other cell is listed for the search depth, is only tested.
 - **Outlines for different levels never cross or touch,** thinned or not. That an outline never
   meets itself, or another for the same level, is only tested.
 - **Every line that the cells show is drawn.** If a cell isn't a gap and has corners on both sides of
@@ -226,7 +229,9 @@ A *cell* is one of the triangles that the map is cut into, with a sample at each
 - **Every unthinned point is within the thinning distance of one of its level's thinned outlines,**
   and those are made only of unthinned points. That it's near its own outline, so that no outline is
   lost, is only tested. So is the function that measures a distance, `Spot.distance_to`.
-- **A region that isn't marked `is_cut_off` has an outline all the way around it,** and around each
+- **From the same cells, a level's `unthinned_area` is exactly the `area` that no thinning gives.**
+  That a thinning distance doesn't change the cells, and that the area is right, is only tested.
+ `is_cut_off` has an outline all the way around it,** and around each
   of its holes. For a region that is marked, it's only tested that it follows its outlines, and that
   it really touches a gap or the edge.
 - **A request is refused if it's bad, and otherwise only for its `limit`.** It's bad if its levels
@@ -267,7 +272,9 @@ the cells that they're promised, and that mirroring, ties and the addresses' ord
 them. It also checks rule 10, that a lower search depth samples no new place, and rules 11 and 12,
 that stopping loses nothing, with random samples known.
 tests/rules.tests thins its random maps too, by anything from a sliver of the finest cell to more
-than the map. It checks rules 14 to 17 and the earlier ones, and tries dropping each point that's
-left. tests/thinning.tests thins models with known answers.
+than the map. It checks rules 14 to 17, 19 and the earlier ones, and tries dropping each point
+that's left. tests/thinning.tests thins models with known answers.
+tests/coarse.tests checks rule 18 on random maps, whose cells it works out from their samples, and
+tests/margin.tests compares the verdicts on random decimals with those from whole numbers.
 hosts/c/test_contours.c tests the C interface, with up to 200,000 addresses and 1,000 levels, and
 times a long street that's listed from each end, and the thinning of long and crowded lines.

@@ -77,6 +77,12 @@ pub fn contours(mesh: Mesh, levels: Levels, thinning: Thinning) -> List<Contour>
     every low in 0..high { rules.stay_apart(result[low], result[high]) }
   }
 
+  // An unthinned area doesn't depend on the thinning, and is the area itself if there's none.
+  claim every rank, contour in result {
+    identical(contour.unthinned_area, find_layers(mesh, levels)[rank].unthinned_area)
+      and (thinning.distance > 0.0 or identical(contour.unthinned_area, contour.area))
+  }
+
   var layers = find_layers(mesh, levels), found = List<Contour>()
   spec whole = layers
   if thinning.distance > 0.0 { thin(edit layers, thinning) }
@@ -86,6 +92,7 @@ pub fn contours(mesh: Mesh, levels: Levels, thinning: Thinning) -> List<Contour>
   for rank, layer in take layers {
     invariant found.size == rank and every done, contour in found {
       contour.is_made_of(thinned[done].patches)
+        and contour.has_areas_of(thinned[done])
         and contour.is_drawn_from(mesh, levels.at(done), thinning.distance)
     }
 
@@ -110,6 +117,7 @@ type Layer { patches: List<Patch>, parents: List<Size?>, unthinned_area: F64 }
 
 fn find_layers(mesh: Mesh, levels: Levels) -> List<Layer> {
   claim are_layers_of(result, mesh, levels)
+  claim every layer in result { identical(layer.unthinned_area, area_of(layer.patches)) }
 
   var layers = List<Layer>(), below = no_owners(mesh)
   for rank in 0..levels.values.size {
@@ -117,7 +125,7 @@ fn find_layers(mesh: Mesh, levels: Levels) -> List<Layer> {
     patches = find_patches(mesh, :at_least(levels.at(rank)), edit owners)
     layers.push(Layer {
       parents: patches.map(patch => below[patch.seed]),
-      unthinned_area: patches.sum(patch => patch.area()),
+      unthinned_area: area_of(patches),
       patches,
     })
 
@@ -149,6 +157,9 @@ fn ring_ids(layers: [Layer]) -> List<RingId> {
 
 fn thin(edit layers: List<Layer>, thinning: Thinning) {
   claim are_thinned(layers, old layers, thinning.distance)
+  claim layers.size == (old layers).size and every rank, layer in layers {
+    identical(layer.unthinned_area, (old layers)[rank].unthinned_area)
+  }
 
   ids = ring_ids(layers)
   thinned = thinning.apply(ids.map(id => layers[id.rank].patches[id.patch].rings[id.ring]))
@@ -169,6 +180,7 @@ fn thin(edit layers: List<Layer>, thinning: Thinning) {
 
 fn Contour.of(layer: Layer, level: Level) -> Contour {
   claim result.is_made_of(layer.patches) and identical(result.level, level.value)
+  claim result.has_areas_of(layer)
 
   Layer { patches, parents, unthinned_area } = layer
   regions = List.filled_by(patches.size, i => patches[i].region(parents[i]))
@@ -179,8 +191,7 @@ fn Contour.of(layer: Layer, level: Level) -> Contour {
     outlines.append(patch.outlines())
   }
 
-  area = regions.sum(region => region.area)
-  Contour { level: level.value, outlines, regions, area, unthinned_area }
+  Contour { level: level.value, outlines, regions, area: area_of(patches), unthinned_area }
 }
 
 pub fn gaps(mesh: Mesh) -> List<Region> {
@@ -340,6 +351,8 @@ fn Patch.outlines(self) -> List<Outline> {
 }
 
 fn Patch.area(self) -> F64 { square_units(@rings.sum(ring => ring.double_area())) }
+
+fn area_of(patches: [Patch]) -> F64 { patches.sum(patch => patch.area()) }
 
 fn Patch.region(self, parent: Size?) -> Region {
   claim result.is_made_of(self)

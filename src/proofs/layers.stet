@@ -8,6 +8,10 @@ spec fn are_layers_of(layers: [Layer], mesh: Mesh, levels: Levels) -> Bool {
   }
 }
 
+spec fn Contour.has_areas_of(self, layer: Layer) -> Bool {
+  identical(@area, area_of(layer.patches)) and identical(@unthinned_area, layer.unthinned_area)
+}
+
 spec fn ring_at(layers: [Layer], id: RingId) -> Ring? {
   (try (try layers.get(id.rank)).patches.get(id.patch)).rings.get(id.ring)
 }
