@@ -22,6 +22,7 @@ pub proof fn cut_never_meets(a: Spot, b: Spot, c: Spot, p: Spot, q: Spot) {
 
   claim never_meet(a, c, p, q)
 
+  // Walking a bend backward turns it the other way.
   prove twice_area(c, b, a) == -twice_area(a, b, c)
 
   if twice_area(a, b, c) == 0 {
@@ -34,8 +35,8 @@ pub proof fn cut_never_meets(a: Spot, b: Spot, c: Spot, p: Spot, q: Spot) {
     // A right turn is a left turn that's walked backward.
     direction_is_ignored(a, b, p, q)
     direction_is_ignored(b, c, p, q)
-    left_cut_never_meets(c, b, a, p, q)
-    direction_is_ignored(c, a, p, q)
+    left_cut_never_meets(c, b, a, p, q)  // So the cut from c to a is clear.
+    direction_is_ignored(c, a, p, q)     // That's the same cut as from a to c.
   }
 }
 
@@ -145,7 +146,7 @@ proof fn meeting_is_on_the_cut(a: Spot, b: Spot, c: Spot, p: Spot, q: Spot, w: W
   claim twice_area(c, a, p) >= 0 or twice_area(c, a, q) >= 0
 
   area_averages(a, b, a, c, p, q, w)
-  area_averages(b, c, a, c, p, q, w)
+  area_averages(b, c, a, c, p, q, w)  // The same goes for the bend's other side.
 }
 
 // A line that crosses the cut and goes on to p, outside the triangle, crosses one of the other two
