@@ -260,21 +260,3 @@ and which problem and index a refusal names.
 Of thinning, it's only tested that addresses keep their drawn bands, that lines stay clear of gaps,
 that no other point can go, that outlines keep their ends and their order, that no region or hole is
 lost, and that the calls and the rest of the map are the same as without it.
-
-tests/rules.tests draws random models that have ties, infinities and gaps, at random search depths
-and limits, and checks rules 1 to 9 and 13 in NOTES.md with exact geometry of its own. Its maps go to
-depth 16 around a patch of random values, or have up to 40 levels, and their addresses can be any
-doubles. One more has 1,000 levels in the smallest cell. Accuracy and the number of samples are
-tested on models with known answers. tests/search_depth.tests has those for seas and cliffs, and
-limit.tests, known.tests and coarse.tests beside it have those for stopping and carrying on.
-tests/sampling.tests draws random hills, ridges and coasts, and checks that lines and addresses get
-the cells that they're promised, and that mirroring, ties and the addresses' order don't change
-them. It also checks rule 10, that a lower search depth samples no new place, and rules 11 and 12,
-that stopping loses nothing, with random samples known.
-tests/rules.tests thins its random maps too, by anything from a sliver of the finest cell to more
-than the map. It checks rules 14 to 17, 19 and the earlier ones, and tries dropping each point
-that's left. tests/thinning.tests thins models with known answers.
-tests/coarse.tests checks rule 18 on random maps, whose cells it works out from their samples, and
-tests/margin.tests compares the verdicts on random decimals with those from whole numbers.
-hosts/c/test_contours.c tests the C interface, with up to 200,000 addresses and 1,000 levels, and
-times a long street that's listed from each end, and the thinning of long and crowded lines.
