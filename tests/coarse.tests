@@ -2,7 +2,7 @@
 
 import contours { CoarseCell, Grid, NoiseMap, Point, Reason, Request }
 import random
-import ./helpers { airport, at, least_limit, noise, with_cliff, with_near_sea }
+import ./helpers { airport, at, least_limit, noise, off_center, with_cliff, with_near_sea }
 
 test "the finest cells are listed if they have a line that isn't true to the tolerance" {
   (depth, listed) = each((0, 64), (1, 48), (2, 64), (3, 0))
@@ -80,6 +80,18 @@ test "a gap's cell that the limit stopped is listed for that, and not for the se
   expect not map.is_finished
   expect map.coarse_cells.map(cell => cell.reason)
     == List.filled(for_limit, Reason.limit) + List.filled(for_search, Reason.search_depth)
+}
+
+test "one map can list cells for all three reasons, and those for the search depth come last" {
+  map = contours.draw(Request { ..airport, depth: 2, search_depth: 0, limit: 400 }, point => {
+    if point.y < -2600.0 { F64.nan() } else { off_center(point) }
+  })
+
+  reasons = map.coarse_cells.map(cell => cell.reason)
+  expect not map.is_finished
+  expect reasons.count(reason => reason == :limit) == 45
+  expect reasons.count(reason => reason == :depth) == 60
+  expect reasons[45 + 60..] == List.filled(36, Reason.search_depth)
 }
 
 test "a search depth lists no cell until there's a gap, such as a narrow river" {

@@ -13,6 +13,9 @@ pub fn distance(point: Point) -> F64 { point.x.hypot(point.y) }
 
 pub fn noise(point: Point) -> F64 { 120.0 - 20.0 * distance(point).log10() }
 
+// The source is between the grid's samples, so that the map has no symmetry.
+pub fn off_center(point: Point) -> F64 { noise(at(point.x - 130.0, point.y - 70.0)) }
+
 pub fn with_far_sea(point: Point) -> F64 {
   if point.y < -2600.0 { F64.nan() } else { noise(point) }
 }

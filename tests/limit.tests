@@ -1,9 +1,9 @@
 // Stops one airport's map at a limit, and carries on from there.
 
-import contours { CoarseCell, Contour, Grid, Point, Request }
+import contours { CoarseCell, Contour, Grid, Point, Reason, Request }
 import ./helpers {
-  airport, are_drawn_alike, areas, at, noise, refusal, sample, with_cliff, with_far_sea,
-  with_near_sea,
+  airport, are_drawn_alike, areas, at, least_limit, noise, off_center, refusal, sample, with_cliff,
+  with_far_sea, with_near_sea,
 }
 
 test "a limit that's enough gives the same map as none" {
@@ -13,6 +13,18 @@ test "a limit that's enough gives the same map as none" {
   expect map.samples == 865 and map.known.size == 865
   expect map.is_finished and map.coarse_cells.is_empty() and areas(map) == ["9.918", "0.994"]
   expect are_drawn_alike(map, contours.draw(airport, noise))
+}
+
+test "a limit changes the order of the calls, but not the map that they draw" {
+  free = contours.draw(airport, off_center)
+  expect free.samples == 577
+  expect free.known[313..317].map(call => call.point)
+    == [at(-750.0, -1500.0), at(-500.0, -1750.0), at(-250.0, -1500.0), at(0.0, -1750.0)]
+
+  limited = contours.draw(Request { ..airport, limit: 577 }, off_center)
+  expect limited.is_finished and limited.contours == free.contours
+  expect limited.known[313..317].map(call => call.point)
+    == [at(-250.0, 0.0), at(-500.0, -250.0), at(1000.0, -1750.0), at(500.0, -250.0)]
 }
 
 test "a limit that's one short is all spent, and the map isn't finished" {
@@ -80,6 +92,39 @@ test "a map that's drawn in four goes is the one that's drawn in one" {
   expect maps.map(map => map.is_finished) == [false, false, false, true]
   expect are_drawn_alike(maps[1], contours.draw(Request { ..airport, limit: 600 }, noise))
   expect are_drawn_alike(maps[3], contours.draw(airport, noise))
+}
+
+test "a thinned map with a gap, a search depth and addresses is stopped and carried on" {
+  request = Request {
+    ..airport,
+    addresses: [at(-900.0, 200.0), at(-560.0, 30.0), at(1000.0, 0.0), at(-9000.0, 0.0)],
+    address_depth: 3,
+    margin: 0.5,
+    search_depth: 2,
+    thinning_distance: 20.0,
+  }
+
+  expect least_limit(request) == 316
+  stopped = contours.draw(Request { ..request, limit: 500 }, with_near_sea)
+  expect stopped.coarse_cells.map(cell => cell.reason)
+    == List.filled(166, Reason.limit) + List.filled(33, Reason.search_depth)
+
+  map = contours.draw(Request { ..request, known: stopped.known, limit: 1000 }, with_near_sea)
+  expect map.samples == 555 and map.is_finished
+  expect map.coarse_cells.map(cell => cell.reason) == List.filled(224, Reason.search_depth)
+  expect map.contours.map(contour => (contour.area.round(), contour.unthinned_area.round()))
+    == [(5_833_102.0, 5_861_642.0), (760_089.0, 776_365.0)]
+
+  for rank, size in [18, 14] {
+    [outline] = map.contours[rank].outlines else panic("each level has one outline")
+    expect outline.start == :gap and outline.finish == :gap and outline.points.size == size
+  }
+
+  for either in [stopped, map] {
+    expect either.findings.map(finding => finding.verdict)
+      == [:band(1), :too_close(1), :no_value, :band(0)]
+    expect either.misdrawn.is_empty()
+  }
 }
 
 fn is_on_a_side(point: Point, cell: CoarseCell) -> Bool {

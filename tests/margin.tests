@@ -32,6 +32,11 @@ test "no margin takes in an infinite value" {
   expect verdict(-F64.infinity(), F64.max_value()) == :band(0)
 }
 
+test "no margin takes in a value whose distance overflows" {
+  expect verdict(7e307, F64.max_value(), [-1e308]) == :too_close(0)
+  expect verdict(1e308, F64.max_value(), [-1e308]) == :band(1)
+}
+
 test "the margin can be passed by a billionth of itself, and no more" {
   (margin, sign) = (each(1e-300, 0.1, 3.0, 1e300), each(1.0, -1.0))
   expect verdict(sign * margin * (1.0 + 0.999e-9), margin, [0.0]) == :too_close(0)

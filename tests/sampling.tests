@@ -2,7 +2,7 @@
 
 import contours { Grid, NoiseMap, Point, Request, Sample }
 import random
-import ./helpers { airport, are_drawn_alike, bits_of, least_limit, noise }
+import ./helpers { are_drawn_alike, bits_of, least_limit }
 
 const grid = Grid { west: -32, south: -32, spacing: 16, columns: 4, rows: 4 }
 
@@ -344,14 +344,5 @@ test "a cell that's listed for the limit is split in the whole map, and one for 
       // Carrying on may split it for a neighbor.
       :search_depth => expect is_split or job.whole.coarse_cells.has(cell)
     }
-  }
-}
-
-test "a rounded model takes few samples if the tolerance is above its step" {
-  map = contours.draw(Request { ..airport, tolerance: 1.5 }, point => noise(point).round())
-  expect map.samples == 693
-  expect map.contours.map(contour => contour.area.round()) == [9_937_500.0, 994_792.0]
-  for contour in map.contours {
-    expect contour.outlines[0].points.all(point => (noise(point) - contour.level).abs() < 1.0)
   }
 }

@@ -54,6 +54,19 @@ test "a small region can lose most of its area, but its level's unthinned area s
   expect maps[1].contours.map(contour => contour.area.round()) == [9_863_418.0, 966_328.0, 283.0]
 }
 
+test "a distance that's larger than the map leaves a triangle for each circle, still nested" {
+  map = contours.draw(Request { ..airport, thinning_distance: 1e9 }, noise)
+  expect map.samples == 865 and sizes(map) == [4, 4]
+  for contour in map.contours {
+    outline = contour.outlines[0]
+    expect outline.start == :closed and outline.points[3] == outline.points[0]
+  }
+
+  expect map.contours.map(contour => (contour.area.round(), contour.unthinned_area.round()))
+    == [(3_865_689.0, 9_917_582.0), (281_867.0, 994_077.0)]
+  expect map.contours[1].regions.map(region => region.parent) == [0]
+}
+
 fn slope(point: Point) -> F64 { 60.0 + (point.x - 30.0) / 100.0 }
 
 test "a straight line keeps just its ends, and its region keeps each point of the map's edge" {
