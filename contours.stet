@@ -6,7 +6,8 @@ import ./src/addresses
 import ./src/geometry
 import ./src/grid
 import ./src/levels { Levels }
-import ./src/mesh { Depth, Mesh }
+import ./src/mesh { Depth }
+import ./src/misdrawn
 import ./src/refine { Address, Goal, Refined }
 import ./src/regions
 import ./src/rings
@@ -256,7 +257,7 @@ export fn draw(request: Request, model: fn(Point) -> F64) -> NoiseMap fails Prob
     contours,
     gaps,
     too_close: addresses.close_calls(findings),
-    misdrawn: find_misdrawn(request.addresses, findings, cells, goal.levels),
+    misdrawn: misdrawn.find(request.addresses, findings, cells, goal.levels),
     findings,
     samples: samples.count(),
     known: samples.all(),
@@ -370,16 +371,4 @@ fn sample_addresses(
   }
 
   sampled
-}
-
-fn find_misdrawn(points: [Point], findings: [Finding], cells: Mesh, scale: Levels) -> List<Size> {
-  var indexes = List<Size>()
-  for index, finding in findings {
-    :band(band) = finding.verdict else continue
-    if refine.band_shown_at(points[index], cells, scale) is some(shown) and shown != band {
-      indexes.push(index)
-    }
-  }
-
-  indexes
 }

@@ -1,7 +1,7 @@
 // Decides where samples are worth taking.
 
 import ./crossings { drawn_band }
-import ./geometry { Point, side_of }
+import ./geometry { Point }
 import ./grid { Grid }
 import ./levels { Levels }
 import ./mesh { Cell, CellId, Depth, Mesh }
@@ -236,17 +236,6 @@ fn move_into_halves(edit residents: Residents, parent: CellId, mesh: Mesh) {
   for address in moving {
     residents.get_or_insert(mesh.half_at(parent, address.point), []).push(address)
   }
-}
-
-// Returns the band that the map shows at a point, or none in a gap or off the map. It may be none
-// at a corner of a gap's rim too, but a corner is a sample, and so is never misdrawn.
-pub fn band_shown_at(point: Point, mesh: Mesh, levels: Levels) -> Size? {
-  cell = mesh.cells[try mesh.leaf_at(point)]
-  if not cell.is_gap() { return drawn_band(cell, point, levels) }
-
-  // A point on a gap's rim is in the cell that's drawn beside it too.
-  side = try cell.sides().first_where(side => side_of(side.from.spot, side.to.spot, point) == 0)
-  drawn_band(mesh.cells[try mesh.across(side)], point, levels)
 }
 
 fn Goal.needs_split(self, cell: Cell, here: [Address]) -> Bool {
