@@ -4,11 +4,12 @@ pub module
 
 import ./src/addresses
 import ./src/geometry
+import ./src/goal { Address, Goal }
 import ./src/grid
 import ./src/levels { Levels }
 import ./src/mesh { Depth }
 import ./src/misdrawn
-import ./src/refine { Address, Goal, Refined }
+import ./src/refine { Refined }
 import ./src/regions
 import ./src/rings
 import ./src/rules
