@@ -3,6 +3,7 @@
 pub module
 
 import ./src/addresses
+import ./src/coarse
 import ./src/geometry
 import ./src/goal { Address, Goal }
 import ./src/grid
@@ -35,8 +36,8 @@ pub type End = rings.End
 pub type Finding = addresses.Finding
 pub type Verdict = addresses.Verdict
 pub type Sample = sampler.Sample
-pub type CoarseCell = refine.CoarseCell
-pub type Reason = refine.Reason
+pub type CoarseCell = coarse.CoarseCell
+pub type Reason = coarse.Reason
 
 pub data Request {
   grid: Grid,
@@ -198,14 +199,14 @@ export fn draw(request: Request, model: fn(Point) -> F64) -> NoiseMap fails Prob
   // listed for the limit.
   claim if succeeds {
     every regions.contours(drawn_from, _, _) returned _ {
-      refine.meets_gaps_finely(drawn_from.cells, request.levels, request.depth, result.coarse_cells)
+      coarse.meets_gaps_finely(drawn_from.cells, request.levels, request.depth, result.coarse_cells)
     }
   }
 
   // A gap's cell that has a corner with a value is split to the full depth, or is listed.
   claim if succeeds {
     every regions.contours(drawn_from, _, _) returned _ {
-      refine.lists_coarse_rims(drawn_from.cells, request.depth, result.coarse_cells)
+      coarse.lists_coarse_rims(drawn_from.cells, request.depth, result.coarse_cells)
     }
   }
 

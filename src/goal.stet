@@ -59,7 +59,7 @@ pub fn Goal.lane_of(self, cell: Cell) -> Lane {
   :rough_line(bands[0], bands[bands.size - 1])
 }
 
-// A cell of the finest size is always a leaf, since no neighbor is smaller.
+// It's of the finest size, and yet has a line that isn't true to the tolerance.
 pub fn Goal.is_short_of_depth(self, cell: Cell) -> Bool {
   not cell.is_coarser_than(@depth)
     and not cell.is_gap()
