@@ -17,16 +17,6 @@ import ./src/rules
 import ./src/sampler { Sampler }
 import ./src/thinning { Thinning }
 
-pub type Border = rings.Border
-
-pub type Edge = rings.Edge
-
-pub type Ring = rings.Ring
-
-pub type Ticks = geometry.Ticks
-
-pub type Spot = geometry.Spot
-
 pub type Point = geometry.Point
 pub type Grid = grid.Grid
 pub type Contour = regions.Contour

@@ -34,7 +34,7 @@ spec fn is_exactly(units: F64, ticks: Ticks) -> Bool {
   scaled == scaled.floor() and scaled.to_int() == ticks
 }
 
-pub spec fn Point.is_at(self, spot: Spot) -> Bool { identical(self, spot.point()) }
+internal spec fn Point.is_at(self, spot: Spot) -> Bool { identical(self, spot.point()) }
 
 // Two points in a row of the path are at these spots.
 pub spec fn has_link(path: [Point], from: Spot, to: Spot) -> Bool {

@@ -34,7 +34,7 @@ pub fn corners_of(regions: [Region]) -> List<Point> {
 }
 
 // One of the region's rings runs straight from one spot to the other.
-pub spec fn Region.has_side(self, from: Spot, to: Spot) -> Bool {
+internal spec fn Region.has_side(self, from: Spot, to: Spot) -> Bool {
   has_link(@outer, from, to) or any hole in @holes { has_link(hole, from, to) }
 }
 
@@ -52,7 +52,7 @@ pub data Contour {
 }
 
 // One of the outlines runs straight from one spot to the other.
-pub spec fn Contour.has_line(self, from: Spot, to: Spot) -> Bool {
+internal spec fn Contour.has_line(self, from: Spot, to: Spot) -> Bool {
   any outline in @outlines { has_link(outline.points, from, to) }
 }
 

@@ -177,7 +177,7 @@ pub fn Ring.outlines(self) -> List<Outline> {
 }
 
 // The outline runs along the ring's line, either all the way around or from one border to another.
-pub spec fn Outline.is_stretch_of(self, ring: Ring) -> Bool {
+internal spec fn Outline.is_stretch_of(self, ring: Ring) -> Bool {
   opaque
   @points.size >= 2
     and (every i in 1..@points.size {
@@ -195,7 +195,7 @@ pub spec fn Outline.is_stretch_of(self, ring: Ring) -> Bool {
     }
 }
 
-pub spec fn End.is_at(self, border: Border) -> Bool {
+internal spec fn End.is_at(self, border: Border) -> Bool {
   (self == :map_edge and border == :map_edge) or (self == :gap and border == :gap)
 }
 
