@@ -225,9 +225,7 @@ export fn draw(request: Request, model: fn(Point) -> F64) -> NoiseMap fails Prob
     }
   }
 
-  goal = check(request)
-
-  var samples = start_sampler(request)
+  var (goal, samples) = accept_or_refuse(request)
   sampled = sample_addresses(request.addresses, edit samples, model)
   findings = sampled.map(address => addresses.classify(address.value, goal.levels, request.margin))
   Refined { mesh: cells, coarse: coarse_cells } =
@@ -280,7 +278,21 @@ spec fn is_own_value(point: Point, value: F64, known: [Sample]) -> Bool {
   sampler.was_given(point, value, known) or sampler.was_answered(point, value)
 }
 
-fn check(request: Request) -> Goal fails Problem {
+// Every refusal is made here, and the first problem that's found is the one that's reported. The
+// sampler that it returns holds the known samples.
+fn accept_or_refuse(request: Request) -> (Goal, Sampler) fails Problem {
+  claim (succeeds or fails :limit_too_small(_)) == is_acceptable(request)
+  claim if fails :limit_too_small(least) { request.limit is some(limit) and limit < least }
+  claim if succeeds and request.limit is some(limit) { limit >= 0 }
+  claim if succeeds {
+    (goal, samples) = result
+    goal.depth == request.depth
+      and identical(goal.levels.values[..], request.levels)
+      and samples.is_made_of(request.known)
+      and samples.count() == 0
+      and samples.limit == request.limit
+  }
+
   if not request.grid.is_valid() { fail :bad_grid }
   scale = Levels.of(request.levels) else fail :bad_levels
   depth = Depth.of(request.depth) else fail :bad_depth
@@ -295,24 +307,6 @@ fn check(request: Request) -> Goal fails Problem {
   if not 0 <= search_depth <= depth { fail :bad_search_depth }
   if not is_amount(request.thinning_distance) { fail :bad_thinning_distance }
 
-  Goal {
-    levels: scale,
-    depth,
-    search_depth,
-    address_depth: request.address_depth,
-    tolerance: request.tolerance,
-  }
-}
-
-fn is_amount(number: F64) -> Bool { number.is_finite() and number >= 0.0 }
-
-fn start_sampler(request: Request) -> Sampler fails Problem {
-  claim (succeeds or fails :limit_too_small(_)) == sampler.are_consistent(request.known)
-  claim if fails :limit_too_small(least) { request.limit is some(limit) and limit < least }
-  claim if succeeds { result.count() == 0 and result.limit == request.limit }
-  claim if succeeds and request.limit is some(limit) { limit >= 0 }
-  claim if succeeds { result.is_made_of(request.known) }
-
   var samples = Sampler.new(request.limit)
   for index, sample in request.known {
     invariant samples.is_made_of(request.known[..index])
@@ -325,8 +319,18 @@ fn start_sampler(request: Request) -> Sampler fails Problem {
     if limit < least { fail :limit_too_small(least) }
   }
 
-  samples
+  goal = Goal {
+    levels: scale,
+    depth,
+    search_depth,
+    address_depth: request.address_depth,
+    tolerance: request.tolerance,
+  }
+
+  (goal, samples)
 }
+
+fn is_amount(number: F64) -> Bool { number.is_finite() and number >= 0.0 }
 
 // Counts the calls that no map can do without.
 fn least_limit(request: Request, known: Sampler) -> Int {
