@@ -11,7 +11,7 @@ import ./mesh {
   Cell, Corner, Mesh, Side, is_before, leaves_are_apart, leaves_are_on_the_map,
   touching_sides_match,
 }
-import ./plane {
+import ./proofs/plane {
   Axis, all_on_the_left_never_meets, area_ignores_start, between_stays_left,
   fenced_segments_never_meet, height, is_between, is_straight, never_meet, order_is_ignored,
   twice_area,

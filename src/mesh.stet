@@ -9,7 +9,7 @@ part proofs/mesh
 
 import ./geometry { Point, Spot, midpoint, side_of }
 import ./grid { Grid }
-import ./plane { Axis, height, is_between, is_midway, is_straight }
+import ./proofs/plane { Axis, height, is_between, is_midway, is_straight }
 import ./sampler { Sampler }
 
 // How many times a square's side may be halved. At the most, 1024 ticks are left of a unit.

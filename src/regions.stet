@@ -6,7 +6,7 @@ import ./crossings { Segment, is_line_of, line_through, lines_never_meet, loud_p
 import ./geometry { Point, Spot, has_link }
 import ./levels { Level, Levels }
 import ./mesh { Cell, CellId, Mesh, Side, look_across, look_back }
-import ./plane { is_between, is_on, is_straight, never_meet }
+import ./proofs/plane { is_between, is_on, is_straight, never_meet }
 import ./rings {
   Border, Edge, End, Outline, Ring, are_apart, have_edge, is_path_along, square_units,
 }

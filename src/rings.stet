@@ -3,7 +3,7 @@
 part proofs/rings
 
 import ./geometry { Point, Spot, has_link, ticks_per_unit, turn }
-import ./plane { never_meet }
+import ./proofs/plane { never_meet }
 
 // What a region's boundary runs along.
 pub type Border = line | map_edge | gap

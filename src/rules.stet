@@ -3,7 +3,7 @@
 
 import ./geometry { Point, Spot }
 import ./grid { Grid }
-import ./plane { is_on, never_meet }
+import ./proofs/plane { is_on, never_meet }
 import ./regions { Contour, Region }
 import ./rings { End, Outline }
 

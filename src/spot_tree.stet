@@ -1,8 +1,8 @@
 // Finds what lies in a triangle, among far too many things to try them all.
 
 import ./geometry { Spot, Ticks, turn }
-import ./plane { twice_area }
-import ./sweep { is_in_triangle, triangle_is_within_its_corners }
+import ./proofs/plane { twice_area }
+import ./proofs/sweep { is_in_triangle, triangle_is_within_its_corners }
 
 // The corners run counterclockwise.
 pub data Triangle { a: Spot, b: Spot, c: Spot }

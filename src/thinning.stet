@@ -8,10 +8,10 @@ part proofs/thinning
 
 import ./geometry { Point, Spot, nearest_spot, side_of, turn }
 import ./grid { Grid }
-import ./plane { order_is_ignored }
+import ./proofs/plane { order_is_ignored }
+import ./proofs/sweep { cut_never_meets, is_in_triangle, is_swept }
 import ./rings { Edge, Ring, are_apart }
 import ./spot_tree { Entry, SpotTree, Triangle }
-import ./sweep { cut_never_meets, is_in_triangle, is_swept }
 import ./thin_ring { Bend, ThinRing, is_thinning_of }
 
 // How far lines may move, and what they mustn't pass, apart from each other.

@@ -1,7 +1,7 @@
 // Proves that a line which cuts off a corner meets nothing new, if no other line ends in the
 // triangle that it sweeps over. None of it is built.
 
-import ./geometry { Spot }
+import ../geometry { Spot }
 import ./plane { Weights, area_averages, area_ignores_start, meet_at, never_meet, twice_area }
 
 // The corners run counterclockwise, and p is inside or on a side.

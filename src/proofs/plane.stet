@@ -1,6 +1,6 @@
 // Exact geometry for claims to use. None of it is built.
 
-import ./geometry { Spot }
+import ../geometry { Spot }
 
 // The spots differ, and the line through them runs along an axis or at 45 degrees to one.
 pub spec fn is_straight(a: Spot, b: Spot) -> Bool {
