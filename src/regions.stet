@@ -51,8 +51,8 @@ pub data Contour {
   unthinned_area: F64,
 }
 
-// One of the outlines runs straight from one spot to the other.
-internal spec fn Contour.has_line(self, from: Spot, to: Spot) -> Bool {
+// One of the outlines has a straight piece from one spot to the other.
+internal spec fn Contour.has_piece(self, from: Spot, to: Spot) -> Bool {
   any outline in @outlines { has_link(outline.points, from, to) }
 }
 
@@ -65,7 +65,7 @@ spec fn Contour.runs_along(self, path: [Point]) -> Bool {
   every i in 1..path.size {
     any from: Spot {
       any to: Spot {
-        path[i - 1].is_at(from) and path[i].is_at(to) and @has_line(from, to)
+        path[i - 1].is_at(from) and path[i].is_at(to) and @has_piece(from, to)
       }
     }
   }
@@ -288,7 +288,7 @@ fn flood(mesh: Mesh, ground: Ground, seed: CellId, edit owners: Owners) -> List<
     }
 
     prove every edge: Edge {
-      if ground.has_line(cell, edge) {
+      if ground.stops_inside(cell, edge) {
         edges.has(edge) and ground.has_edge_in(mesh, id, edge) and ground.has_edge(mesh, edge)
       }
     }
@@ -305,7 +305,7 @@ fn flood(mesh: Mesh, ground: Ground, seed: CellId, edit owners: Owners) -> List<
       }
 
       invariant every edge: Edge {
-        if ground.has_line(cell, edge) { edges.has(edge) }
+        if ground.stops_inside(cell, edge) { edges.has(edge) }
       }
 
       invariant every k in 0..done {

@@ -5,7 +5,8 @@ part of regions
 
 spec fn Ground.has_leaf(self, cell: Cell) -> Bool { cell.is_leaf() and @is_in(cell) }
 
-spec fn Ground.has_line(self, cell: Cell, edge: Edge) -> Bool {
+// The edge is the level's line through the cell.
+spec fn Ground.stops_inside(self, cell: Cell, edge: Edge) -> Bool {
   self is :at_least(level)
     and edge.border == :line
     and line_through(cell, level) returns _
@@ -29,7 +30,8 @@ spec fn Ground.has_edge_in(self, mesh: Mesh, id: Int, edge: Edge) -> Bool {
   opaque
   mesh.cells.get(id) is some(cell)
     and @has_leaf(cell)
-    and (@has_line(cell, edge) or any side in cell.sides() { @stops_at(mesh, cell, side, edge) })
+    and (@stops_inside(cell, edge)
+      or any side in cell.sides() { @stops_at(mesh, cell, side, edge) })
 }
 
 spec fn Ground.has_edge(self, mesh: Mesh, edge: Edge) -> Bool {
@@ -146,7 +148,7 @@ spec fn is_outline_in(mesh: Mesh, level: Level, distance: F64, outline: Outline)
 // One straight piece of an outline is within the distance of both of the line's ends.
 spec fn Contour.passes_near(self, line: Segment, distance: F64) -> Bool {
   any cut: Edge {
-    @has_line(cut.from, cut.to)
+    @has_piece(cut.from, cut.to)
       and line.from.is_near(cut.from, cut.to, distance)
       and line.to.is_near(cut.from, cut.to, distance)
   }
@@ -163,7 +165,7 @@ spec fn Contour.is_drawn_from(self, mesh: Mesh, level: Level, distance: F64) -> 
           and not cell.is_gap()
           and line_through(cell, level) returns _
           and line_through(cell, level) is some(line) {
-        if distance > 0.0 { @passes_near(line, distance) } else { @has_line(line.from, line.to) }
+        if distance > 0.0 { @passes_near(line, distance) } else { @has_piece(line.from, line.to) }
       }
     })
     and every region in @regions { region.is_cut_off or @encloses(region) }
@@ -264,7 +266,7 @@ proof fn uncut_region_is_enclosed(contour: Contour, patch: Patch, region: Region
   require region.is_made_of(patch), not region.is_cut_off
   require every edge: Edge {
     if edge.border == :line and have_edge(patch.rings, edge) {
-      contour.has_line(edge.from, edge.to)
+      contour.has_piece(edge.from, edge.to)
     }
   }
 
@@ -272,7 +274,7 @@ proof fn uncut_region_is_enclosed(contour: Contour, patch: Patch, region: Region
 
   prove every ring in patch.rings {
     every edge in ring.edges {
-      have_edge(patch.rings, edge) and contour.has_line(edge.from, edge.to)
+      have_edge(patch.rings, edge) and contour.has_piece(edge.from, edge.to)
     }
   }
 }
@@ -311,7 +313,7 @@ proof fn patches_make_a_contour(
       if distance > 0.0 {
         contour.passes_near(line, distance)
       } else {
-        contour.has_line(line.from, line.to)
+        contour.has_piece(line.from, line.to)
       }
     }
   } by {
