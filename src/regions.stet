@@ -2,14 +2,16 @@
 
 part proofs/layers, proofs/regions
 
-import ./crossings { Segment, is_line_of, line_through, lines_never_meet, loud_part }
+import ./crossings { Segment, is_line_of, line_through, lines_never_meet }
 import ./geometry { Point, Spot, has_link }
 import ./levels { Level, Levels }
-import ./mesh { Cell, CellId, Mesh, Side, look_across, look_back }
-import ./proofs/plane { is_between, is_on, is_straight, never_meet }
-import ./rings {
-  Border, Edge, End, Outline, Ring, are_apart, have_edge, is_path_along, square_units,
+import ./mesh { Mesh }
+import ./patches {
+  Ground, Patch, are_all_patches, area_of, edges_are_true, find_patches, is_in_patches,
+  is_on_border, is_true_edge, no_owners,
 }
+import ./proofs/plane { never_meet }
+import ./rings { Border, Edge, End, Outline, Ring, are_apart, have_edge, is_path_along }
 import ./rules
 import ./thin_ring { is_thinning_of, stands_for }
 import ./thinning { Thinning }
@@ -27,6 +29,32 @@ pub data Region {
   // The index of the region that this one lies in, among those of the level below. The lowest
   // level's regions and the gaps have none.
   parent: Size?,
+}
+
+fn Region.of(patch: Patch, parent: Size?) -> Region {
+  claim result.is_made_of(patch)
+
+  [outer] = patch.rings.filter(ring => ring.double_area() > 0)
+    else panic("connected ground has one outer ring")
+
+  hole_rings = patch.rings.filter(ring => ring.double_area() <= 0)
+  holes = hole_rings.map(ring => ring.points())
+
+  // Every ring is kept, as the outer one or as a hole.
+  prove every ring in patch.rings { identical(ring, outer) or hole_rings.has(ring) }
+
+  // And a hole's points follow its edges.
+  prove every i, ring in hole_rings {
+    every edge in ring.edges { has_link(holes[i], edge.from, edge.to) }
+  }
+
+  Region {
+    outer: outer.points(),
+    holes,
+    area: patch.area(),
+    is_cut_off: patch.rings.any(ring => ring.edges.any(edge => edge.border != :line)),
+    parent,
+  }
 }
 
 pub fn corners_of(regions: [Region]) -> List<Point> {
@@ -183,7 +211,7 @@ fn Contour.of(layer: Layer, level: Level) -> Contour {
   claim result.has_areas_of(layer)
 
   Layer { patches, parents, unthinned_area } = layer
-  regions = List.filled_by(patches.size, i => patches[i].region(parents[i]))
+  regions = List.filled_by(patches.size, i => Region.of(patches[i], parents[i]))
   var outlines = List<Outline>()
   for done, patch in patches {
     invariant are_outlines_of(outlines, patches[..done])
@@ -198,184 +226,5 @@ pub fn gaps(mesh: Mesh) -> List<Region> {
   claim are_gaps_of(result, mesh)
 
   var owners = no_owners(mesh)
-  find_patches(mesh, :gaps, edit owners).map(patch => patch.region(none))
-}
-
-// The kind of ground that's being gathered. What a cell has of it is always in one piece.
-type Ground = gaps | at_least(Level)
-
-fn Ground.is_in(self, cell: Cell) -> Bool {
-  match self {
-    :gaps => cell.is_gap()
-    :at_least(level) => not cell.is_gap() and cell.values().any(value => level.is_reached_by(value))
-  }
-}
-
-fn Ground.part_of(self, side: Side) -> Segment? {
-  match self {
-    :gaps => Segment { from: side.from.spot, to: side.to.spot }
-    :at_least(level) => loud_part(side, level)
-  }
-}
-
-// For each cell, the index of the patch that has its ground.
-type Owners = List<Size?>
-
-fn no_owners(mesh: Mesh) -> Owners { List.filled(mesh.cells.size, none) }
-
-// A region's boundary, and one of its cells.
-type Patch { rings: List<Ring>, seed: CellId }
-
-fn find_patches(mesh: Mesh, ground: Ground, edit owners: Owners) -> List<Patch> {
-  proved require owners.size == mesh.cells.size and every owner in owners { owner is none }
-
-  claim are_all_patches(result, mesh, ground)
-
-  var patches = List<Patch>()
-  for seed, cell in mesh.cells {
-    invariant every edge: Edge {
-      if is_in_patches(patches, edge) { ground.has_edge(mesh, edge) }
-    }
-
-    invariant every id in 0..seed {
-      if ground.has_leaf(mesh.cells[id]) { owners[id] is not none }
-    }
-
-    invariant every id, owner in owners {
-      every edge: Edge {
-        if owner is not none and ground.has_edge_in(mesh, id, edge) { is_in_patches(patches, edge) }
-      }
-    }
-
-    if cell.is_leaf() and owners[seed] is none and ground.is_in(cell) {
-      owners[seed] = patches.size
-      patches.push(Patch { rings: rings.join(flood(mesh, ground, seed, edit owners)), seed })
-    }
-  }
-
-  patches
-}
-
-// Gives the seed's owner each cell that its ground reaches, and returns the edges around it.
-fn flood(mesh: Mesh, ground: Ground, seed: CellId, edit owners: Owners) -> List<Edge> {
-  proved require seed < mesh.cells.size == owners.size and ground.has_leaf(mesh.cells[seed])
-  proved require owners[seed] is not none
-
-  claim owners.size == mesh.cells.size
-    and every id, owner in old owners { owner is none or owners[id] is not none }
-  claim every edge in result { ground.has_edge(mesh, edge) }
-  claim every id, owner in owners {
-    if id == seed or (owner is not none and (old owners)[id] is none) {
-      ground.is_traced(mesh, id, result)
-    }
-  }
-
-  var edges = List<Edge>(), pending: List<CellId> = [seed]
-  while pending.pop() is some(id) {
-    invariant owners.size == mesh.cells.size
-      and every i, owner in old owners { owner is none or owners[i] is not none }
-    invariant every i in pending { i < mesh.cells.size and ground.has_leaf(mesh.cells[i]) }
-    invariant every edge in edges { ground.has_edge(mesh, edge) }
-    invariant every i, owner in owners {
-      if i == seed or (owner is not none and (old owners)[i] is none) {
-        pending.has(i) or ground.is_traced(mesh, i, edges)
-      }
-    }
-
-    cell = mesh.cells[id]
-    if ground is :at_least(level) and line_through(cell, level) is some(line) {
-      edges.push(edge_along(line, :line))
-    }
-
-    prove every edge: Edge {
-      if ground.stops_inside(cell, edge) {
-        edges.has(edge) and ground.has_edge_in(mesh, id, edge) and ground.has_edge(mesh, edge)
-      }
-    }
-
-    for done, side in cell.sides() {
-      invariant owners.size == mesh.cells.size
-        and every i, owner in old owners { owner is none or owners[i] is not none }
-      invariant every i in pending { i < mesh.cells.size and ground.has_leaf(mesh.cells[i]) }
-      invariant every edge in edges { ground.has_edge(mesh, edge) }
-      invariant every i, owner in owners {
-        if i != id and (i == seed or (owner is not none and (old owners)[i] is none)) {
-          pending.has(i) or ground.is_traced(mesh, i, edges)
-        }
-      }
-
-      invariant every edge: Edge {
-        if ground.stops_inside(cell, edge) { edges.has(edge) }
-      }
-
-      invariant every k in 0..done {
-        every edge: Edge {
-          if ground.stops_at(mesh, cell, cell.sides()[k], edge) { edges.has(edge) }
-        }
-      }
-
-      proof look_across(mesh, id, side)
-      prove every edge: Edge {
-        if ground.stops_at(mesh, cell, side, edge) {
-          ground.has_edge_in(mesh, id, edge) and ground.has_edge(mesh, edge)
-        }
-      }
-
-      part = ground.part_of(side) else continue
-      match mesh.across(side) {
-        none => edges.push(edge_along(part, :map_edge))
-        some(next) if mesh.cells[next].is_gap() != cell.is_gap() =>
-          edges.push(edge_along(part, :gap))
-        some(next) => if owners[next] is none {
-          owners[next] = owners[seed]
-          pending.push(next)
-        }
-      }
-    }
-  }
-
-  edges
-}
-
-fn edge_along(segment: Segment, border: Border) -> Edge {
-  Edge { from: segment.from, to: segment.to, border }
-}
-
-fn Patch.outlines(self) -> List<Outline> {
-  claim are_stretches_of(result, @rings)
-
-  var outlines = List<Outline>()
-  for ring in @rings { outlines.append(ring.outlines()) }
-
-  outlines
-}
-
-fn Patch.area(self) -> F64 { square_units(@rings.sum(ring => ring.double_area())) }
-
-fn area_of(patches: [Patch]) -> F64 { patches.sum(patch => patch.area()) }
-
-fn Patch.region(self, parent: Size?) -> Region {
-  claim result.is_made_of(self)
-
-  [outer] =
-    @rings.filter(ring => ring.double_area() > 0) else panic("connected ground has one outer ring")
-
-  hole_rings = @rings.filter(ring => ring.double_area() <= 0)
-  holes = hole_rings.map(ring => ring.points())
-
-  // Every ring is kept, as the outer one or as a hole.
-  prove every ring in @rings { identical(ring, outer) or hole_rings.has(ring) }
-
-  // And a hole's points follow its edges.
-  prove every i, ring in hole_rings {
-    every edge in ring.edges { has_link(holes[i], edge.from, edge.to) }
-  }
-
-  Region {
-    outer: outer.points(),
-    holes,
-    area: @area(),
-    is_cut_off: @rings.any(ring => ring.edges.any(edge => edge.border != :line)),
-    parent,
-  }
+  find_patches(mesh, :gaps, edit owners).map(patch => Region.of(patch, none))
 }
