@@ -1,19 +1,21 @@
-// Gathers the mesh's leaves into connected regions: the loud ground for each level, and the gaps.
+// Builds what the caller gets from the patches: a contour for each level, and the gaps.
 
-part proofs/layers, proofs/regions
+part proofs/regions
 
-import ./crossings { Segment, is_line_of, line_through, lines_never_meet }
+import ./crossings { Segment, is_line_of, line_through }
 import ./geometry { Point, Spot, has_link }
+import ./layers {
+  Layer, are_layers_apart, are_patches_apart, find_layers, follow, layers_follow_the_mesh,
+  thin_layers,
+}
 import ./levels { Level, Levels }
 import ./mesh { Mesh }
 import ./patches {
   Ground, Patch, are_all_patches, area_of, edges_are_true, find_patches, is_in_patches,
   is_on_border, is_true_edge, no_owners,
 }
-import ./proofs/plane { never_meet }
-import ./rings { Border, Edge, End, Outline, Ring, are_apart, have_edge, is_path_along }
+import ./rings { Border, Edge, End, Outline, Ring, have_edge, is_path_along }
 import ./rules
-import ./thin_ring { is_thinning_of, stands_for }
 import ./thinning { Thinning }
 
 // A connected piece of ground. The last point of each of its rings repeats the first.
@@ -55,6 +57,13 @@ fn Region.of(patch: Patch, parent: Size?) -> Region {
     is_cut_off: patch.rings.any(ring => ring.edges.any(edge => edge.border != :line)),
     parent,
   }
+}
+
+pub fn gaps(mesh: Mesh) -> List<Region> {
+  claim are_gaps_of(result, mesh)
+
+  var owners = no_owners(mesh)
+  find_patches(mesh, :gaps, edit owners).map(patch => Region.of(patch, none))
 }
 
 pub fn corners_of(regions: [Region]) -> List<Point> {
@@ -113,7 +122,7 @@ pub fn contours(mesh: Mesh, levels: Levels, thinning: Thinning) -> List<Contour>
 
   var layers = find_layers(mesh, levels), found = List<Contour>()
   spec whole = layers
-  if thinning.distance > 0.0 { thin(edit layers, thinning) }
+  if thinning.distance > 0.0 { thin_layers(edit layers, thinning) }
 
   spec thinned = layers
   proof layers_follow_the_mesh(mesh, levels, whole, thinned, thinning.distance)
@@ -140,72 +149,6 @@ pub fn contours(mesh: Mesh, levels: Levels, thinning: Thinning) -> List<Contour>
   found
 }
 
-// One level's patches, and for each, the index of the one that it lies in at the level below.
-type Layer { patches: List<Patch>, parents: List<Size?>, unthinned_area: F64 }
-
-fn find_layers(mesh: Mesh, levels: Levels) -> List<Layer> {
-  claim are_layers_of(result, mesh, levels)
-  claim every layer in result { identical(layer.unthinned_area, area_of(layer.patches)) }
-
-  var layers = List<Layer>(), below = no_owners(mesh)
-  for rank in 0..levels.values.size {
-    var owners = no_owners(mesh)
-    patches = find_patches(mesh, :at_least(levels.at(rank)), edit owners)
-    layers.push(Layer {
-      parents: patches.map(patch => below[patch.seed]),
-      unthinned_area: area_of(patches),
-      patches,
-    })
-
-    below = owners
-  }
-
-  layers
-}
-
-// Where a ring is among the layers.
-data RingId { rank: Size, patch: Size, ring: Size }
-
-fn ring_ids(layers: [Layer]) -> List<RingId> {
-  claim every id: RingId { result.has(id) == (ring_at(layers, id) is not none) }
-
-  var ids = List<RingId>()
-  for rank, layer in layers {
-    for patch in 0..layer.patches.size {
-      for ring in 0..layer.patches[patch].rings.size {
-        invariant lists_rings_before(ids, layers, rank, patch, ring)
-
-        ids.push(RingId { rank, patch, ring })
-      }
-    }
-  }
-
-  ids
-}
-
-fn thin(edit layers: List<Layer>, thinning: Thinning) {
-  claim are_thinned(layers, old layers, thinning.distance)
-  claim layers.size == (old layers).size and every rank, layer in layers {
-    identical(layer.unthinned_area, (old layers)[rank].unthinned_area)
-  }
-
-  ids = ring_ids(layers)
-  thinned = thinning.apply(ids.map(id => layers[id.rank].patches[id.patch].rings[id.ring]))
-  for i, id in ids {
-    invariant every other: RingId {
-      (ring_at(layers, other) is none) == (ring_at(old layers, other) is none)
-    }
-
-    invariant every other in ids[..i] {
-      any k in 0..i {
-        ids[k] == other and identical(ring_at(layers, other), some(thinned[k]))
-      }
-    }
-
-    layers[id.rank].patches[id.patch].rings[id.ring] = thinned[i]
-  }
-}
-
 fn Contour.of(layer: Layer, level: Level) -> Contour {
   claim result.is_made_of(layer.patches) and identical(result.level, level.value)
   claim result.has_areas_of(layer)
@@ -220,11 +163,4 @@ fn Contour.of(layer: Layer, level: Level) -> Contour {
   }
 
   Contour { level: level.value, outlines, regions, area: area_of(patches), unthinned_area }
-}
-
-pub fn gaps(mesh: Mesh) -> List<Region> {
-  claim are_gaps_of(result, mesh)
-
-  var owners = no_owners(mesh)
-  find_patches(mesh, :gaps, edit owners).map(patch => Region.of(patch, none))
 }

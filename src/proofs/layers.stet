@@ -1,15 +1,11 @@
 // Carries what's proved of thinned rings over to all of a level's patches.
 
-part of regions
+part of layers
 
 spec fn are_layers_of(layers: [Layer], mesh: Mesh, levels: Levels) -> Bool {
   layers.size == levels.values.size and every rank, layer in layers {
     are_all_patches(layer.patches, mesh, :at_least(levels.at(rank)))
   }
-}
-
-spec fn Contour.has_areas_of(self, layer: Layer) -> Bool {
-  identical(@area, area_of(layer.patches)) and identical(@unthinned_area, layer.unthinned_area)
 }
 
 spec fn ring_at(layers: [Layer], id: RingId) -> Ring? {
@@ -53,7 +49,7 @@ spec fn are_rings_apart(layers: [Layer], one: RingId, other: RingId) -> Bool {
 }
 
 // This says of all of a level's edges what `is_thinning_of` says of one ring's.
-spec fn follow(patches: [Patch], whole: [Patch], distance: F64) -> Bool {
+pub spec fn follow(patches: [Patch], whole: [Patch], distance: F64) -> Bool {
   opaque
   (every cut: Edge {
     if is_in_patches(patches, cut) { comes_from(cut, whole) }
@@ -81,7 +77,7 @@ spec fn is_stood_for(edge: Edge, patches: [Patch], distance: F64) -> Bool {
   }
 }
 
-spec fn are_patches_apart(low: [Patch], high: [Patch]) -> Bool {
+pub spec fn are_patches_apart(low: [Patch], high: [Patch]) -> Bool {
   opaque
   every a: Edge {
     every b: Edge {
@@ -90,13 +86,13 @@ spec fn are_patches_apart(low: [Patch], high: [Patch]) -> Bool {
   }
 }
 
-spec fn are_layers_apart(layers: [Layer]) -> Bool {
+pub spec fn are_layers_apart(layers: [Layer]) -> Bool {
   every high in 0..layers.size {
     every low in 0..high { are_patches_apart(layers[low].patches, layers[high].patches) }
   }
 }
 
-proof fn layers_follow_the_mesh(
+pub proof fn layers_follow_the_mesh(
   mesh: Mesh,
   levels: Levels,
   whole: [Layer],

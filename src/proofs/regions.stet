@@ -38,6 +38,10 @@ spec fn Contour.is_made_of(self, patches: [Patch]) -> Bool {
     and are_outlines_of(@outlines, patches)
 }
 
+spec fn Contour.has_areas_of(self, layer: Layer) -> Bool {
+  identical(@area, area_of(layer.patches)) and identical(@unthinned_area, layer.unthinned_area)
+}
+
 // It's the level's line through a leaf. Once thinned, it may end where another leaf's line does.
 spec fn is_piece_of(mesh: Mesh, level: Level, distance: F64, piece: Segment) -> Bool {
   opaque
