@@ -1,6 +1,5 @@
 import math { pi }
-
-fn at(x: F64, y: F64) -> Point { Point { x, y } }
+import ./tests/helpers { Recording, at, questions, record, refusal }
 
 const hundred = Grid { west: 0, south: 0, spacing: 25, columns: 4, rows: 4 }
 const plain = Request { grid: hundred, levels: [55.0, 65.0] }
@@ -13,14 +12,6 @@ test "addresses are classified from their own values, and a repeat costs nothing
   expect map.findings.map(finding => finding.verdict)
     == [:band(0), :too_close(0), :band(1), :too_close(0)]
   expect map.too_close == [1, 3] and map.samples == 25 + 3
-}
-
-fn refusal(request: Request) -> Problem? {
-  _ = draw(request, _ => panic("a refused request doesn't reach the model")) catch problem {
-    return problem
-  }
-
-  none
 }
 
 test "a bad request is refused before the model is called" {
@@ -242,9 +233,7 @@ test "the rim of infinite ground is split to the full depth, even far from any l
     (infinite, -infinite),
     (F64.nan(), 0.0),
   )
-  var asked = List<Point>()
-  _ = draw(Request { ..plain, depth: 4, tolerance: 1.0 }, point => {
-    asked.push(point)
+  asked = questions(Request { ..plain, depth: 4, tolerance: 1.0 }, point => {
     if point.x < 40.0 { west } else { east }
   })
 
@@ -256,13 +245,11 @@ test "the rim of infinite ground is split to the full depth, even far from any l
 test "one infinite point has the finest cells around it" {
   (spike, ground) = each((F64.infinity(), 100.0), (-F64.infinity(), 0.0))
   corner = each(at(50.0, 50.0), at(25.0, 0.0))
-  var is_fine = false
-  _ = draw(Request { ..plain, depth: 16, tolerance: 1.0 }, point => {
-    if point == at(corner.x + 25.0 / 65_536.0, corner.y) { is_fine = true }
+  asked = questions(Request { ..plain, depth: 16, tolerance: 1.0 }, point => {
     if point == corner { spike } else { ground }
   })
 
-  expect is_fine
+  expect asked.has(at(corner.x + 25.0 / 65_536.0, corner.y))
 }
 
 test "one point with no value makes a gap of only the finest cells" {
@@ -297,17 +284,21 @@ test "an address in a spot that's too small to draw keeps its own band, and is l
   expect map.findings[1].verdict == :band(1) and map.misdrawn == [1] and map.too_close.is_empty()
 }
 
+// Counts the calls that are less than a cell's side from `home`, on a grid that's halved this
+// often.
+fn calls_near_home(calls: [Sample], depth: Int) -> Size {
+  side = 25.0 / F64(1 << depth)
+  calls.count(call => (call.point.x - home.x).abs() < side and (call.point.y - home.y).abs() < side)
+}
+
 test "an address is only called misdrawn once its cell is as fine as it can be" {
   depth = each(1..=8)
-  side = 25.0 / F64(1 << depth)
-  var near = 0
-  map = draw(Request { ..plain, depth, addresses: [home] }, point => {
-    if (point.x - home.x).abs() < side and (point.y - home.y).abs() < side { near += 1 }
+  Recording { map, calls } = record(Request { ..plain, depth, addresses: [home] }, point => {
     if point == home { 60.0 } else { 40.0 }
   })
 
   // The address, and at least the three corners of its cell.
-  expect map.misdrawn == [0] and 4 <= near <= 5
+  expect map.misdrawn == [0] and 4 <= calls_near_home(calls, depth) <= 5
 }
 
 test "an address with no value uncovers a gap" {
@@ -320,15 +311,10 @@ test "an address with no value uncovers a gap" {
 
 test "the cells around an address are split to address_depth, even where the map agrees" {
   address_depth = each(1..=8)
-  side = 25.0 / F64(1 << address_depth)
-  var near = 0
-  _ = draw(Request { ..plain, depth: 10, address_depth, addresses: [home] }, point => {
-    if (point.x - home.x).abs() < side and (point.y - home.y).abs() < side { near += 1 }
-    40.0
-  })
+  request = Request { ..plain, depth: 10, address_depth, addresses: [home] }
 
   // The address, and at least the three corners of its cell.
-  expect 4 <= near <= 5
+  expect 4 <= calls_near_home(record(request, _ => 40.0).calls, address_depth) <= 5
 }
 
 test "an address on a grid point shares its sample, and one off the map is still classified" {

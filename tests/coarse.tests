@@ -2,7 +2,10 @@
 
 import contours { CoarseCell, Grid, NoiseMap, Point, Reason, Request }
 import random
-import ./helpers { airport, at, least_limit, noise, off_center, with_cliff, with_near_sea }
+import ./helpers {
+  Place, airport, at, least_limit, noise, off_center, place_of, random_point, three_rings,
+  with_cliff, with_near_sea,
+}
 
 test "the finest cells are listed if they have a line that isn't true to the tolerance" {
   (depth, listed) = each((0, 64), (1, 48), (2, 64), (3, 0))
@@ -50,8 +53,6 @@ fn area_of(cells: [CoarseCell]) -> F64 {
     ((b.x - a.x) * (c.y - a.y) - (b.y - a.y) * (c.x - a.x)) / 2.0
   })
 }
-
-const three_rings = Request { ..airport, levels: [55.0, 65.0, 85.0] }
 
 fn with_no_value_at_source(point: Point) -> F64 {
   if point == at(0.0, 0.0) { F64.nan() } else { noise(point) }
@@ -110,10 +111,8 @@ test "a search depth lists no cell until there's a gap, such as a narrow river" 
 
 type Triangle = [Point; 3]
 
-fn place_of(point: Point) -> (u64, u64) { (point.x.bits(), point.y.bits()) }
-
 // Works out the cells from the samples alone: one was split if the middle of its base was sampled.
-fn cells_of(grid: Grid, values: Map<(u64, u64), F64>) -> List<Triangle> {
+fn cells_of(grid: Grid, values: Map<Place, F64>) -> List<Triangle> {
   var pending = List<Triangle>(), cells = List<Triangle>()
   for column in 0..grid.columns {
     for row in 0..grid.rows {
@@ -138,13 +137,11 @@ fn cells_of(grid: Grid, values: Map<(u64, u64), F64>) -> List<Triangle> {
 
 const field = Grid { west: 0, south: 0, spacing: 16, columns: 3, rows: 3 }
 
-fn random_point(edit rng: random.Rng) -> Point { at(48.0 * rng.float(), 48.0 * rng.float()) }
-
 // Lines run down a slope, past a lake and specks of odd values. Those lines and the addresses split
 // some of the gaps' cells as neighbors, long after the search depth has left them.
 fn draw_field(depth: Int, spare: Int?, edit rng: random.Rng) -> NoiseMap {
   levels = List.filled_by(rng.below(3), i => 30.0 * (F64(i) + rng.float()))
-  addresses = List.filled_by(rng.below(4), _ => random_point(edit rng))
+  addresses = List.filled_by(rng.below(4), _ => random_point(field, edit rng))
   request = Request {
     grid: field,
     levels,
@@ -155,7 +152,7 @@ fn draw_field(depth: Int, spare: Int?, edit rng: random.Rng) -> NoiseMap {
     search_depth: rng.below(depth + 1),
   }
 
-  (lake, radius) = (random_point(edit rng), 20.0 * rng.float())
+  (lake, radius) = (random_point(field, edit rng), 20.0 * rng.float())
   limit = spare.map(calls => least_limit(request) + calls)
   contours.draw(Request { ..request, limit }, point => {
     if (point.x - lake.x).hypot(point.y - lake.y) < radius { return F64.nan() }

@@ -1,6 +1,8 @@
-// One airport, with and without seas and cliffs, and what the tests of it share.
+// What the tests of whole maps share: one airport, with and without seas and cliffs, and ways to
+// draw maps and compare them.
 
 import contours { Grid, NoiseMap, Point, Problem, Request, Sample }
+import random
 
 pub const airport = Request {
   grid: Grid { west: -3000, south: -3000, spacing: 500, columns: 12, rows: 12 },
@@ -8,6 +10,9 @@ pub const airport = Request {
   depth: 10,
   tolerance: 0.1,
 }
+
+// The ring for 85 is far smaller than a square.
+pub const three_rings = Request { ..airport, levels: [55.0, 65.0, 85.0] }
 
 pub fn distance(point: Point) -> F64 { point.x.hypot(point.y) }
 
@@ -31,6 +36,37 @@ pub fn with_cliff(point: Point, radius: F64, beyond: F64) -> F64 {
 pub fn at(x: F64, y: F64) -> Point { Point { x, y } }
 
 pub fn sample(x: F64, y: F64, value: F64) -> Sample { Sample { point: at(x, y), value } }
+
+// A point as the key of a Map or a Set.
+pub type Place = (u64, u64)
+
+// Adding 0 turns -0 into 0, which is the same place.
+pub fn place_of(point: Point) -> Place { ((point.x + 0.0).bits(), (point.y + 0.0).bits()) }
+
+pub fn places_of(samples: [Sample]) -> Set<Place> {
+  Set.of(samples.map(one => place_of(one.point)))
+}
+
+// A map, and each call of the model that it took, in order.
+pub data Recording { map: NoiseMap, calls: List<Sample> }
+
+pub fn record(request: Request, model: fn(Point) -> F64) -> Recording {
+  var calls = List<Sample>()
+  map = contours.draw(request, point => {
+    value = model(point)
+    calls.push(Sample { point, value })
+    value
+  }) catch problem {
+    panic("{problem}")
+  }
+
+  Recording { map, calls }
+}
+
+// Returns the points that the model is asked about, in order.
+pub fn questions(request: Request, model: fn(Point) -> F64) -> List<Point> {
+  record(request, model).calls.map(call => call.point)
+}
 
 // In millions of square units.
 pub fn areas(map: NoiseMap) -> List<Text> {
@@ -78,4 +114,15 @@ pub fn least_limit(request: Request) -> Int {
   some(:limit_too_small(least)) =
     refusal(Request { ..request, limit: -1 }) else panic("-1 never does")
   least
+}
+
+pub fn random_point(grid: Grid, edit rng: random.Rng) -> Point {
+  Point {
+    x: F64(grid.west) + F64(grid.columns * grid.spacing) * rng.float(),
+    y: F64(grid.south) + F64(grid.rows * grid.spacing) * rng.float(),
+  }
+}
+
+pub fn random_search_depth(depth: Int, edit rng: random.Rng) -> Int? {
+  if rng.chance(0.5) { none } else { rng.below(depth + 1) }
 }

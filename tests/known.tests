@@ -1,15 +1,14 @@
 // Brings known samples to a request, and checks what they save and what's handed back.
 
-import contours { Request, Sample }
-import ./helpers { airport, are_drawn_alike, areas, at, bits_of, noise, refusal, sample }
+import contours { Request }
+import ./helpers {
+  Recording, airport, are_drawn_alike, areas, at, bits_of, noise, record, refusal, sample,
+}
 
 test "a map hands back the known samples, each place once, and then the calls in order" {
   known = [sample(9e9, -0.0, 0.0), sample(500.0, 0.0, F64.nan()), sample(9e9, 0.0, -0.0)]
-  var calls = List<Sample>()
-  map = contours.draw(Request { ..airport, known, addresses: [at(-0.0, 7.0)] }, point => {
-    calls.push(Sample { point, value: noise(point) })
-    noise(point)
-  })
+  request = Request { ..airport, known, addresses: [at(-0.0, 7.0)] }
+  Recording { map, calls } = record(request, noise)
 
   expect bits_of(map.known) == bits_of(known[..2] + calls) and map.samples == calls.size
 }

@@ -2,8 +2,8 @@
 
 import contours { CoarseCell, Contour, Grid, Point, Reason, Request }
 import ./helpers {
-  airport, are_drawn_alike, areas, at, least_limit, noise, off_center, refusal, sample, with_cliff,
-  with_far_sea, with_near_sea,
+  airport, are_drawn_alike, areas, at, least_limit, noise, off_center, refusal, sample, three_rings,
+  with_cliff, with_far_sea, with_near_sea,
 }
 
 test "a limit that's enough gives the same map as none" {
@@ -149,9 +149,6 @@ test "where an outline meets a gap in a larger cell, that cell is listed" {
     }
   }
 }
-
-// The ring for 85 is far smaller than a square.
-const three_rings = Request { ..airport, levels: [55.0, 65.0, 85.0] }
 
 fn expect_usable(lines: [Contour]) {
   for contour in lines {

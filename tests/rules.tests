@@ -2,9 +2,11 @@
 // slow and exact, and shares nothing with the library's.
 
 import big { Integer }
-import contours { Contour, Grid, NoiseMap, Outline, Point, Region, Request, End }
+import contours { Contour, Grid, NoiseMap, Outline, Point, Region, Request, End, Sample }
 import random
-import ./helpers { are_drawn_alike, bits_of, least_limit }
+import ./helpers {
+  Recording, are_drawn_alike, bits_of, least_limit, places_of, random_search_depth, record,
+}
 
 // A map's coordinates are multiples of 2^-26, so this product is exact.
 fn exact(coordinate: F64) -> i128 {
@@ -130,20 +132,13 @@ data Drawing {
   search_depth: Int?,
   limit: Int?,
   map: NoiseMap,
-  asked: List<(Point, F64)>,
+  calls: List<Sample>,
 }
 
 // `spare` is how far the limit, if any, is over the least that would do.
 fn Drawing.of(request: Request, spare: Int?, model: fn(Point) -> F64) -> Drawing {
-  var asked = List<(Point, F64)>()
-  limit = spare.map(calls => least_limit(request) + calls)
-  map = contours.draw(Request { ..request, limit }, point => {
-    value = model(point)
-    asked.push((point, value))
-    value
-  }) catch problem {
-    panic("{problem}")
-  }
+  limit = spare.map(extra => least_limit(request) + extra)
+  Recording { map, calls } = record(Request { ..request, limit }, model)
 
   Request { grid, levels, depth, tolerance, addresses, address_depth, margin, search_depth, .. } =
     request
@@ -158,7 +153,7 @@ fn Drawing.of(request: Request, spare: Int?, model: fn(Point) -> F64) -> Drawing
     search_depth,
     limit,
     map,
-    asked,
+    calls,
   }
 }
 
@@ -209,10 +204,6 @@ fn random_address(grid: Grid, edit rng: random.Rng) -> Point {
     x: nudge(F64(grid.west) + F64(east) * step, step, edit rng),
     y: nudge(F64(grid.south) + F64(north) * step, step, edit rng),
   }
-}
-
-fn random_search_depth(depth: Int, edit rng: random.Rng) -> Int? {
-  if rng.chance(0.5) { none } else { rng.below(depth + 1) }
 }
 
 // Each answer is random.
@@ -323,10 +314,8 @@ fn draw_lakes(edit rng: random.Rng, spare: Int? = none) -> Drawing {
 
 // No place is computed twice.
 fn Drawing.expect_no_repeats(self) {
-  // Adding 0 turns -0 into 0.
-  places = @asked.map(((point, _)) => ((point.x + 0.0).bits(), (point.y + 0.0).bits()))
-  expect Set.of(places).size == @asked.size
-  expect @map.samples == @asked.size
+  expect places_of(@calls).size == @calls.size
+  expect @map.samples == @calls.size
 }
 
 fn Drawing.left_for_limit(self) -> List<List<Exact>> {
@@ -336,8 +325,8 @@ fn Drawing.left_for_limit(self) -> List<List<Exact>> {
 // The limit is never passed, and is all spent unless the map is finished.
 fn Drawing.expect_limit_kept(self) {
   expect @map.is_finished == @left_for_limit().is_empty()
-  expect @map.is_finished or @limit == @asked.size
-  if @limit is some(limit) { expect @asked.size <= limit }
+  expect @map.is_finished or @limit == @calls.size
+  if @limit is some(limit) { expect @calls.size <= limit }
 }
 
 fn Drawing.is_true_end(self, end: End, point: Point) -> Bool {
@@ -375,9 +364,7 @@ fn Drawing.expect_fine_gap_ends(self) {
   rim = shapes_of(@map.gaps).flat_map(gap => gap.rings()).flat_map(ring => links_of(ring))
   listed = @left_for_limit()
   unanswered = path_of(
-    @asked
-      .filter(((point, value)) => value.is_nan() and is_on_a_tick(point))
-      .map(((point, _)) => point)
+    @calls.filter(call => call.value.is_nan() and is_on_a_tick(call.point)).map(call => call.point)
   )
 
   for outline in @map.contours.flat_map(contour => contour.outlines) {
@@ -473,7 +460,7 @@ fn Drawing.expect_samples_covered(self) {
   gaps = shapes_of(@map.gaps)
   for contour in @map.contours {
     shapes = shapes_of(contour.regions)
-    for (point, value) in @asked {
+    for Sample { point, value } in @calls {
       if @addresses.has(point) { continue }
       p = path_of([point])[0]
       is_in_gap = gaps.any(gap => gap.covers(p))
@@ -487,7 +474,7 @@ fn Drawing.expect_samples_covered(self) {
 // No ground is hidden in a gap unless the model had no answer somewhere in it.
 fn Drawing.expect_real_gaps(self) {
   for gap in @map.gaps {
-    expect @asked.any(((point, value)) => value.is_nan() and placing(point, [gap]) != :outside)
+    expect @calls.any(call => call.value.is_nan() and placing(call.point, [gap]) != :outside)
   }
 }
 
@@ -500,8 +487,8 @@ fn is_within(margin: F64, value: F64, level: F64) -> Bool {
 // An address is classified from the model's answer there.
 fn Drawing.expect_right_findings(self) {
   for index, address in @addresses {
-    (_, value) =
-      @asked.first_where(question => question.0 == address) else panic("the model wasn't asked")
+    value =
+      @calls.first_where(call => call.point == address)?.value else panic("the model wasn't asked")
 
     finding = @map.findings[index]
     is_close = @levels.any(level => is_within(@margin, value, level))
@@ -670,13 +657,13 @@ fn Drawing.thinned(self, thinning_distance: F64) -> Drawing {
     thinning_distance,
   }
 
-  var asked = List<Point>()
-  map = contours.draw(request, point => {
-    asked.push(point)
-    @asked[asked.size - 1].1
+  var answered = 0
+  Recording { map, calls } = record(request, _ => {
+    answered += 1
+    @calls[answered - 1].value
   })
 
-  expect asked == @asked.map(((point, _)) => point)
+  expect bits_of(calls) == bits_of(@calls)
   Drawing { ..self, map }
 }
 
@@ -857,7 +844,7 @@ test "thinning keeps the band of an address on a line, or on one that it might d
 
   Drawing
     .of(Request { ..request, addresses }, none, point => {
-      first.asked.first_where(question => question.0 == point)?.1
+      first.calls.first_where(call => call.point == point)?.value
         else random_value(request.levels, 4, edit rng)
     })
     .expect_rules_once_thinned(edit rng)

@@ -2,31 +2,12 @@
 
 import contours { Grid, NoiseMap, Point, Request, Sample }
 import random
-import ./helpers { are_drawn_alike, bits_of, least_limit }
+import ./helpers {
+  Place, Recording, are_drawn_alike, at, bits_of, least_limit, place_of, places_of, questions,
+  random_point, random_search_depth, record,
+}
 
 const grid = Grid { west: -32, south: -32, spacing: 16, columns: 4, rows: 4 }
-
-// Returns the points that the model is asked about, in order.
-fn questions(request: Request, model: fn(Point) -> F64) -> List<Point> {
-  var asked = List<Point>()
-  _ = contours.draw(request, point => {
-    asked.push(point)
-    model(point)
-  }) catch problem {
-    panic("{problem}")
-  }
-
-  asked
-}
-
-// The finest cells here are at least 1 across, so their corners are whole numbers.
-fn places_of(corners: [Point]) -> Set<(Int, Int)> {
-  Set.of(corners.map(point => (point.x.to_int_clamped(), point.y.to_int_clamped())))
-}
-
-fn random_point(edit rng: random.Rng) -> Point {
-  Point { x: 64.0 * rng.float() - 32.0, y: 64.0 * rng.float() - 32.0 }
-}
 
 // A smooth hill that's 60 dB at its top. It may be round, or so long that it's a ridge.
 data Hill { top: Point, heading: F64, length: F64, width: F64 }
@@ -34,7 +15,7 @@ data Hill { top: Point, heading: F64, length: F64, width: F64 }
 fn Hill.random(edit rng: random.Rng) -> Hill {
   degrees = if rng.chance(0.5) { F64(45 * rng.below(4)) } else { 180.0 * rng.float() }
   Hill {
-    top: random_point(edit rng),
+    top: random_point(grid, edit rng),
     heading: degrees.to_radians(),
     length: if rng.chance(0.5) { F64.infinity() } else { 4.0 + 60.0 * rng.float() },
     width: 2.0 + 20.0 * rng.float(),
@@ -46,10 +27,6 @@ fn Hill.noise_at(self, point: Point) -> F64 {
   along = (east * @heading.cos() + north * @heading.sin()) / @length
   across = (north * @heading.cos() - east * @heading.sin()) / @width
   60.0 - 10.0 * (1.0 + along * along + across * across).log10()
-}
-
-fn random_search_depth(depth: Int, edit rng: random.Rng) -> Int? {
-  if rng.chance(0.5) { none } else { rng.below(depth + 1) }
 }
 
 fn random_request(levels: [F64], edit rng: random.Rng) -> Request {
@@ -87,8 +64,8 @@ test "the same samples are taken, whichever way the airport faces" (seed: u64, m
   levels = [50.0 + 10.0 * rng.float()]
   request = random_request(levels, edit rng)
   mirrored = questions(request, point => hill.noise_at(mirror.image_of(point)))
-  expect places_of(questions(request, point => hill.noise_at(point)))
-    == places_of(mirrored.map(point => mirror.image_of(point)))
+  expect places_of(record(request, point => hill.noise_at(point)).calls)
+    == Set.of(mirrored.map(point => place_of(mirror.image_of(point))))
 }
 
 // So no order of theirs can make a map slow.
@@ -96,7 +73,7 @@ test "the same cells are split in the same order, however the addresses are list
   var rng = random.new(seed)
   hill = Hill.random(edit rng)
   levels = [50.0 + 10.0 * rng.float()]
-  var homes = List.filled_by(rng.below(40), _ => random_point(edit rng))
+  var homes = List.filled_by(rng.below(40), _ => random_point(grid, edit rng))
   base = random_request(levels, edit rng)
   request = Request { ..base, address_depth: rng.below(base.depth + 1) }
 
@@ -146,7 +123,7 @@ test "each address has cells of address_depth around it, or the finest if it's m
 ) {
   var rng = random.new(seed)
   hill = Hill.random(edit rng)
-  homes = List.filled_by(rng.below(40), _ => random_point(edit rng))
+  homes = List.filled_by(rng.below(40), _ => random_point(grid, edit rng))
   depth = rng.below(9)
   request = Request {
     grid,
@@ -160,15 +137,13 @@ test "each address has cells of address_depth around it, or the finest if it's m
 
   // Some homes are loud spots that no cell can show.
   spots = homes.filter(_ => rng.chance(0.2))
-  var asked = List<Point>()
-  map = contours.draw(request, point => {
-    asked.push(point)
+  Recording { map, calls } = record(request, point => {
     if spots.has(point) { 70.0 } else { hill.noise_at(point) }
   })
 
   for index, home in homes {
     side = side_at(if map.misdrawn.has(index) { depth } else { request.address_depth })
-    expect asked[homes.size..].count(corner => reach(corner, home) <= side) >= 3
+    expect calls[homes.size..].count(corner => reach(corner.point, home) <= side) >= 3
   }
 }
 
@@ -179,7 +154,7 @@ fn Coast.random(edit rng: random.Rng) -> Coast {
   seas = [F64.nan(), F64.nan(), -F64.infinity(), F64.infinity(), 0.0, 100.0]
   Coast {
     hill: Hill.random(edit rng),
-    center: random_point(edit rng),
+    center: random_point(grid, edit rng),
     radius: 30.0 * rng.float(),
     sea: seas[rng.below(seas.size)],
   }
@@ -190,9 +165,8 @@ fn Coast.noise_at(self, point: Point) -> F64 {
   if is_at_sea { @sea } else { @hill.noise_at(point) }
 }
 
-fn Coast.places(self, request: Request) -> Set<(u64, u64)> {
-  asked = questions(request, point => @noise_at(point))
-  Set.of(asked.map(point => (point.x.bits(), point.y.bits())))
+fn Coast.places(self, request: Request) -> Set<Place> {
+  places_of(record(request, point => @noise_at(point)).calls)
 }
 
 test "a lower search depth samples no new place, and one equal to depth is the same as none" (
@@ -202,7 +176,7 @@ test "a lower search depth samples no new place, and one equal to depth is the s
   var rng = random.new(seed)
   coast = Coast.random(edit rng)
   levels = List.filled_by(rng.below(4), i => 48.0 + 4.0 * (F64(i) + rng.float()))
-  homes = List.filled_by(rng.below(6), _ => random_point(edit rng))
+  homes = List.filled_by(rng.below(6), _ => random_point(grid, edit rng))
   base = random_request(levels, edit rng)
   request = Request {
     ..base,
@@ -230,7 +204,7 @@ test "a search takes the samples of a map of that depth, and no more unless it f
   level = 50.0 + 15.0 * rng.float()
   search_depth = 1 + rng.below(3)
   shallow = Request { grid, levels: [level], depth: search_depth, tolerance: rng.float() }
-  values = questions(shallow, point => coast.noise_at(point)).map(point => coast.noise_at(point))
+  values = record(shallow, point => coast.noise_at(point)).calls.map(call => call.value)
   is_crossed = values.any(value => value >= level) and values.any(value => value < level)
 
   depth = if is_crossed { 4 } else { 16 }
@@ -245,7 +219,7 @@ data Job { coast: Coast, request: Request, whole: NoiseMap }
 // Some are on the cells' corners, some are repeats, and some are off the map.
 fn random_homes(edit rng: random.Rng) -> List<Point> {
   List.filled_by(rng.below(8), _ => if rng.chance(0.5) {
-    random_point(edit rng)
+    random_point(grid, edit rng)
   } else {
     Point { x: F64(8 * rng.below(11) - 40), y: F64(8 * rng.below(11) - 40) }
   })
@@ -264,7 +238,7 @@ fn Job.random(homes: [Point], edit rng: random.Rng) -> Job {
 fn Job.some_samples(self, edit rng: random.Rng) -> List<Sample> {
   share = [0.0, rng.float(), 0.95][rng.below(3)]
   var known = @whole.known.filter(_ => rng.chance(share))
-  known.push(Sample { point: random_point(edit rng), value: 99.0 })
+  known.push(Sample { point: random_point(grid, edit rng), value: 99.0 })
   rng.shuffle(edit known)
   known
 }
@@ -272,19 +246,12 @@ fn Job.some_samples(self, edit rng: random.Rng) -> List<Sample> {
 // Checks that the new samples which are handed back are the calls, so that a test can compare
 // those.
 fn Job.draw(self, known: [Sample], limit: Int?) -> NoiseMap {
-  var calls = List<Sample>()
-  map = contours.draw(Request { ..@request, known, limit }, point => {
-    calls.push(Sample { point, value: @coast.noise_at(point) })
-    @coast.noise_at(point)
-  })
+  Recording { map, calls } =
+    record(Request { ..@request, known, limit }, point => @coast.noise_at(point))
 
   expect bits_of(map.known) == bits_of(known + calls) and map.samples == calls.size
-  expect sampled_places(map).size == map.known.size
+  expect places_of(map.known).size == map.known.size
   map
-}
-
-fn sampled_places(map: NoiseMap) -> Set<(u64, u64)> {
-  Set.of(bits_of(map.known).map(((x, y, _)) => (x, y)))
 }
 
 test "a limit of a and then of b makes the calls and draws the map of a + b" (seed: u64) {
@@ -333,11 +300,11 @@ test "a cell that's listed for the limit is split in the whole map, and one for 
   var rng = random.new(seed)
   homes = random_homes(edit rng)
   job = Job.random(homes, edit rng)
-  places = sampled_places(job.whole)
+  places = places_of(job.whole.known)
 
   for cell in job.draw([], least_limit(job.request) + rng.below(300)).coarse_cells {
     [_, a, b] = cell.corners
-    is_split = places.has((((a.x + b.x) / 2.0).bits(), ((a.y + b.y) / 2.0).bits()))
+    is_split = places.has(place_of(at((a.x + b.x) / 2.0, (a.y + b.y) / 2.0)))
     match cell.reason {
       :limit => expect is_split
       :depth => expect job.whole.coarse_cells.has(cell)
