@@ -1,4 +1,5 @@
 import big { Integer }
+import ./shapes { spot }
 
 test "the smallest step off a line puts a point on that side, however long the line is" {
   reach = each(1, max_ticks)
@@ -13,12 +14,10 @@ test "a point on whole ticks is on the side that its turn says" (a: Spot, b: Spo
   expect side_of(a, b, c.point()) == turn(a, b, c).sign()
 }
 
-fn at(x: Int, y: Int) -> Spot { Spot { x: x * ticks_per_unit, y: y * ticks_per_unit } }
-
 test "a distance is to the piece itself, and not to the line beyond its ends" {
-  (spot, expected) = each((at(4, -3), 3.0), (at(-3, 4), 5.0), (at(12, 0), 2.0), (at(7, 0), 0.0))
-  expect spot.distance_to(at(0, 0), at(10, 0)) == expected
-  expect spot.distance_to(at(10, 0), at(0, 0)) == expected
+  (corner, expected) = each(((4, -3), 3.0), ((-3, 4), 5.0), ((12, 0), 2.0), ((7, 0), 0.0))
+  (a, b) = (spot((0, 0)), spot((10, 0)))
+  expect spot(corner).distance_to(a, b) == expected and spot(corner).distance_to(b, a) == expected
 }
 
 fn squared(a: Spot, b: Spot) -> Integer {

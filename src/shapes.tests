@@ -1,9 +1,9 @@
-// Rings for tests, with their corners in whole units.
+// Spots and rings for tests, given in whole units.
 
 import ./geometry { Spot, ticks_per_unit }
 import ./rings { Edge, Ring }
 
-fn spot(corner: (Int, Int)) -> Spot {
+pub fn spot(corner: (Int, Int)) -> Spot {
   Spot { x: corner.0 * ticks_per_unit, y: corner.1 * ticks_per_unit }
 }
 

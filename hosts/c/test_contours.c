@@ -161,13 +161,16 @@ static contours_NoiseMap draw_recorded(const contours_Request *request,
   return result.ok;
 }
 
-// The model has no answer over a sea that's far from every line.
-static double airport(contours_Point point) {
-  return point.y < -2600 ? NAN : 120 - 20 * log10(hypot(point.x, point.y));
-}
+static const contours_Grid airport_grid = {
+    .west = -3000, .south = -3000, .spacing = 500, .columns = 12, .rows = 12};
 
-static int64_t samples_for_airport(const contours_Request *request) {
-  contours_NoiseMap map = draw_recorded(request, airport);
+static double airport(contours_Point point) { return 120 - 20 * log10(hypot(point.x, point.y)); }
+
+// The model has no answer over a sea that's far from every line.
+static double with_far_sea(contours_Point point) { return point.y < -2600 ? NAN : airport(point); }
+
+static int64_t samples_with_far_sea(const contours_Request *request) {
+  contours_NoiseMap map = draw_recorded(request, with_far_sea);
   int64_t samples = map.samples;
   contours_drop_NoiseMap(&map);
   return samples;
@@ -176,31 +179,31 @@ static int64_t samples_for_airport(const contours_Request *request) {
 static void test_search_depth(void) {
   const double levels[] = {55, 65};
   contours_Request request = {
-      .grid = {.west = -3000, .south = -3000, .spacing = 500, .columns = 12, .rows = 12},
+      .grid = airport_grid,
       .levels = {levels, COUNT(levels)},
       .depth = 10,
       .tolerance = 0.1,
   };
 
   // A field that's left zeroed gives no search depth, which isn't the same as one of 0.
-  CHECK(samples_for_airport(&request) == 61485);
+  CHECK(samples_with_far_sea(&request) == 61485);
   request.search_depth = (contours_IntOrNone){.is_some = true, .value = 0};
-  CHECK(samples_for_airport(&request) == 549);
+  CHECK(samples_with_far_sea(&request) == 549);
 
   // So more depth costs nothing at the sea. Without a search depth, this would take 5 million.
   request.depth = contours_max_depth;
-  CHECK(samples_for_airport(&request) == 549);
+  CHECK(samples_with_far_sea(&request) == 549);
 }
 
 static void test_coarse_gap(void) {
   contours_Request request = {
-      .grid = {.west = -3000, .south = -3000, .spacing = 500, .columns = 12, .rows = 12},
+      .grid = airport_grid,
       .depth = 10,
       .search_depth = {.is_some = true, .value = 0},
   };
 
   // Each square along the sea is cut into four cells, and three have a corner in it.
-  contours_NoiseMap map = draw_recorded(&request, airport);
+  contours_NoiseMap map = draw_recorded(&request, with_far_sea);
   CHECK(map.is_finished && map.coarse_cells.size == 12 * 3);
   for (size_t i = 0; i < map.coarse_cells.size; i++) {
     CHECK(map.coarse_cells.data[i].reason == contours_Reason_search_depth);
@@ -213,24 +216,24 @@ static void test_coarse_gap(void) {
 static void test_carrying_on(void) {
   const double levels[] = {55, 65};
   contours_Request request = {
-      .grid = {.west = -3000, .south = -3000, .spacing = 500, .columns = 12, .rows = 12},
+      .grid = airport_grid,
       .levels = {levels, COUNT(levels)},
       .depth = 10,
       .tolerance = 0.1,
   };
 
   // A field that's left zeroed gives no limit.
-  contours_NoiseMap whole = draw_recorded(&request, airport);
+  contours_NoiseMap whole = draw_recorded(&request, with_far_sea);
   CHECK(whole.is_finished && whole.known.size == 61485);
 
   request.limit = (contours_IntOrNone){.is_some = true, .value = 10000};
-  contours_NoiseMap map = draw_recorded(&request, airport);
+  contours_NoiseMap map = draw_recorded(&request, with_far_sea);
   for (int i = 0; i < 6; i++) {
     CHECK(!map.is_finished && map.samples == 10000);
     CHECK(map.coarse_cells.size > 0 && map.coarse_cells.data[0].reason == contours_Reason_limit);
 
     request.known = (contours_SampleSlice){map.known.data, map.known.size};
-    contours_NoiseMap next = draw_recorded(&request, airport);
+    contours_NoiseMap next = draw_recorded(&request, with_far_sea);
     contours_drop_NoiseMap(&map);
     map = next;
   }
@@ -381,8 +384,6 @@ static size_t points_once_thinned(contours_Request request, double distance,
   return points;
 }
 
-static double source(contours_Point point) { return 120 - 20 * log10(hypot(point.x, point.y)); }
-
 // Every level's line follows the same staircase, a tick from the next.
 static double wall(contours_Point point) { return point.x + 0.618 * point.y > 3 ? INFINITY : 0; }
 
@@ -390,12 +391,12 @@ static void test_thinning(void) {
   static double levels[contours_max_levels];
   for (size_t i = 0; i < COUNT(levels); i++) levels[i] = 55 + 10 * i;
   contours_Request request = {
-      .grid = {.west = -3000, .south = -3000, .spacing = 500, .columns = 12, .rows = 12},
+      .grid = airport_grid,
       .levels = {levels, 2},
       .depth = 10,
   };
 
-  CHECK(points_once_thinned(request, 1, source) <= 320);
+  CHECK(points_once_thinned(request, 1, airport) <= 320);
 
   // One straight piece takes the place of 128,000 points.
   request.levels.size = 1;
