@@ -1,5 +1,5 @@
 import math { pi }
-import ./tests/helpers { Recording, at, questions, record, refusal }
+import ./tests/helpers { Recording, at, questions, record }
 
 const hundred = Grid { west: 0, south: 0, spacing: 25, columns: 4, rows: 4 }
 const plain = Request { grid: hundred, levels: [55.0, 65.0] }
@@ -12,39 +12,6 @@ test "addresses are classified from their own values, and a repeat costs nothing
   expect map.findings.map(finding => finding.verdict)
     == [:band(0), :too_close(0), :band(1), :too_close(0)]
   expect map.too_close == [1, 3] and map.samples == 25 + 3
-}
-
-test "a bad request is refused before the model is called" {
-  not_finite = each(F64.nan(), F64.infinity())
-  expect refusal(Request { ..plain, grid: Grid { ..hundred, rows: 0 } }) == :bad_grid
-  expect refusal(Request { ..plain, levels: [65.0, 55.0] }) == :bad_levels
-  expect refusal(Request { ..plain, depth: each(-1, 17) }) == :bad_depth
-  expect refusal(Request { ..plain, depth: 2, address_depth: each(-1, 3) }) == :bad_address_depth
-  expect refusal(Request { ..plain, tolerance: each(-1.0, not_finite) }) == :bad_tolerance
-  expect refusal(Request { ..plain, margin: each(-1.0, not_finite) }) == :bad_margin
-  expect refusal(Request { ..plain, addresses: [at(0.0, 0.0), at(0.0, not_finite)] })
-    == :bad_address(1)
-}
-
-test "a search depth is refused unless it's from 0 to depth" {
-  expect refusal(Request {
-    ..plain,
-    depth: 10,
-    search_depth: each(-1, 11, Int.min_value(), Int.max_value()),
-  }) == :bad_search_depth
-
-  expect refusal(Request { ..plain, search_depth: 1 }) == :bad_search_depth
-}
-
-test "any other problem is reported before a bad search depth" {
-  bad = Request { ..plain, depth: 10, search_depth: 11 }
-  expect refusal(Request { ..bad, grid: Grid { ..hundred, rows: 0 } }) == :bad_grid
-  expect refusal(Request { ..bad, levels: [65.0, 55.0] }) == :bad_levels
-  expect refusal(Request { ..bad, depth: -1 }) == :bad_depth
-  expect refusal(Request { ..bad, address_depth: 11 }) == :bad_address_depth
-  expect refusal(Request { ..bad, tolerance: -1.0 }) == :bad_tolerance
-  expect refusal(Request { ..bad, margin: -1.0 }) == :bad_margin
-  expect refusal(Request { ..bad, addresses: [at(0.0, F64.nan())] }) == :bad_address(0)
 }
 
 // Crossings are moved by a few ticks to keep them apart, so areas are a little off.

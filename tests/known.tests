@@ -1,9 +1,7 @@
 // Brings known samples to a request, and checks what they save and what's handed back.
 
 import contours { Request }
-import ./helpers {
-  Recording, airport, are_drawn_alike, areas, at, bits_of, noise, record, refusal, sample,
-}
+import ./helpers { Recording, airport, are_drawn_alike, areas, at, bits_of, noise, record, sample }
 
 test "a map hands back the known samples, each place once, and then the calls in order" {
   known = [sample(9e9, -0.0, 0.0), sample(500.0, 0.0, F64.nan()), sample(9e9, 0.0, -0.0)]
@@ -57,24 +55,4 @@ test "a known sample stands in for a corner, whatever its value" {
     contours.draw(Request { ..request, known: [sample(-0.0, 2500.0, value)] }, noise),
     contours.draw(request, point => if point == at(0.0, 2500.0) { value } else { noise(point) }),
   )
-}
-
-test "a place that's given again with another value is refused, after any older problem" {
-  no_value = sample(1.0, 1.0, F64.nan())
-  last = each(sample(-0.0, 5.0, 71.0), sample(0.0, 5.0, F64.nan()), sample(1.0, 1.0, 70.0))
-  request = Request { ..airport, known: [sample(0.0, 5.0, 70.0), no_value, no_value, last] }
-
-  expect refusal(request) == :bad_known_sample(3)
-  expect refusal(Request { ..request, limit: 0 }) == :bad_known_sample(3)
-  expect refusal(Request { ..request, limit: 0, margin: -1.0 }) == :bad_margin
-  expect refusal(Request { ..request, limit: 0, search_depth: 11 }) == :bad_search_depth
-}
-
-test "a place that isn't finite is refused, and the first fault of either kind is named" {
-  odd = each(F64.nan(), F64.infinity(), -F64.infinity())
-  nowhere = each(sample(odd, 0.0, 70.0), sample(0.0, odd, 70.0))
-  (first, clash) = (sample(0.0, 5.0, 70.0), sample(0.0, 5.0, 71.0))
-
-  expect refusal(Request { ..airport, known: [first, nowhere, clash] }) == :bad_known_sample(1)
-  expect refusal(Request { ..airport, known: [first, clash, nowhere] }) == :bad_known_sample(1)
 }

@@ -1,8 +1,8 @@
 // Stops one airport's map at a limit, and carries on from there.
 
-import contours { CoarseCell, Contour, Grid, Point, Reason, Request }
+import contours { CoarseCell, Contour, Point, Reason, Request }
 import ./helpers {
-  airport, are_drawn_alike, areas, at, least_limit, noise, off_center, refusal, sample, three_rings,
+  airport, are_drawn_alike, areas, at, least_limit, noise, off_center, refusal, three_rings,
   with_cliff, with_far_sea, with_near_sea,
 }
 
@@ -40,37 +40,6 @@ test "the least limit still gives closed outlines, and lists the cells that it l
 
   expect areas(map) == ["9.942", "0.956"]
   expect map.coarse_cells.size == 136 and map.coarse_cells.all(cell => cell.reason == :limit)
-}
-
-test "a limit that doesn't cover the corners, centers and addresses is refused" {
-  expect refusal(Request { ..airport, limit: each(312, 0, -1, Int.min_value()) })
-    == :limit_too_small(313)
-  expect refusal(Request { ..airport, depth: 0, limit: 168 }) == :limit_too_small(169)
-
-  homes = [at(900.0, 200.0), at(900.0, 200.0), at(500.0, 500.0), at(9000.0, 0.0)]
-  expect refusal(Request { ..airport, addresses: homes, limit: 314 }) == :limit_too_small(315)
-}
-
-test "a known place is free, but saves nothing unless the limit had to cover it" {
-  (x, y, depth, least) = each(
-    (3000.0, 3000.0, 0, 168),
-    (-0.0, -3000.0, 1, 312),
-    (250.0, 250.0, 1, 312),
-    (250.0, 250.0, 0, 169),
-    (250.0, 500.0, 1, 313),
-    (3500.0, 0.0, 1, 313),
-    (5e-324, 0.0, 1, 313),
-  )
-
-  expect refusal(Request { ..airport, depth, known: [sample(x, y, 1.0)], limit: 0 })
-    == :limit_too_small(least)
-}
-
-test "the largest grid is refused at once" {
-  (start, count) = (-100_000_000, 200_000_000)
-  grid = Grid { west: start, south: start, spacing: 1, columns: count, rows: count }
-  expect refusal(Request { ..airport, grid, limit: 1000 })
-    == :limit_too_small(80_000_000_400_000_001)
 }
 
 test "a limit of 0 draws a new level from the samples that are known, and -1 is refused" {

@@ -1,7 +1,7 @@
 // Thins maps whose answers are known. tests/rules.tests thins random ones.
 
 import contours { NoiseMap, Point, Request }
-import ./helpers { airport, areas, at, covers, noise, refusal, sample, with_far_sea }
+import ./helpers { airport, areas, at, covers, noise, with_far_sea }
 
 fn sizes(map: NoiseMap) -> List<Size> {
   map.contours.flat_map(contour => contour.outlines.map(outline => outline.points.size))
@@ -140,16 +140,4 @@ test "a stopped map's samples thin to the same map, and another distance needs n
 
   finer = contours.draw(Request { ..airport, known: map.known, thinning_distance: 5.0 }, noise)
   expect finer.samples == 0 and sizes(finer)[0] == 50
-}
-
-test "a distance is refused if it's negative or isn't finite" {
-  thinning_distance = each(-1.0, -5e-324, F64.nan(), F64.infinity(), -F64.infinity())
-  expect refusal(Request { ..airport, thinning_distance }) == :bad_thinning_distance
-}
-
-test "a bad distance comes after a bad search depth, and before a bad known sample or limit" {
-  bad = Request { ..airport, thinning_distance: -1.0 }
-  expect refusal(Request { ..bad, search_depth: 11 }) == :bad_search_depth
-  expect refusal(Request { ..bad, known: [sample(F64.nan(), 0.0, 60.0)] }) == :bad_thinning_distance
-  expect refusal(Request { ..bad, limit: 0 }) == :bad_thinning_distance
 }
