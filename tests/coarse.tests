@@ -67,7 +67,7 @@ test "a gap that's coarse enough to hide a level has its cells listed" {
   expect map.coarse_cells.all(cell => cell.reason == :search_depth and cell.error == F64.infinity())
 }
 
-test "a full search uncovers that level, and lists nothing" {
+test "a full search uncovers the level that a coarse gap would hide, and lists nothing" {
   search_depth: Int? = each(10, none)
   map = contours.draw(Request { ..three_rings, search_depth }, with_no_value_at_source)
   expect map.samples == 1053 and map.contours[2].area.round() == 9917.0

@@ -20,7 +20,7 @@ test "another level costs only the samples that are new" {
   expect areas(map)[1] == "3.143" and are_drawn_alike(map, fresh)
 }
 
-test "so does another address" {
+test "another address costs only the samples that are new" {
   known = contours.draw(airport, noise).known
   request = Request { ..airport, known, addresses: [at(900.0, 200.0)], address_depth: 3 }
   expect contours.draw(request, noise).samples == 12

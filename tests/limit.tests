@@ -137,13 +137,13 @@ test "a gap's rim doesn't starve the lines" {
   expect_usable(contours.draw(request, with_near_sea).contours)
 }
 
-test "nor does a cliff, however high" {
+test "a cliff doesn't starve the lines, however high it is" {
   request = Request { ..three_rings, limit: each(1000, 5000) }
   beyond = each(0.0, -1e300, -F64.infinity())
   expect_usable(contours.draw(request, point => with_cliff(point, 2700.0, beyond)).contours)
 }
 
-test "nor does a cliff that's itself a level's line" {
+test "a cliff that's itself a level's line doesn't starve the other lines" {
   request = Request { ..three_rings, limit: 1000 }
   beyond = each(0.0, -1e300, -F64.infinity())
   expect_usable(contours.draw(request, point => with_cliff(point, 1200.0, beyond)).contours[1..])

@@ -18,7 +18,7 @@ test "a value in tenths that's just the margin from a level is too close to call
     == [:too_close(0), :too_close(0), :too_close(1), :too_close(1)]
 }
 
-test "one that's any farther has a band" {
+test "a value that's any farther from a level than the margin has a band" {
   expect [54.8, 55.2, 55.1000001].map(value => verdict(value, 0.1))
     == [:band(0), :band(1), :band(1)]
 }

@@ -26,7 +26,7 @@ test "a sea that's far from every line is traced only to the search depth" {
   expect_whole_circles(map)
 }
 
-test "so is a cliff in the model, or the rim of infinite ground" {
+test "a far cliff, or a far rim of infinite ground, is traced only to the search depth" {
   set_time_limit(120s)
   (search_depth, samples): (Int?, Int) = each((none, 206_609), (2, 1057))
   beyond = each(0.0, -F64.infinity())

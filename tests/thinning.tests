@@ -18,7 +18,7 @@ fn is_about(points: [Point], expected: [Point]) -> Bool {
   }
 }
 
-test "a distance of 0 keeps every point, as no distance does" {
+test "a thinning distance of 0 keeps every point, as leaving it out does" {
   map = contours.draw(Request { ..airport, thinning_distance: each(0.0, -0.0) }, noise)
   expect map.samples == 865 and sizes(map) == [113, 121] and areas(map) == ["9.918", "0.994"]
   expect map.contours == contours.draw(airport, noise).contours
