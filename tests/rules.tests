@@ -1,123 +1,14 @@
-// Draws maps of hostile models, and checks the rules on what a caller gets. The geometry here is
-// slow and exact, and shares nothing with the library's.
+// Draws maps of hostile models, and checks the rules on what a caller gets.
 
-import big { Integer }
 import contours { Contour, Grid, NoiseMap, Outline, Point, Region, Request, End, Sample }
 import random
+import ./exact {
+  Exact, Link, as_integer, borders_of, boundary_of, cross, difference, do_clash, do_meet, exact,
+  is_in_ring, is_loud, is_on, is_on_a_tick, is_on_path, lines_of, links_of, path_of, placing,
+  placing_on_map, reach, rings_of, shapes_of, signed_area, straying,
+}
 import ./helpers {
   Recording, are_drawn_alike, bits_of, least_limit, places_of, random_search_depth, record,
-}
-
-// A map's coordinates are multiples of 2^-26, so this product is exact.
-fn exact(coordinate: F64) -> i128 {
-  scaled = coordinate * 67_108_864.0
-  expect scaled == scaled.floor()
-  scaled.to_int() else panic("a coordinate is in range")
-}
-
-// A cell's corner always is, but an address needn't be.
-fn is_on_a_tick(point: Point) -> Bool {
-  [point.x, point.y].all(
-    coordinate => (coordinate * 67_108_864.0).floor() == coordinate * 67_108_864.0
-  )
-}
-
-data Exact { x: i128, y: i128 }
-
-fn path_of(points: [Point]) -> List<Exact> {
-  points.map(point => Exact { x: exact(point.x), y: exact(point.y) })
-}
-
-fn cross(a: Exact, b: Exact, c: Exact) -> i128 {
-  (b.x - a.x) * (c.y - a.y) - (b.y - a.y) * (c.x - a.x)
-}
-
-fn is_on(a: Exact, b: Exact, p: Exact) -> Bool {
-  min(a.x, b.x) <= p.x <= max(a.x, b.x)
-    and min(a.y, b.y) <= p.y <= max(a.y, b.y)
-    and cross(a, b, p) == 0
-}
-
-fn do_meet(a: Exact, b: Exact, c: Exact, d: Exact) -> Bool {
-  is_on(a, b, c)
-    or is_on(a, b, d)
-    or is_on(c, d, a)
-    or is_on(c, d, b)
-    or (cross(a, b, c).sign() * cross(a, b, d).sign() < 0
-      and cross(c, d, a).sign() * cross(c, d, b).sign() < 0)
-}
-
-fn is_on_path(path: [Exact], p: Exact) -> Bool {
-  for i in 1..path.size {
-    if is_on(path[i - 1], path[i], p) { return true }
-  }
-
-  false
-}
-
-// Counts the edges that a ray to the east crosses.
-fn is_in_ring(ring: [Exact], p: Exact) -> Bool {
-  var is_in = false
-  for i in 1..ring.size {
-    (a, b) = (ring[i - 1], ring[i])
-    if (a.y > p.y) != (b.y > p.y) and (cross(a, b, p) > 0) == (b.y > a.y) { is_in = not is_in }
-  }
-
-  is_in
-}
-
-fn signed_area(ring: [Exact]) -> F64 {
-  var twice: i128 = 0
-  for i in 1..ring.size { twice += cross(ring[0], ring[i - 1], ring[i]) }
-  F64(twice) / 2.0 / 67_108_864.0 / 67_108_864.0
-}
-
-data Shape { outer: List<Exact>, holes: List<List<Exact>> }
-
-fn shapes_of(regions: [Region]) -> List<Shape> {
-  regions.map(region => Shape {
-    outer: path_of(region.outer),
-    holes: region.holes.map(hole => path_of(hole)),
-  })
-}
-
-fn Shape.rings(self) -> List<List<Exact>> { [@outer] + @holes }
-
-fn Shape.is_bounded_by(self, p: Exact) -> Bool {
-  is_on_path(@outer, p) or @holes.any(hole => is_on_path(hole, p))
-}
-
-fn Shape.covers(self, p: Exact) -> Bool {
-  @is_bounded_by(p) or (is_in_ring(@outer, p) and not @holes.any(hole => is_in_ring(hole, p)))
-}
-
-// An address can be any double, and each of those is a multiple of 2^-1074.
-fn whole(coordinate: F64) -> Integer {
-  var scaled = coordinate, shift = 1074
-  while scaled != scaled.floor() { (scaled, shift) = (scaled * 2.0, shift - 1) }
-  (Integer.from_float(scaled) else panic("it's finite")).shl(shift)
-}
-
-fn cross_sign(a: Point, b: Point, p: Point) -> Int {
-  (x, y) = (whole(a.x), whole(a.y))
-  whole(b.x).sub(x).mul(whole(p.y).sub(y)).sub(whole(b.y).sub(y).mul(whole(p.x).sub(x))).sign()
-}
-
-type Placing = inside | on_boundary | outside
-
-fn placing(address: Point, regions: [Region]) -> Placing {
-  var is_in = false
-  for ring in regions.flat_map(region => [region.outer] + region.holes) {
-    for i in 1..ring.size {
-      (a, b) = (ring[i - 1], ring[i])
-      if not min(a.y, b.y) <= address.y <= max(a.y, b.y) { continue }
-      sign = cross_sign(a, b, address)
-      if sign == 0 and min(a.x, b.x) <= address.x <= max(a.x, b.x) { return :on_boundary }
-      if (a.y > address.y) != (b.y > address.y) and (sign > 0) == (b.y > a.y) { is_in = not is_in }
-    }
-  }
-
-  if is_in { :inside } else { :outside }
 }
 
 // A map, what it was drawn for, and each question that the model was asked.
@@ -333,9 +224,7 @@ fn Drawing.is_true_end(self, end: End, point: Point) -> Bool {
   match end {
     :closed => false
     :gap => shapes_of(@map.gaps).any(gap => gap.is_bounded_by(path_of([point])[0]))
-    :map_edge => [@grid.west, @grid.west + @grid.columns * @grid.spacing].any(
-      x => F64(x) == point.x
-    ) or [@grid.south, @grid.south + @grid.rows * @grid.spacing].any(y => F64(y) == point.y)
+    :map_edge => placing_on_map(point, @grid) == :on_boundary
   }
 }
 
@@ -351,17 +240,11 @@ fn Drawing.expect_true_ends(self) {
   }
 }
 
-fn links_of(path: [Exact]) -> List<(Exact, Exact)> {
-  List.filled_by(path.size - 1, i => (path[i], path[i + 1]))
-}
-
-fn reach(a: Exact, b: Exact) -> i128 { max((a.x - b.x).abs(), (a.y - b.y).abs()) }
-
 // An outline ends at a gap on a side of a cell whose third corner has no value. That's a finest
 // cell, or else it's listed for the limit.
 fn Drawing.expect_fine_gap_ends(self) {
   finest = exact(F64(@grid.spacing)) / (1 << @depth)
-  rim = shapes_of(@map.gaps).flat_map(gap => gap.rings()).flat_map(ring => links_of(ring))
+  rim = boundary_of(@map.gaps)
   listed = @left_for_limit()
   unanswered = path_of(
     @calls.filter(call => call.value.is_nan() and is_on_a_tick(call.point)).map(call => call.point)
@@ -384,37 +267,25 @@ fn Drawing.expect_fine_gap_ends(self) {
   }
 }
 
-// The straight pieces of the map's edge and of the gaps' rims, which are where drawn ground stops.
-fn Drawing.limits(self) -> List<(Exact, Exact)> {
-  (west, south) = (F64(@grid.west), F64(@grid.south))
-  (east, north) =
-    (west + F64(@grid.columns * @grid.spacing), south + F64(@grid.rows * @grid.spacing))
-  corners = [(west, south), (east, south), (east, north), (west, north), (west, south)]
-  edge = path_of(corners.map(((x, y)) => Point { x, y }))
-  links_of(edge) + shapes_of(@map.gaps).flat_map(gap => gap.rings()).flat_map(rim => links_of(rim))
-}
-
 // A level's outlines are its regions' boundaries, less the map's edge and the gaps' rims.
-fn Drawing.expect_whole_outlines(self) {
-  limits = @limits()
+fn Drawing.expect_complete_outlines(self) {
+  borders = borders_of(@grid, @map.gaps)
   for contour in @map.contours {
-    expected = shapes_of(contour.regions)
-      .flat_map(shape => shape.rings())
-      .flat_map(ring => links_of(ring))
-      .filter(((from, to)) => not limits.any(((a, b)) => is_on(a, b, from) and is_on(a, b, to)))
+    expected = boundary_of(contour.regions)
+      .filter(((from, to)) => not borders.any(((a, b)) => is_on(a, b, from) and is_on(a, b, to)))
 
-    drawn = contour.outlines.flat_map(outline => links_of(path_of(outline.points)))
+    drawn = lines_of(contour.outlines)
     expect drawn.size == expected.size and Set.of(drawn) == Set.of(expected)
   }
 }
 
 // A region is cut off just when it touches the map's edge or a gap.
 fn Drawing.expect_cut_offs_marked(self) {
-  limits = @limits()
+  borders = borders_of(@grid, @map.gaps)
   regions = @map.gaps + @map.contours.flat_map(contour => contour.regions)
   for i, shape in shapes_of(regions) {
     expect regions[i].is_cut_off
-      == shape.rings().any(ring => ring.any(p => limits.any(((a, b)) => is_on(a, b, p))))
+      == shape.rings().any(ring => ring.any(p => borders.any(((a, b)) => is_on(a, b, p))))
   }
 }
 
@@ -480,8 +351,8 @@ fn Drawing.expect_real_gaps(self) {
 
 fn is_within(margin: F64, value: F64, level: F64) -> Bool {
   if not value.is_finite() { return false }
-  excess = whole(value).sub(whole(level)).abs().sub(whole(margin))
-  excess.mul_int(1_000_000_000).compare(whole(margin)) <= 0
+  excess = difference(value, level).abs().sub(as_integer(margin))
+  excess.mul_int(1_000_000_000).compare(as_integer(margin)) <= 0
 }
 
 // An address is classified from the model's answer there.
@@ -504,12 +375,10 @@ fn Drawing.expect_right_findings(self) {
 
 // Drawn ground takes in a gap's rim, but not the part of the map's edge that a gap runs along.
 fn Drawing.is_drawn_at(self, point: Point) -> Bool {
-  (west, east) = (F64(@grid.west), F64(@grid.west + @grid.columns * @grid.spacing))
-  (south, north) = (F64(@grid.south), F64(@grid.south + @grid.rows * @grid.spacing))
   match placing(point, @map.gaps) {
     :inside => false
-    :on_boundary => west < point.x < east and south < point.y < north
-    :outside => west <= point.x <= east and south <= point.y <= north
+    :on_boundary => placing_on_map(point, @grid) == :inside
+    :outside => placing_on_map(point, @grid) != :outside
   }
 }
 
@@ -569,7 +438,7 @@ fn Drawing.expect_rules_that_survive_thinning(self) {
   @expect_limit_kept()
   @expect_true_ends()
   @expect_fine_gap_ends()
-  @expect_whole_outlines()
+  @expect_complete_outlines()
   @expect_cut_offs_marked()
   @expect_outlines_apart()
   @expect_real_gaps()
@@ -667,50 +536,34 @@ fn Drawing.thinned(self, thinning_distance: F64) -> Drawing {
   Drawing { ..self, map }
 }
 
-fn distance_to_link(p: Exact, a: Exact, b: Exact) -> F64 {
-  (east, north) = (b.x - a.x, b.y - a.y)
-  if 0 < east * (p.x - a.x) + north * (p.y - a.y) < east * east + north * north {
-    return F64(cross(a, b, p)).abs() / F64(east).hypot(F64(north))
-  }
-
-  min(F64(p.x - a.x).hypot(F64(p.y - a.y)), F64(p.x - b.x).hypot(F64(p.y - b.y)))
-}
-
-// How far the path strays from the straight piece between its ends, in units.
-fn straying(path: [Exact]) -> F64 {
-  distances = path.map(p => distance_to_link(p, path[0], path[path.size - 1]) / 67_108_864.0)
-  distances.max() else panic("it has ends")
-}
-
-// Returns where each kept point is in the whole path. They have to be in order, with both ends.
-fn positions_in(whole: [Exact], kept: [Exact]) -> List<Size> {
+// Returns where each kept point is in the unthinned path. They have to be in order, with both ends.
+fn positions_in(unthinned: [Exact], kept: [Exact]) -> List<Size> {
   var positions: List<Size> = [0], at = 0
   for p in kept[1..] {
-    at += 1 + (whole[at + 1..].find(p) else panic("a point was moved, added or put out of order"))
+    at += 1
+      + (unthinned[at + 1..].find(p) else panic("a point was moved, added or put out of order"))
     positions.push(at)
   }
 
-  expect kept[0] == whole[0] and at == whole.size - 1
+  expect kept[0] == unthinned[0] and at == unthinned.size - 1
   positions
 }
 
 fn Drawing.outlines(self) -> List<Outline> { @map.contours.flat_map(contour => contour.outlines) }
 
 // The pieces of the regions' rings that aren't part of an outline, for each ring.
-fn borders_of(contour: Contour) -> List<Set<(Exact, Exact)>> {
-  lines = Set.of(contour.outlines.flat_map(outline => links_of(path_of(outline.points))))
-  shapes_of(contour.regions)
-    .flat_map(shape => shape.rings())
-    .map(ring => Set.of(links_of(ring).filter(link => not lines.has(link))))
+fn ring_borders_of(contour: Contour) -> List<Set<Link>> {
+  lines = Set.of(lines_of(contour.outlines))
+  rings_of(contour.regions).map(ring => Set.of(links_of(ring).filter(link => not lines.has(link))))
 }
 
 // Nothing has changed but that points have gone, and each is close to the piece that replaces it.
-fn Drawing.expect_thinning_of(self, whole: Drawing, distance: F64) {
-  expect are_drawn_alike(NoiseMap { ..@map, contours: whole.map.contours }, whole.map)
-  expect bits_of(@map.known) == bits_of(whole.map.known)
+fn Drawing.expect_thinning_of(self, unthinned: Drawing, distance: F64) {
+  expect are_drawn_alike(NoiseMap { ..@map, contours: unthinned.map.contours }, unthinned.map)
+  expect bits_of(@map.known) == bits_of(unthinned.map.known)
 
   for rank, contour in @map.contours {
-    before = whole.map.contours[rank]
+    before = unthinned.map.contours[rank]
     expect contour.outlines.map(outline => (outline.start, outline.finish))
       == before.outlines.map(outline => (outline.start, outline.finish))
     for i, outline in contour.outlines {
@@ -721,16 +574,16 @@ fn Drawing.expect_thinning_of(self, whole: Drawing, distance: F64) {
       }
     }
 
-    expect borders_of(contour) == borders_of(before)
+    expect ring_borders_of(contour) == ring_borders_of(before)
     expect contour.area == contour.regions.sum(region => region.area)
     expect contour.unthinned_area.bits() == before.area.bits()
     expect before.unthinned_area.bits() == before.area.bits()
     expect contour.regions.map(region => (region.holes.size, region.is_cut_off, region.parent))
       == before.regions.map(region => (region.holes.size, region.is_cut_off, region.parent))
 
-    whole_rings = shapes_of(before.regions).flat_map(shape => shape.rings())
-    for i, ring in shapes_of(contour.regions).flat_map(shape => shape.rings()) {
-      corners = whole_rings[i][..whole_rings[i].size - 1]
+    unthinned_rings = rings_of(before.regions)
+    for i, ring in rings_of(contour.regions) {
+      corners = unthinned_rings[i][..unthinned_rings[i].size - 1]
       expect ring[..ring.size - 1] == corners.filter(p => ring.has(p))
     }
 
@@ -739,8 +592,6 @@ fn Drawing.expect_thinning_of(self, whole: Drawing, distance: F64) {
     }
   }
 }
-
-fn is_loud(address: Point, regions: [Region]) -> Bool { placing(address, regions) != :outside }
 
 fn without(point: Point, regions: [Region]) -> List<Region> {
   regions.map(region => {
@@ -753,21 +604,15 @@ fn without(point: Point, regions: [Region]) -> List<Region> {
   })
 }
 
-// The pieces meet anywhere but at an end of the first.
-fn do_clash(a: Exact, c: Exact, from: Exact, to: Exact) -> Bool {
-  if is_on(from, to, a) == is_on(from, to, c) { return do_meet(a, c, from, to) }
-  [from, to].any(p => p != a and p != c and is_on(a, c, p))
-}
-
 // No line crosses a rim, and no region has spread over a gap or let go of one.
-fn Drawing.expect_clear_of_gaps(self, whole: Drawing) {
-  rim = shapes_of(@map.gaps).flat_map(gap => gap.rings()).flat_map(ring => links_of(ring))
-  for (a, c) in @outlines().flat_map(outline => links_of(path_of(outline.points))) {
+fn Drawing.expect_clear_of_gaps(self, unthinned: Drawing) {
+  rim = boundary_of(@map.gaps)
+  for (a, c) in lines_of(@outlines()) {
     expect not rim.any(((from, to)) => do_clash(a, c, from, to))
   }
 
   for rank, contour in @map.contours {
-    (after, before) = (shapes_of(contour.regions), shapes_of(whole.map.contours[rank].regions))
+    (after, before) = (shapes_of(contour.regions), shapes_of(unthinned.map.contours[rank].regions))
     for (p, _) in rim {
       expect after.find_where(shape => shape.covers(p))
         == before.find_where(shape => shape.covers(p))
@@ -777,7 +622,7 @@ fn Drawing.expect_clear_of_gaps(self, whole: Drawing) {
 
 // Takes three points in a row of an outline, and says whether a rule would be broken without the
 // middle one.
-fn Drawing.needs(self, bend: [Point], regions: [Region], links: [(Exact, Exact)]) -> Bool {
+fn Drawing.needs(self, bend: [Point], regions: [Region], links: [Link]) -> Bool {
   [a, b, c] = path_of(bend) else panic("a bend has three points")
   others = links.filter(link => link != (a, b) and link != (b, c))
   others.any(((from, to)) => do_clash(a, c, from, to))
@@ -785,11 +630,11 @@ fn Drawing.needs(self, bend: [Point], regions: [Region], links: [(Exact, Exact)]
     or @addresses.any(home => is_loud(home, regions) != is_loud(home, without(bend[1], regions)))
 }
 
-fn Drawing.expect_no_point_to_spare(self, whole: Drawing, distance: F64) {
-  links = @limits() + @outlines().flat_map(outline => links_of(path_of(outline.points)))
+fn Drawing.expect_no_point_to_spare(self, unthinned: Drawing, distance: F64) {
+  links = borders_of(@grid, @map.gaps) + lines_of(@outlines())
   for rank, contour in @map.contours {
     for i, outline in contour.outlines {
-      path = path_of(whole.map.contours[rank].outlines[i].points)
+      path = path_of(unthinned.map.contours[rank].outlines[i].points)
       kept = positions_in(path, path_of(outline.points))
       for k in 1..kept.size - 1 {
         expect straying(path[kept[k - 1]..kept[k + 1] + 1]) > distance * (1.0 - 1e-14)
