@@ -1,5 +1,5 @@
 import math { pi }
-import ./tests/helpers { Recording, at, questions, record }
+import ./tests/helpers { Drawing, at, questions, record }
 
 const hundred = Grid { west: 0, south: 0, spacing: 25, columns: 4, rows: 4 }
 const plain = Request { grid: hundred, levels: [55.0, 65.0] }
@@ -260,7 +260,7 @@ fn calls_near_home(calls: [Sample], depth: Int) -> Size {
 
 test "an address is only called misdrawn once its cell is as fine as it can be" {
   depth = each(1..=8)
-  Recording { map, calls } = record(Request { ..plain, depth, addresses: [home] }, point => {
+  Drawing { map, calls, .. } = record(Request { ..plain, depth, addresses: [home] }, point => {
     if point == home { 60.0 } else { 40.0 }
   })
 

@@ -3,8 +3,8 @@
 import contours { CoarseCell, Grid, NoiseMap, Point, Reason, Request }
 import random
 import ./helpers {
-  Place, airport, at, least_limit, noise, off_center, place_of, random_point, three_rings,
-  with_cliff, with_near_sea,
+  Place, airport, at, noise, off_center, place_of, random_point, three_rings, with_cliff,
+  with_near_sea, with_spare_calls,
 }
 
 test "the finest cells are listed if they have a line that isn't true to the tolerance" {
@@ -153,8 +153,7 @@ fn draw_field(depth: Int, spare: Int?, edit rng: random.Rng) -> NoiseMap {
   }
 
   (lake, radius) = (random_point(field, edit rng), 20.0 * rng.float())
-  limit = spare.map(calls => least_limit(request) + calls)
-  contours.draw(Request { ..request, limit }, point => {
+  contours.draw(with_spare_calls(request, spare), point => {
     if (point.x - lake.x).hypot(point.y - lake.y) < radius { return F64.nan() }
     if rng.chance(0.04) {
       return [F64.nan(), F64.infinity(), -F64.infinity()][rng.below(3)]

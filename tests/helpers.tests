@@ -1,7 +1,7 @@
 // What the tests of whole maps share: one airport, with and without seas and cliffs, and ways to
 // draw maps and compare them.
 
-import contours { Grid, NoiseMap, Point, Problem, Request, Sample }
+import contours { Grid, NoiseMap, Outline, Point, Problem, Request, Sample }
 import random
 
 pub const airport = Request {
@@ -47,10 +47,10 @@ pub fn places_of(samples: [Sample]) -> Set<Place> {
   Set.of(samples.map(one => place_of(one.point)))
 }
 
-// A map, and each call of the model that it took, in order.
-pub data Recording { map: NoiseMap, calls: List<Sample> }
+// A map, what it was drawn for, and each call of the model that it took, in order.
+pub data Drawing { request: Request, map: NoiseMap, calls: List<Sample> }
 
-pub fn record(request: Request, model: fn(Point) -> F64) -> Recording {
+pub fn record(request: Request, model: fn(Point) -> F64) -> Drawing {
   var calls = List<Sample>()
   map = contours.draw(request, point => {
     value = model(point)
@@ -60,12 +60,16 @@ pub fn record(request: Request, model: fn(Point) -> F64) -> Recording {
     panic("{problem}")
   }
 
-  Recording { map, calls }
+  Drawing { request, map, calls }
 }
 
 // Returns the points that the model is asked about, in order.
 pub fn questions(request: Request, model: fn(Point) -> F64) -> List<Point> {
   record(request, model).calls.map(call => call.point)
+}
+
+pub fn outlines_of(map: NoiseMap) -> List<Outline> {
+  map.contours.flat_map(contour => contour.outlines)
 }
 
 // In millions of square units.
@@ -125,4 +129,9 @@ pub fn random_point(grid: Grid, edit rng: random.Rng) -> Point {
 
 pub fn random_search_depth(depth: Int, edit rng: random.Rng) -> Int? {
   if rng.chance(0.5) { none } else { rng.below(depth + 1) }
+}
+
+// `spare` is how far the limit, if there is one, is over the least that would do.
+pub fn with_spare_calls(request: Request, spare: Int?) -> Request {
+  Request { ..request, limit: spare.map(calls => least_limit(request) + calls) }
 }

@@ -1,12 +1,12 @@
 // Brings known samples to a request, and checks what they save and what's handed back.
 
 import contours { Request }
-import ./helpers { Recording, airport, are_drawn_alike, areas, at, bits_of, noise, record, sample }
+import ./helpers { Drawing, airport, are_drawn_alike, areas, at, bits_of, noise, record, sample }
 
 test "a map hands back the known samples, each place once, and then the calls in order" {
   known = [sample(9e9, -0.0, 0.0), sample(500.0, 0.0, F64.nan()), sample(9e9, 0.0, -0.0)]
   request = Request { ..airport, known, addresses: [at(-0.0, 7.0)] }
-  Recording { map, calls } = record(request, noise)
+  Drawing { map, calls, .. } = record(request, noise)
 
   expect bits_of(map.known) == bits_of(known[..2] + calls) and map.samples == calls.size
 }

@@ -3,8 +3,8 @@
 import contours { Grid, NoiseMap, Point, Request, Sample }
 import random
 import ./helpers {
-  Place, Recording, are_drawn_alike, at, bits_of, least_limit, place_of, places_of, questions,
-  random_point, random_search_depth, record,
+  Place, Drawing, are_drawn_alike, at, bits_of, least_limit, outlines_of, place_of, places_of,
+  questions, random_point, random_search_depth, record,
 }
 
 const grid = Grid { west: -32, south: -32, spacing: 16, columns: 4, rows: 4 }
@@ -86,7 +86,7 @@ test "the same cells are split in the same order, however the addresses are list
 
 // Every outline takes steps that fit in a cell of this size.
 fn expect_fine_lines(map: NoiseMap, side: F64) {
-  for outline in map.contours.flat_map(contour => contour.outlines) {
+  for outline in outlines_of(map) {
     for i in 1..outline.points.size {
       expect reach(outline.points[i - 1], outline.points[i]) <= side
     }
@@ -137,7 +137,7 @@ test "each address has cells of address_depth around it, or the finest if it's m
 
   // Some homes are loud spots that no cell can show.
   spots = homes.filter(_ => rng.chance(0.2))
-  Recording { map, calls } = record(request, point => {
+  Drawing { map, calls, .. } = record(request, point => {
     if spots.has(point) { 70.0 } else { hill.noise_at(point) }
   })
 
@@ -246,7 +246,7 @@ fn Job.some_samples(self, edit rng: random.Rng) -> List<Sample> {
 // Checks that the new samples which are handed back are the calls, so that a test can compare
 // those.
 fn Job.draw(self, known: [Sample], limit: Int?) -> NoiseMap {
-  Recording { map, calls } =
+  Drawing { map, calls, .. } =
     record(Request { ..@request, known, limit }, point => @coast.noise_at(point))
 
   expect bits_of(map.known) == bits_of(known + calls) and map.samples == calls.size
