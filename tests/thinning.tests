@@ -1,4 +1,4 @@
-// Thins maps whose answers are known. tests/rules.tests thins random ones.
+// Thins maps whose answers are known. tests/thinning_rules.tests thins random ones.
 
 import contours { NoiseMap, Point, Request }
 import ./helpers { airport, areas, at, covers, noise, with_far_sea }
