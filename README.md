@@ -1,17 +1,17 @@
 # contours
-A library for C programs that traces lines of equal noise through a model that's slow to compute.
-It samples a coarse grid, and then takes more samples only near the levels, the addresses and any
-gaps. It returns outlines, nested regions with their holes and areas, and a verdict for each address.
+This library lets a C program draw a noise map from a model that's slow to compute. You give it a
+function that returns the noise at one point, and the levels that you want lines for, such as 55 and
+65 dB. It returns each level's outlines, the regions inside them with their holes and areas, and a
+verdict for each address that you ask about.
 
-## Trying it
-    stet release contours.stet --lib c -o dist/c
-    cc -O2 -iquote dist/c hosts/c/noise_map.c dist/c/contours_rt.c dist/c/libcontours.a -pthread -lm -o dist/noise_map
-    dist/noise_map dist/map.svg
+It calls your model as little as it can. It samples a coarse grid, and cuts the grid's squares into
+triangular *cells*, with a sample at each corner. It then splits cells only near the levels, the
+addresses and any *gaps*, which are where the model has no answer.
 
-That demo prints a report on a made-up airport and draws its map. It calls the model about 6,300
-times, where a full grid of its finest cells has 960,000 points.
+## Drawing a map
+This program maps the noise around a single source, and asks about two homes. Save it as example.c
+in this folder.
 
-## Calling it
 ```c
 #include "contours.h"
 #include <math.h>
@@ -19,6 +19,7 @@ times, where a full grid of its finest cells has 960,000 points.
 
 // Your model. Return NaN where it has no answer.
 static double noise_at(void *context, const contours_Point *point) {
+  (void)context;  // This is the last argument of contours_draw.
   return 120 - 20 * log10(hypot(point->x, point->y));
 }
 
@@ -47,7 +48,29 @@ int main(void) {
   contours_drop_NoiseMap(&result.ok);
 }
 ```
-The header, dist/c/contours.h, describes every field. A map has:
+
+These commands build the library and the program, and run it:
+
+```sh
+stet release contours.stet --lib c -o dist/c
+cc -O2 -iquote dist/c example.c dist/c/contours_rt.c dist/c/libcontours.a -pthread -lm -o dist/example
+dist/example
+```
+
+It prints these two lines:
+
+```text
+0.99 km2 reaches 65 dB
+address 1 is too close to call
+```
+
+hosts/c/noise_map.c is a fuller demo, which is built in the same way. It prints a report on a made-up
+airport, and draws its map in the SVG file that you name. It calls the model about 6,300 times, where
+a full grid of its finest cells has 960,000 points.
+
+## What a map holds
+The header, dist/c/contours.h, describes every field of a request and a map. An address's *band* is
+the number of levels that its value reaches.
 
 | Field | What it holds |
 |-|-|
@@ -61,6 +84,7 @@ The header, dist/c/contours.h, describes every field. A map has:
 | `coarse_cells` | Where the map falls short. Each has its three `corners`, its estimated `error` and a `reason`. |
 | `is_finished` | True exactly when no cell is listed for the limit. |
 
+## Limits and advice
 - **Use flat coordinates,** such as UTM metres. The grid's corner and spacing are whole numbers,
   and it has to stay within 100,000,000 of the origin. There can be 1,000 levels, and `depth` can be
   16. These limits let every point be an exact double, so rounding can't make lines cross.
