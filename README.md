@@ -220,67 +220,49 @@ addresses or search depth, at depth 10 and a tolerance of 0:
 ## What's proved
 These hold for every request and every model, whenever `draw` returns. The claims are at the top of
 `draw` in contours.stet, src/rules.stet defines those about outlines, and the steps are in src/proofs/.
-A *cell* is one of the triangles that the map is cut into, with a sample at each corner.
 
-- **The model is never called more often than the limit, twice for one place, or for a known place.**
-  `samples` is the number of calls, and a refused request makes none. The proof counts the calls that
-  go through one function, `ask`. That no other code calls the model is only tested. For the
-  addresses and the grid's corners, the limit is checked on every call, as described below.
-- **A map is finished exactly when no cell is listed for the limit,** and one that isn't finished has
-  spent the whole of its limit. That every cell which the limit stopped is listed, so that a
-  finished map really has nothing left to do, is only tested.
-- **An address's value is the one that's known for it, or else what the model returned for it,** and
-  its verdict follows from that value. It's too close to call exactly when it's within the margin of
-  a level, allowing a billionth of the margin, and then the nearest level is named. `too_close`
-  lists just those addresses, each once and in order. The distance and the allowance are rounded, as
-  doubles are. That the allowance is enough for numbers of up to four decimal places is only tested.
-- **Every outline closes, or ends where it says:** on the map's edge, or on the boundary of one of
-  the map's `gaps`.
-- **A gap's cell that a line runs into is split as often as `depth` allows, or is listed for the
-  limit,** whatever the search depth. A line runs into a cell if one corner reaches its level and
-  another is under it. That an outline ends on such a cell, and that those splits give the finest
-  size, is only tested.
-- **A gap's cell that has a corner with a value is split as often as `depth` allows, or is in
-  `coarse_cells`.** That it's listed once, with the right reason and an infinite error, and that no
-  other cell is listed for the search depth, is only tested.
-- **Outlines for different levels never cross or touch,** thinned or not. That an outline never
-  meets itself, or another for the same level, is only tested.
-- **Every line that the cells show is drawn.** If a cell isn't a gap and has corners on both sides of
-  a level, that level's unthinned outlines pass through it, and they pass through no other cells.
-  A loud spot between the samples can still be missed.
-- **The cells fit together.** They never overlap, and each side of one is on the map's edge or is a
-  whole side of another.
-- **Every unthinned point is within the thinning distance of one of its level's thinned outlines,**
-  and those are made only of unthinned points. That it's near its own outline, so that no outline is
-  lost, is only tested. So is the function that measures a distance, `Spot.distance_to`.
-- **From the same cells, a level's `unthinned_area` is exactly the `area` that no thinning gives.**
-  That a thinning distance doesn't change the cells, and that the area is right, is only tested.
- `is_cut_off` has an outline all the way around it,** and around each
-  of its holes. For a region that is marked, it's only tested that it follows its outlines, and that
-  it really touches a gap or the edge.
-- **A request is refused if it's bad, and otherwise only for its `limit`.** It's bad if its levels
-  are out of order, one place has two different known values, or a number other than a known value
-  is out of its range or isn't finite. A refused `limit` is under the least that's reported. That
-  this really is the least that would do is only tested.
+- A request is refused if its levels are out of order, a place has two different known values, or
+  any other number is out of range or isn't finite. Otherwise it's refused only for a limit that's
+  under the least reported.
+- The library's function `ask` never calls the model past the limit, twice for one place, for a
+  known place or for a refused request. `samples` is the number of those calls.
+- A map is finished exactly when no cell is listed for the limit. If it isn't, the limit is all spent.
+- An address's verdict follows from its own known or computed value, by the margin's rule in doubles.
+  A close call names the nearest level, and `too_close` lists just those, once each and in order.
+- Every outline closes, or ends where it says: on the map's edge or on the rim of one of `gaps`.
+- Outlines for different levels never cross or touch, thinned or not.
+- A region that isn't marked `is_cut_off` has an outline all the way around it, and around each hole.
+- Cells never overlap, and each side of one is on the map's edge or is a whole side of another.
+- Unthinned outlines pass through just the cells that aren't gaps and have corners on both sides of
+  their level.
+- A gap's cell that has a corner with a value is split as often as `depth` allows, or is in
+  `coarse_cells`. If it has corners on both sides of a level, it's split or listed for the limit.
+- A level's thinned outlines use only its unthinned points, and pass within the distance of them all.
+- From the same cells, a level's `unthinned_area` is exactly the `area` that no thinning gives.
 
-The proofs about outlines stop in two places. They're about positions in whole steps of 2^-26 of a
-unit, and it's only tested that the doubles you get are exactly those. And they say that the lines
-are sound, not that they follow your model. That the cells cover the map, have the model's values at
-their corners and are split where they should be is only tested.
+## What's only tested
+Everything else is only tested, on models with known answers and on hostile random ones. The proofs
+say that the lines are sound, and not that they follow your model. They leave out:
+
+- **Accuracy:** that cells cover the map, hold the model's values and are split where they should
+  be, down to the finest size; how many samples that takes; and what a search depth saves.
+- **Rounding:** that the doubles you get are exactly the proofs' positions, which are whole steps of
+  2^-26 of a unit; and that the margin's billionth is enough for up to four decimal places.
+- **Calls:** that only `ask` calls the model; the samples handed back; that stopping loses nothing;
+  where a limit is spent; the least limit; and which problem and index a refusal names.
+- **Outlines:** that one never meets itself or another for its level, and the cell that it ends on.
+- **Regions:** the ground that regions and gaps cover; holes, parents, areas and `misdrawn`; and that
+  a region marked `is_cut_off` follows its outlines, and really touches a gap or the edge.
+- **Coarse cells:** the rest of their reasons and errors, and that each is listed once. So it's only
+  tested that every cell which the limit stopped is listed, and a finished map has nothing left to do.
+- **Thinning:** how a distance is measured; that a point stays near its own outline; that ends, order,
+  outlines, regions, holes and addresses' bands are kept; that lines stay clear of gaps; that no
+  other point can go; and that the calls, the cells and the rest of the map don't change.
 
 ## What's checked on every call
 A region's boundary closes, and has one outer ring. A cell is split at exactly the middle of its
 side, and a side that's crossed has room for every level. A limit that was accepted has a call left
-for each address, corner and center. If not, the library stops the process, as it does if memory
-runs out or its own arithmetic overflows. `contours_TRY`, in contours_rt.h, turns those into a
-status. It isn't proved that this never happens, or that `draw` always finishes.
-
-## What's only tested
-Besides what's named above: which ground each region and gap covers, holes, parents, areas,
-`misdrawn`, accuracy, the number of samples and what a search depth saves. So are the samples that
-are handed back, that stopping loses nothing, where a limit is spent, the rest of `coarse_cells`,
-and which problem and index a refusal names.
-
-Of thinning, it's only tested that addresses keep their drawn bands, that lines stay clear of gaps,
-that no other point can go, that outlines keep their ends and their order, that no region or hole is
-lost, and that the calls and the rest of the map are the same as without it.
+for each address, corner and center, which is what keeps those calls within it. If a check fails,
+the library stops the process, as it does if memory runs out or its own arithmetic overflows.
+`contours_TRY`, in contours_rt.h, turns those into a status. It isn't proved that this never
+happens, or that `draw` always finishes.
