@@ -4,7 +4,7 @@ function that returns the noise at one point, and the levels that you want lines
 65 dB. It returns each level's outlines, the regions inside them with their holes and areas, and a
 verdict for each address that you ask about.
 
-It calls your model as little as it can. It samples a coarse grid, and cuts the grid's squares into
+To save calls of the model, it starts with a coarse grid, and cuts the grid's squares into
 triangular *cells*, with a sample at each corner. It then splits cells only near the levels, the
 addresses and any *gaps*, which are where the model has no answer.
 
@@ -66,7 +66,7 @@ address 1 is too close to call
 
 hosts/c/noise_map.c is a fuller demo, which is built in the same way. It prints a report on a made-up
 airport, and draws its map in the SVG file that you name. It calls the model about 6,300 times, where
-a full grid of its finest cells has 960,000 points.
+a full grid of its finest cells has 960,000 points. It doesn't notice if its report can't be printed.
 
 ## What a map holds
 The header, dist/c/contours.h, describes every field of a request and a map. An address's *band* is
@@ -89,8 +89,11 @@ the number of levels that its value reaches.
   and it has to stay within 100,000,000 of the origin. There can be 1,000 levels, and `depth` can be
   16. These limits let every point be an exact double, so rounding can't make lines cross.
 - **Choose a spacing that's no larger than the smallest feature you care about.** A loud spot or a
-  gap that lies between samples can be missed unless it has an address in it. For the same reason,
-  `tolerance` is an estimate and not a bound.
+  gap that lies between samples can be missed unless it has an address in it. The map gives no
+  sign of that: it's finished and lists no cell, and a region is drawn across a missed gap, without
+  being marked as cut off.
+- **`tolerance` is an estimate and not a bound,** for the same reason. On 300 random airports at a
+  tolerance of 0.1, the worst ground found on the wrong side of a line was 0.14 dB from its level.
 - **A value that's just the margin from a level is too close to call.** Its distance can be over
   `margin` by a billionth of `margin`, so 55.1 is within 0.1 of 55, though as doubles it's a hair
   farther. A margin of 0 takes in only the level itself, and an infinite value is never too close.
@@ -98,13 +101,19 @@ the number of levels that its value reaches.
 - **Return unrounded values, or else keep `tolerance` above the rounding step.** Lines are then only
   good to about that step. The library can't tell rounding from real steps, so a smaller tolerance
   traces their edges to the full depth. Rounded to whole decibels, at depth 10 with no addresses or
-  search depth, the example's model takes 585,153 calls at a tolerance of 0.1, and 693 at 1.5.
+  search depth, the example's model takes 585,153 calls at a tolerance of 0.1, and 693 at 1.5. A
+  search depth of 3 still leaves 156,457. Steps can also fool the estimate at any tolerance, with no
+  cell listed: `round(60 + x / 125)` gets its line for 55 at x = -625, and not at -687.5.
 - **Give a search depth if your model has gaps, cliffs or infinite ground,** as `log10(0)` is.
-  Without one their rims are split to the full depth, and each step of `depth` doubles those samples.
+  Without one their rims are split to the full depth, and each step of `depth` doubles those
+  samples. At depth 16, a sea along one side of the example's map takes 5.3 million calls and 5.3
+  GB, against 732 calls with a search depth of 2. If memory runs out, that request's samples are
+  lost.
 - **The library itself takes about 5 µs and 1 KB for each sample.** Each level adds about 0.5 µs, so
   1,000 levels take 100 times as long. That goes for the known samples that a map uses too, and a
-  limit doubles the time. The model is called on your thread, which should have 76 KB of stack to
-  spare, or 128 KB with a thinning distance, as well as what the model needs.
+  limit doubles the time. Grids of a million squares have taken from 1 to 21 s.
+- **The model is called on your thread,** which should have 80 KB of stack to spare, or 128 KB with
+  a thinning distance, as well as what the model needs.
 
 ## Stopping and carrying on
 `limit` is the most calls of the model to make, and `known` brings samples that needn't be computed
@@ -124,23 +133,26 @@ while (result.kind == contours_NoiseMapOrProblem_ok && !result.ok.is_finished) {
 ```
 
 - **Samples are only good while the model is unchanged.** The library can't tell if they're stale,
-  so throw them away when the routes, the fleet or anything else in the model changes. The request
-  may change freely: another level or address costs only the samples that are new.
+  and just draws the old map again. So throw them away when the routes, the fleet or anything else
+  in the model changes. The request may change freely: another level or address costs only the
+  samples that are new.
+- **A map can contradict known samples that it has no use for.** If an address uncovered a loud
+  spot, a request without that address loses the spot again, even though its samples are known.
 - **Stopping loses nothing.** A limit of a and then of b makes the same calls and draws the same map
   as a limit of a + b. A finished map is drawn exactly as with no limit and nothing known.
-- **A limit has to cover the addresses, the grid's corners and, if `depth` is 1 or more, the squares'
-  centers.** Each place counts once, and known ones are free. A smaller limit is refused as
+- **A limit has to cover the addresses, the grid's corners and, if `depth` is 1 or more, the
+  squares' centers.** Each place counts once, and known ones are free. A smaller limit is refused as
   `limit_too_small`, which holds the least that would do. Leaving the limit out, or zeroed in C,
   means no limit, which isn't the same as giving 0.
 - **The whole limit is spent, unless the map is finished sooner.** Three kinds of work take equal
   turns: smooth lines, with the largest error first; lines at peaks, cliffs and gaps; and the rest,
   such as rims and addresses. So a rim or a cliff can't starve the lines.
-- **A known sample stands in for the model at exactly its place.** NaN and the infinities are values.
-  A place that isn't finite, or is given again with another value, is refused as `bad_known_sample`,
-  which holds the first index at fault.
+- **A known sample stands in for the model at exactly its place.** NaN and the infinities are
+  values. A place that isn't finite, or is given again with another value, is refused as
+  `bad_known_sample`, which holds the first index at fault.
 
-A cell is in `coarse_cells` for one of three reasons. Its `error` is infinite if there's no estimate,
-as at depth 0, in a gap or on the rim of infinite ground.
+A cell is in `coarse_cells` for one of three reasons. Its `error` is infinite if there's no
+estimate, as at depth 0, in a gap or on the rim of infinite ground.
 
 | `reason` | What it means | What helps |
 |-|-|-|
@@ -156,7 +168,8 @@ To give one from C, set `is_some` as well as `value`.
 
 **A search depth only follows up what the grid's samples hint at.** It takes a smaller spacing or an
 address to find the rest. On the example's grid, a circle that's 200 m across can lie between the
-samples and be missed at every search depth, with no cell listed. A spacing of 200 finds it.
+samples and be missed at every search depth, even with a tolerance of 0, and no cell is listed. So
+can a lobe that's 4,000 m by 100. A spacing of 200 finds that circle.
 
 Choose it so that `spacing / 2^search_depth` is about the smallest detail that you need from those
 hints, or the widest strip that you can lose beside a gap. 2 or 3 is a good start. Lowering it never
@@ -172,8 +185,8 @@ adds a sample to a finished map, but a small one has costs:
 - **Most of a narrow gap can be missed.** On the example's grid, a search depth of 2 finds a river
   that's 40 m wide in just three places, and regions are drawn across the rest. Only the parts that
   were found have cells listed. A larger search depth follows it from there.
-- **A small loud spot is more easily missed,** and so is the narrow tip of a lobe, since a cell that's
-  only near a level isn't split past it. An address in the spot still uncovers it.
+- **A small loud spot is more easily missed,** and so is the narrow tip of a lobe, since a cell
+  that's only near a level isn't split past it. An address in the spot still uncovers it.
 
 Here's the example's model with no addresses, at depth 10, and with no answer over a sea:
 
@@ -207,7 +220,8 @@ addresses or search depth, at depth 10 and a tolerance of 0:
   thinning. A level's `area`, and each region's, follow the thinned outlines, as in the table.
 - **A small or narrow region can lose most of its area.** A rounded one shrinks by up to about the
   distance times its outline's length. At a tolerance of 0.1, that model's circle for 95 dB is 36 m
-  across, and a distance of 20 takes it from 994 m² to 283.
+  across, and a distance of 20 takes it from 994 m² to 283. A lobe that's 4,000 m by 40 loses 13% at
+  a distance of 5, and 73% at 50.
 - **No point is moved or added, and no outline, region or hole is lost.** An outline keeps its first
   and last points. The gaps aren't thinned, and nor are a region's stretches along them or the edge.
 - **Every address is drawn in the same band as before.** The model's calls, `findings`, `misdrawn`,
@@ -215,29 +229,36 @@ addresses or search depth, at depth 10 and a tolerance of 0:
 - **Points are dropped until no other can go.** One stays if an address needs it, or if its outline
   would otherwise collapse, lie along the map's edge, or touch or pass over an outline or a gap. So
   lines that are closer together than the distance keep more points.
-- **It takes about 1 to 4 µs and 300 bytes for each unthinned point.**
+- **It takes about 1 to 4 µs and 300 bytes for each unthinned point.** On the largest maps it took
+  up to 6 µs a point, and the longest took 72 s, for 10 million points.
 
 ## What's proved
 These hold for every request and every model, whenever `draw` returns. The claims are at the top of
-`draw` in contours.stet, src/rules.stet defines those about outlines, and the steps are in src/proofs/.
+`draw` in contours.stet, src/rules.stet defines those about outlines, and the steps are in
+src/proofs/.
 
-- A request is refused if its levels are out of order, a place has two different known values, or
-  any other number is out of range or isn't finite. Otherwise it's refused only for a limit that's
-  under the least reported.
+- A request is refused if its levels are out of order, a place has two different known values, or a
+  number other than a known value is out of range or isn't finite. Otherwise it's refused only for a
+  limit that's under the least reported.
 - The library's function `ask` never calls the model past the limit, twice for one place, for a
   known place or for a refused request. `samples` is the number of those calls.
-- A map is finished exactly when no cell is listed for the limit. If it isn't, the limit is all spent.
-- An address's verdict follows from its own known or computed value, by the margin's rule in doubles.
-  A close call names the nearest level, and `too_close` lists just those, once each and in order.
+- A map is finished exactly when no cell is listed for the limit. If it isn't, the limit is all
+  spent.
+- An address's verdict follows from its own known or computed value, by the margin's rule in
+  doubles. A close call names the nearest level, and `too_close` lists just those, once each and in
+  order.
 - Every outline closes, or ends where it says: on the map's edge or on the rim of one of `gaps`.
 - Outlines for different levels never cross or touch, thinned or not.
-- A region that isn't marked `is_cut_off` has an outline all the way around it, and around each hole.
+- A region that isn't marked `is_cut_off` has an outline all the way around it, and around each
+  hole.
 - Cells never overlap, and each side of one is on the map's edge or is a whole side of another.
 - Unthinned outlines pass through just the cells that aren't gaps and have corners on both sides of
   their level.
 - A gap's cell that has a corner with a value is split as often as `depth` allows, or is in
-  `coarse_cells`. If it has corners on both sides of a level, it's split or listed for the limit.
-- A level's thinned outlines use only its unthinned points, and pass within the distance of them all.
+  `coarse_cells`. If it has corners on both sides of a level, it's split that often or is listed for
+  the limit.
+- A level's thinned outlines use only its unthinned points, and pass within the distance of them
+  all.
 - From the same cells, a level's `unthinned_area` is exactly the `area` that no thinning gives.
 
 ## What's only tested
@@ -251,13 +272,14 @@ say that the lines are sound, and not that they follow your model. They leave ou
 - **Calls:** that only `ask` calls the model; the samples handed back; that stopping loses nothing;
   where a limit is spent; the least limit; and which problem and index a refusal names.
 - **Outlines:** that one never meets itself or another for its level, and the cell that it ends on.
-- **Regions:** the ground that regions and gaps cover; holes, parents, areas and `misdrawn`; and that
-  a region marked `is_cut_off` follows its outlines, and really touches a gap or the edge.
+- **Regions:** the ground that regions and gaps cover; holes, parents, areas and `misdrawn`; and
+  that a region marked `is_cut_off` follows its outlines, and really touches a gap or the edge.
 - **Coarse cells:** the rest of their reasons and errors, and that each is listed once. So it's only
-  tested that every cell which the limit stopped is listed, and a finished map has nothing left to do.
-- **Thinning:** how a distance is measured; that a point stays near its own outline; that ends, order,
-  outlines, regions, holes and addresses' bands are kept; that lines stay clear of gaps; that no
-  other point can go; and that the calls, the cells and the rest of the map don't change.
+  tested that every cell which the limit stopped is listed, and a finished map has nothing left to
+  do.
+- **Thinning:** how a distance is measured; that a point stays near its own outline; that ends,
+  order, outlines, regions, holes and addresses' bands are kept; that lines stay clear of gaps; that
+  no other point can go; and that the calls, the cells and the rest of the map don't change.
 
 ## What's checked on every call
 A region's boundary closes, and has one outer ring. A cell is split at exactly the middle of its
