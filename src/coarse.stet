@@ -23,29 +23,34 @@ pub data CoarseCell {
   reason: Reason,
 }
 
-// Takes the mesh's cells once no more will be split, and those whose split the limit stopped.
-pub fn list(cells: [Cell], goal: Goal, stopped: [CellId]) -> List<CoarseCell> {
-  proved require every id, cell in cells {
-    if hides_line(cell, goal.levels.values, goal.depth) { stopped.has(id) }
+// A cell that fell short when it had its turn. It may yet be split for a neighbor.
+pub data Shortfall { id: CellId, reason: Reason }
+
+// Takes a cell that has had its turn, and whether the limit stopped its split.
+pub fn reason_for(cell: Cell, goal: Goal, is_stopped: Bool) -> Reason? {
+  if not cell.is_leaf() { return none }
+  if is_stopped { return :limit }
+  if goal.is_short_of_depth(cell) { return :depth }
+  if cell.is_coarser_than(goal.depth) and is_on_gap_rim(cell) { return :search_depth }
+  none
+}
+
+// Takes the mesh's cells once no more will be split, and lists those that still fall short.
+pub fn list(shortfalls: [Shortfall], cells: [Cell]) -> List<CoarseCell> {
+  claim every noted in shortfalls {
+    if cells.get(noted.id) is some(cell) and cell.is_leaf() {
+      any listed in result { listed.reason == noted.reason and listed.is_at(cell) }
+    }
   }
 
-  claim meets_gaps_finely(cells, goal.levels.values, goal.depth, result)
-  claim lists_coarse_rims(cells, goal.depth, result)
-  claim if stopped.is_empty() {
-    every listed in result { listed.reason != :limit }
-  }
-
-  var is_stopped = List.filled(cells.size, false)
-  for done, id in stopped {
-    invariant is_stopped.size == cells.size
-      and every i in 0..cells.size { is_stopped[i] == stopped[..done].has(i) }
-
-    is_stopped[id] = true
+  claim every listed in result {
+    any noted in shortfalls { noted.reason == listed.reason }
   }
 
   var coarse = List<CoarseCell>()
-  for id, cell in cells {
-    reason = reason_for(cell, goal, is_stopped[id]) else continue
+  for Shortfall { id, reason } in shortfalls {
+    cell = cells[id]
+    if not cell.is_leaf() { continue }
     corners = [cell.apex.spot.point(), cell.left.spot.point(), cell.right.spot.point()]
     coarse.push(CoarseCell { corners, error: estimated_error(cell), reason })
   }
@@ -55,12 +60,17 @@ pub fn list(cells: [Cell], goal: Goal, stopped: [CellId]) -> List<CoarseCell> {
   coarse
 }
 
-fn reason_for(cell: Cell, goal: Goal, is_stopped: Bool) -> Reason? {
-  if is_stopped { return :limit }
-  if not cell.is_leaf() { return none }
-  if goal.is_short_of_depth(cell) { return :depth }
-  if cell.is_coarser_than(goal.depth) and is_on_gap_rim(cell) { return :search_depth }
-  none
+// Each of these cells that's a coarse one on a gap's rim has a shortfall, which is for the limit if
+// a line runs into it.
+pub spec fn has_gap_shortfalls(shortfalls: [Shortfall], cells: [Cell], goal: Goal) -> Bool {
+  every id, cell in cells {
+    if is_coarse_rim(cell, goal.depth) {
+      any noted in shortfalls {
+        noted.id == id
+          and (noted.reason == :limit or not has_crossed_side(cell, goal.levels.values))
+      }
+    }
+  }
 }
 
 // Each gap's leaf that a line runs into has been split as often as the depth allows, or else is
@@ -72,16 +82,10 @@ pub spec fn meets_gaps_finely(
   coarse: [CoarseCell],
 ) -> Bool {
   every cell in cells {
-    if hides_line(cell, levels, depth) { is_left_for_limit(cell, coarse) }
+    if cell.is_leaf() and cell.is_gap() and has_crossed_side(cell, levels) {
+      cell.generation >= 2 * depth or is_left_for_limit(cell, coarse)
+    }
   }
-}
-
-// It's a gap's leaf that a line runs into, and the depth allows another split.
-pub spec fn hides_line(cell: Cell, levels: [F64], depth: Int) -> Bool {
-  cell.is_leaf()
-    and cell.is_gap()
-    and has_crossed_side(cell, levels)
-    and cell.generation < 2 * depth
 }
 
 spec fn is_left_for_limit(cell: Cell, coarse: [CoarseCell]) -> Bool {

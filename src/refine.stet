@@ -1,6 +1,6 @@
 // Splits the cells that need it, which decides where samples are taken, and in what order.
 
-import ./coarse { CoarseCell, hides_line, lists_coarse_rims, meets_gaps_finely }
+import ./coarse { CoarseCell, Shortfall, has_gap_shortfalls, lists_coarse_rims, meets_gaps_finely }
 import ./geometry { Point }
 import ./goal { Address, Goal, estimated_error }
 import ./grid { Grid }
@@ -32,18 +32,19 @@ pub fn build_mesh(
   // The cells are made in one order, however the samples were come by, so that the same samples
   // always draw the same map.
   var mesh = Mesh.new(grid, edit samples, model), walk = Walk.new(mesh, addresses)
-  var stopped = List<CellId>()
-  while walk.next_to_split(mesh, goal) is some(id) {
+  var shortfalls = List<Shortfall>()
+  while walk.next(mesh, goal) is some(Visit { id, needs_split }) {
     invariant samples.follows(old samples)
-    invariant samples.is_spent() or stopped.is_empty()
-    invariant walk.reached <= mesh.cells.size and every i in 0..walk.reached {
-      if hides_line(mesh.cells[i], goal.levels.values, goal.depth) { stopped.has(i) }
-    }
+    invariant samples.is_spent() or every noted in shortfalls { noted.reason != :limit }
+    invariant walk.reached <= mesh.cells.size
+      and has_gap_shortfalls(shortfalls, mesh.cells[..walk.reached], goal)
 
-    if not mesh.split(id, edit samples, model) { stopped.push(id) }
+    is_stopped = needs_split and not mesh.split(id, edit samples, model)
+    reason = coarse.reason_for(mesh.cells[id], goal, is_stopped) else continue
+    shortfalls.push(Shortfall { id, reason })
   }
 
-  Refined { coarse: coarse.list(mesh.cells, goal, stopped), mesh }
+  Refined { coarse: coarse.list(shortfalls, mesh.cells), mesh }
 }
 
 // Takes the samples that the finished map needs, until the limit runs out. Their order mustn't
@@ -63,8 +64,10 @@ fn sample_worst_first(
   loop {
     invariant samples.follows(old samples)
 
-    while walk.next_to_split(mesh, goal) is some(id) {
+    while walk.next(mesh, goal) is some(Visit { id, needs_split }) {
       invariant samples.follows(old samples)
+
+      if not needs_split { continue }
 
       cell = mesh.cells[id]
       if cell.generation > 0 {
@@ -106,18 +109,15 @@ fn Walk.new(mesh: Mesh, addresses: [Address]) -> Walk {
   walk
 }
 
-// Returns the next leaf that needs to be split, or none if there's no other until the mesh grows.
-fn Walk.next_to_split(edit self, mesh: Mesh, goal: Goal) -> CellId? {
-  while @reached < mesh.cells.size {
-    id = @reached
-    @reached += 1
+data Visit { id: CellId, needs_split: Bool }
 
-    cell = mesh.cells[id]
-    if cell.parent is some(parent) { @move_into_halves(parent, mesh) }
-    if goal.needs_split(cell, @residents.get(id) else []) { return id }
-  }
-
-  none
+// Returns none if there's no other cell until the mesh grows.
+fn Walk.next(edit self, mesh: Mesh, goal: Goal) -> Visit? {
+  id = @reached
+  cell = try mesh.cells.get(id)
+  @reached += 1
+  if cell.parent is some(parent) { @move_into_halves(parent, mesh) }
+  Visit { id, needs_split: goal.needs_split(cell, @residents.get(id) else []) }
 }
 
 fn Walk.move_into_halves(edit self, parent: CellId, mesh: Mesh) {
