@@ -65,8 +65,6 @@ fn sample_worst_first(
     invariant samples.follows(old samples)
 
     while walk.next(mesh, goal) is some(Visit { id, needs_split }) {
-      invariant samples.follows(old samples)
-
       if not needs_split { continue }
 
       cell = mesh.cells[id]
